@@ -1,0 +1,13 @@
+# Notes
+
+## Open questions
+- **When are required edges accepted?** SPEC.md doesn't say. They're accepted before any optional edge, whatever their length, since they'll be there anyway and can serve as detours. Taking each at its place in the order would keep edges that nobody needs.
+- **Which detour is reported?** The shortest one in the finished spanner, since that's the trip that people will make. It may use edges that were accepted after the omission, and is never longer than the detour that justified it.
+
+## What must always hold
+1. No trip grows by more than the factor that I allowed, with no rounding or overflow in the comparison.
+2. Nodes that were connected stay connected.
+3. An edge that I required is never dropped.
+4. Edges are considered from shortest to longest, and an optional one is kept only if those accepted before it offered no acceptable detour.
+5. Every edge that's left out is reported with a real detour over kept edges, at its true length.
+6. An audit neither hides nor exaggerates the worst stretch, and tells me if nodes were cut apart.
