@@ -2,3 +2,13 @@
 // a chosen factor.
 
 pub module
+
+import ./src/graphs
+import ./src/stretches
+
+pub type Edge = graphs.Edge
+pub type Graph = graphs.Graph
+pub type GraphError = graphs.GraphError
+pub type BadEnd = graphs.BadEnd
+pub type Stretch = stretches.Stretch
+pub type BadStretch = stretches.BadStretch

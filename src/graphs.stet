@@ -1,0 +1,35 @@
+// An undirected graph with a length on each edge.
+
+// Nodes are numbered from 0. An edge can be traveled in both directions, and is known by its index
+// in the list that its graph was made from.
+pub data Edge { from: Int, to: Int, length: Int, is_required: Bool = false }
+
+// Only `Graph.new` makes one, so every edge is between two of its nodes, and none is negative.
+pub type Graph { pub readonly node_count: Size, pub readonly edges: List<Edge> }
+
+pub type GraphError = no_such_node(BadEnd) | negative_length(Size)
+
+pub data BadEnd { edge: Size, node: Int }
+
+GraphError is Shown {
+  fn text(self) -> Text {
+    match self {
+      :no_such_node(end) => "edge {end.edge} ends at node {end.node}, which isn't in the graph"
+      :negative_length(edge) => "edge {edge} has a negative length"
+    }
+  }
+}
+
+// Fails for the first edge that has a negative length, or an end outside `0..node_count`. Loops,
+// parallel edges, lengths of 0 and separate components are all allowed.
+pub fn Graph.new(node_count: Size, take edges: List<Edge>) -> Graph fails GraphError {
+  for index, edge in edges {
+    for node in [edge.from, edge.to] {
+      if not 0 <= node < node_count { fail :no_such_node(BadEnd { edge: index, node }) }
+    }
+
+    if edge.length < 0 { fail :negative_length(index) }
+  }
+
+  Graph { node_count, edges }
+}

@@ -1,0 +1,26 @@
+test "loops, parallel edges and lengths of 0 are allowed" {
+  edges = [
+    Edge { from: 0, to: 0, length: 3 },
+    Edge { from: 0, to: 1, length: 0 },
+    Edge { from: 1, to: 0, length: Int.max_value() },
+  ]
+
+  expect Graph.new(3, edges).edges == edges
+}
+
+expect Graph.new(0, []).node_count == 0
+
+test "an edge can't end outside the graph" {
+  node = each(Int.min_value(), -1, 2, Int.max_value())
+  bad = each(Edge { from: node, to: 0, length: 1 }, Edge { from: 0, to: node, length: 1 })
+  expect Graph.new(2, [Edge { from: 0, to: 1, length: 1 }, bad]) fails error
+    and error == :no_such_node(BadEnd { edge: 1, node })
+}
+
+expect Graph.new(2, [Edge { from: 0, to: 1, length: -1 }]) fails :negative_length(0)
+
+test "a failure names the edge" {
+  bad_end = GraphError.no_such_node(BadEnd { edge: 4, node: 9 })
+  expect "{bad_end}" == "edge 4 ends at node 9, which isn't in the graph"
+  expect "{GraphError.negative_length(2)}" == "edge 2 has a negative length"
+}
