@@ -4,6 +4,11 @@
 // in the list that its graph was made from.
 pub data Edge { from: Int, to: Int, length: Int, is_required: Bool = false }
 
+// Where this edge leads from one of its ends.
+pub fn Edge.other_end(self, end: Int) -> Int {
+  if end == @from { @to } else { @from }
+}
+
 // Only `Graph.new` makes one, so every edge is between two of its nodes, and none is negative.
 pub type Graph { pub readonly node_count: Size, pub readonly edges: List<Edge> }
 

@@ -1,0 +1,76 @@
+// Slow, plain versions of what the package works out, and the graphs that tests try them on. They
+// are written from the specification, and share no logic with the package.
+
+import random
+import ./graphs { Edge, Graph }
+
+// With few nodes and few lengths, generated graphs are full of ties, loops and parallel edges.
+pub const small_node_count = 7
+
+pub type SmallNode = Int where 0 <= it < small_node_count
+pub type SmallLength = Int where 0 <= it <= 12
+
+// A huge edge is within 12 of the largest Int, so that two of them overflow one.
+pub data SmallEdge { from: SmallNode, to: SmallNode, length: SmallLength, kind: EdgeKind }
+pub type EdgeKind = plain | required | huge
+
+pub fn small_graph(edges: [SmallEdge]) -> Graph {
+  Graph.new(small_node_count, edges.map(edge => Edge {
+    from: edge.from,
+    to: edge.to,
+    length: if edge.kind is :huge { Int.max_value() - edge.length } else { edge.length },
+    is_required: edge.kind is :required,
+  }))
+}
+
+// A graph of up to 24 nodes, sparse or dense, whose routes have more edges than a small one's.
+pub fn medium_graph(seed: Int) -> Graph {
+  var rng = random.new(seed)
+  node_count = 2 + rng.below(23)
+  length_count = 2 + rng.below(40)
+  edges = List.filled_by(rng.below(6 * node_count), _ => Edge {
+    from: rng.below(node_count),
+    to: rng.below(node_count),
+    length: rng.below(length_count),
+    is_required: rng.below(16) == 0,
+  })
+
+  Graph.new(node_count, edges)
+}
+
+// The distance from one node to each of the others over some of the edges, by Bellman and Ford's
+// method.
+pub fn distances(graph: Graph, usable: [Size], from: Int) -> List<i128?> {
+  var found = List<i128?>.filled(graph.node_count, none), has_changed = true
+  found[from] = 0
+  while has_changed {
+    has_changed = false
+    for index in usable {
+      edge = graph.edges[index]
+      for (near, far) in [(edge.from, edge.to), (edge.to, edge.from)] {
+        start = found[near] else continue
+        if found[far] is some(known) and known <= start + edge.length { continue }
+        found[far] = start + edge.length
+        has_changed = true
+      }
+    }
+  }
+
+  found
+}
+
+// Expects a route to lead from one node to another over usable edges, with no node twice, and to
+// have the given length.
+pub fn check_route(graph: Graph, usable: [Size], route: [Size], from: Int, to: Int, length: i128) {
+  var visited: List<Int> = [from], at = from, total: i128 = 0
+  for index in route {
+    edge = graph.edges[index]
+    expect usable.has(index) and (edge.from == at or edge.to == at)
+    at = edge.from + edge.to - at
+    expect not visited.has(at)
+    visited.push(at)
+    total += edge.length
+  }
+
+  expect at == to and total == length
+}

@@ -1,0 +1,53 @@
+import ./graphs { Edge }
+import ./model { SmallEdge, SmallNode }
+
+test "a new edge is used by the next question from the same node" {
+  graph = Graph.new(3, [
+    Edge { from: 1, to: 0, length: 4 },
+    Edge { from: 1, to: 2, length: 5 },
+    Edge { from: 0, to: 2, length: 6 },
+  ])
+
+  var router = Router.new(graph)
+  router.add(0)
+  expect router.shortest_route(0, 2) is none
+  router.add(1)
+  expect router.shortest_route(0, 2) == Route { edges: [0, 1], length: 9 }
+  router.add(2)
+  expect router.shortest_route(0, 2) == Route { edges: [2], length: 6 }
+}
+
+fn check_question(edit router: Router, graph: Graph, from: Size, to: Size) {
+  usable = copy router.network.edges
+  distance = model.distances(graph, usable, from)[to] else {
+    expect not router.is_within(from, to, i128.max_value())
+    expect router.shortest_route(from, to) is none
+    return
+  }
+
+  expect not router.is_within(from, to, distance - 1)
+  expect router.is_within(from, to, distance)
+  route = router.shortest_route(from, to) else panic("the model found a route")
+  expect route.length == distance
+  model.check_route(graph, usable, route.edges, from, to, distance)
+}
+
+data Turn { edge: SmallEdge, questions: List<(SmallNode, SmallNode)> }
+
+test "answers match the model's while edges are added" (turns: List<Turn>) {
+  graph = model.small_graph(turns.map(turn => turn.edge))
+  var router = Router.new(graph)
+  for index, turn in turns {
+    router.add(index)
+    for (from, to) in turn.questions { check_question(edit router, graph, from, to) }
+  }
+}
+
+test "answers match the model's for every pair of nodes" {
+  graph = model.medium_graph(each(0..40))
+  var router = Router.new(graph)
+  for index in 0..graph.edges.size { router.add(index) }
+  for from in 0..graph.node_count {
+    for to in 0..graph.node_count { check_question(edit router, graph, from, to) }
+  }
+}
