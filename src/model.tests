@@ -1,8 +1,10 @@
 // Slow, plain versions of what the package works out, and the graphs that tests try them on. They
 // are written from the specification, and share no logic with the package.
 
+import big
 import random
 import ./graphs { Edge, Graph }
+import ./stretches { Stretch }
 
 // With few nodes and few lengths, generated graphs are full of ties, loops and parallel edges.
 pub const small_node_count = 7
@@ -37,6 +39,13 @@ pub fn medium_graph(seed: Int) -> Graph {
 
   Graph.new(node_count, edges)
 }
+
+pub type SmallExcess = Int where 0 <= it <= 12
+
+// From 1 to 4, in quarters.
+pub fn small_stretch(excess: SmallExcess) -> Stretch { Stretch.new(4 + excess, 4) }
+
+pub fn all_edges(graph: Graph) -> List<Size> { List.filled_by(graph.edges.size, index => index) }
 
 // The distance from one node to each of the others over some of the edges, by Bellman and Ford's
 // method.
@@ -73,4 +82,31 @@ pub fn check_route(graph: Graph, usable: [Size], route: [Size], from: Int, to: I
   }
 
   expect at == to and total == length
+}
+
+fn big_number(number: i128) -> big.Integer {
+  big.Integer.parse_decimal("{number}") else panic("an i128 prints as a decimal")
+}
+
+// Whether a / b <= c / d, by multiplying out with no limit on the products.
+pub fn is_at_most(a: i128, b: i128, c: i128, d: i128) -> Bool {
+  big_number(a).mul(big_number(d)).compare(big_number(c).mul(big_number(b))) <= 0
+}
+
+pub fn is_acceptable(stretch: Stretch, before: i128, after: i128) -> Bool {
+  is_at_most(after, before, stretch.numerator, stretch.denominator)
+}
+
+// The edges that the specification says to keep, in the order that it accepts them.
+pub fn select(graph: Graph, stretch: Stretch) -> List<Size> {
+  var kept = all_edges(graph).filter(index => graph.edges[index].is_required)
+  optional = all_edges(graph).filter(index => not graph.edges[index].is_required)
+  for index in optional.sorted_by(index => (graph.edges[index].length, index)) {
+    edge = graph.edges[index]
+    detour = distances(graph, kept, edge.from)[edge.to]
+    if detour is some(length) and is_acceptable(stretch, edge.length, length) { continue }
+    kept.push(index)
+  }
+
+  kept
 }

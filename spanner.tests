@@ -1,0 +1,68 @@
+import ./src/model { SmallEdge, SmallExcess }
+
+fn graph_of(node_count: Size, edges: [(Int, Int, Int)], required: [Int] = []) -> Graph {
+  Graph.new(node_count, List.filled_by(edges.size, index => {
+    (from, to, length) = edges[index]
+    Edge { from, to, length, is_required: required.has(index) }
+  }))
+}
+
+// The longest side comes first. Going round it takes 7/5 as long.
+const triangle = [(0, 2, 5), (1, 2, 4), (0, 1, 3)]
+
+test "a detour that's exactly at the limit is acceptable" {
+  expect select(graph_of(3, triangle), Stretch.new(7, 5)) == [2, 1]
+  expect select(graph_of(3, triangle), Stretch.new(699_999, 500_000)) == [2, 1, 0]
+}
+
+test "a difference of 1 is noticed where a float would lose it" {
+  most = Int.max_value()
+  graph = graph_of(3, [(0, 1, most - 1), (1, 2, most - 1), (0, 2, most)])
+  expect select(graph, Stretch.new(most - 1, most / 2)) == [0, 1]
+  expect select(graph, Stretch.new(most - 2, most / 2)) == [0, 1, 2]
+}
+
+test "a required edge stays, and serves as a detour for shorter ones" {
+  expect select(graph_of(3, triangle, required: [0]), Stretch.new(2)) == [0, 2]
+  expect select(graph_of(3, triangle, required: [0, 1, 2]), Stretch.new(99)) == [0, 1, 2]
+}
+
+test "of edges that tie, the first is considered first" {
+  expect select(graph_of(3, [(2, 0, 1), (1, 2, 1), (0, 1, 1)]), Stretch.new(2)) == [0, 1]
+}
+
+test "loops and parallel edges go unless they're required" {
+  edges = [(0, 0, 0), (0, 1, 9), (1, 0, 2), (0, 1, 2), (1, 1, 5)]
+  expect select(graph_of(2, edges), Stretch.new(1)) == [2]
+  expect select(graph_of(2, edges, required: [1, 4]), Stretch.new(1)) == [1, 4, 2]
+}
+
+test "an edge of length 0 can only be replaced by others of length 0" {
+  stretch = Stretch.new(Int.max_value())
+  expect select(graph_of(3, [(0, 1, 0), (1, 2, 0), (0, 2, 0)]), stretch) == [0, 1]
+  expect select(graph_of(2, [(0, 1, 1), (0, 1, 0)], required: [0]), stretch) == [0, 1]
+}
+
+expect select(graph_of(each(0, 3), []), Stretch.new(2)).is_empty()
+
+fn check_selection(graph: Graph, stretch: Stretch) {
+  kept = select(graph, stretch)
+  expect kept == model.select(graph, stretch)
+
+  // Whatever the rule for choosing edges, no trip may be lost or grow too much.
+  for from in 0..graph.node_count {
+    after = model.distances(graph, kept, from)
+    for to, distance in model.distances(graph, model.all_edges(graph), from) {
+      before = distance else continue
+      expect after[to] is some(length) and model.is_acceptable(stretch, before, length)
+    }
+  }
+}
+
+test "a small graph is thinned as the model says" (edges: List<SmallEdge>, excess: SmallExcess) {
+  check_selection(model.small_graph(edges), model.small_stretch(excess))
+}
+
+test "a medium graph is thinned as the model says" {
+  check_selection(model.medium_graph(each(0..40)), model.small_stretch(each(0, 1, 4, 12)))
+}
