@@ -3,8 +3,10 @@
 
 pub module
 
+import ./src/detours
 import ./src/graphs
 import ./src/greedy
+import ./src/routers
 import ./src/stretches
 
 pub type Edge = graphs.Edge
@@ -13,6 +15,19 @@ pub type GraphError = graphs.GraphError
 pub type BadEnd = graphs.BadEnd
 pub type Stretch = stretches.Stretch
 pub type BadStretch = stretches.BadStretch
+pub type Route = routers.Route
+pub type Omission = detours.Omission
+
+// Each of the graph's edges is in exactly one of these lists. `kept` is in the order that `select`
+// gives, and `omissions` is in the graph's order.
+pub data Spanner { kept: List<Size>, omissions: List<Omission> }
+
+// Thins a graph, and finds the shortest detour for each edge that's left out. On a large graph the
+// detours can take most of the time and memory, so call `select` if you don't need them.
+pub fn thin(graph: Graph, stretch: Stretch) -> Spanner {
+  kept = select(graph, stretch)
+  Spanner { kept, omissions: detours.omissions(graph, kept) }
+}
 
 // Returns the indexes of the edges to keep, in the order that they were accepted: the required ones
 // as they were given, and then the others from shortest to longest, with ties as they were given.

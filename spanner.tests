@@ -45,9 +45,36 @@ test "an edge of length 0 can only be replaced by others of length 0" {
 
 expect select(graph_of(each(0, 3), []), Stretch.new(2)).is_empty()
 
-fn check_selection(graph: Graph, stretch: Stretch) {
-  kept = select(graph, stretch)
+test "a detour runs from the edge's first node to its second" {
+  spanner = thin(graph_of(3, triangle), Stretch.new(2))
+  expect spanner.kept == [2, 1]
+  expect spanner.omissions == [Omission { edge: 0, detour: Route { edges: [2, 1], length: 7 } }]
+}
+
+test "a loop's detour is to stay put" {
+  spanner = thin(graph_of(1, [(0, 0, 4)]), Stretch.new(1))
+  expect spanner.omissions == [Omission { edge: 0, detour: Route { edges: [], length: 0 } }]
+}
+
+test "a detour is the shortest in the finished spanner" {
+  // Edge 4 is left out for a detour of 30. Edge 5 is accepted later, and shortens that to 21.
+  edges = [(0, 1, 10), (1, 2, 10), (2, 3, 10), (3, 4, 5), (0, 3, 15), (0, 4, 16)]
+  spanner = thin(graph_of(5, edges), Stretch.new(2))
+  expect spanner.omissions == [Omission { edge: 4, detour: Route { edges: [5, 3], length: 21 } }]
+}
+
+fn check_thinning(graph: Graph, stretch: Stretch) {
+  Spanner { kept, omissions } = thin(graph, stretch)
   expect kept == model.select(graph, stretch)
+  expect omissions.map(omission => omission.edge)
+    == model.all_edges(graph).filter(index => not kept.has(index))
+
+  for omission in omissions {
+    edge = graph.edges[omission.edge]
+    detour = omission.detour
+    expect model.distances(graph, kept, edge.from)[edge.to] == detour.length
+    model.check_route(graph, kept, detour.edges, edge.from, edge.to, detour.length)
+  }
 
   // Whatever the rule for choosing edges, no trip may be lost or grow too much.
   for from in 0..graph.node_count {
@@ -60,9 +87,9 @@ fn check_selection(graph: Graph, stretch: Stretch) {
 }
 
 test "a small graph is thinned as the model says" (edges: List<SmallEdge>, excess: SmallExcess) {
-  check_selection(model.small_graph(edges), model.small_stretch(excess))
+  check_thinning(model.small_graph(edges), model.small_stretch(excess))
 }
 
 test "a medium graph is thinned as the model says" {
-  check_selection(model.medium_graph(each(0..40)), model.small_stretch(each(0, 1, 4, 12)))
+  check_thinning(model.medium_graph(each(0..40)), model.small_stretch(each(0, 1, 4, 12)))
 }

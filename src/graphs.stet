@@ -38,3 +38,5 @@ pub fn Graph.new(node_count: Size, take edges: List<Edge>) -> Graph fails GraphE
 
   Graph { node_count, edges }
 }
+
+pub fn Graph.edge_indexes(self) -> List<Size> { List.filled_by(@edges.size, index => index) }

@@ -23,7 +23,7 @@ fn rank(edge: Edge) -> Int {
 }
 
 fn ranked_edges(graph: Graph) -> List<Size> {
-  var order = List<Size>.filled_by(graph.edges.size, index => index)
+  var order = graph.edge_indexes()
   order.sort_by_int(index => rank(graph.edges[index]))
   order
 }
