@@ -11,3 +11,7 @@
 4. Edges are considered from shortest to longest, and an optional one is kept only if those accepted before it offered no acceptable detour.
 5. Every edge that's left out is reported with a real detour over kept edges, at its true length.
 6. An audit neither hides nor exaggerates the worst stretch, and tells me if nodes were cut apart.
+
+## Other rules
+- If several trips tie for the worst stretch, or several detours for the shortest, one of them is reported. The same input always gives the same one.
+- An audit is only about distances, so it doesn't object if a required edge is missing.

@@ -3,6 +3,7 @@
 
 pub module
 
+import ./src/audits
 import ./src/detours
 import ./src/graphs
 import ./src/greedy
@@ -17,6 +18,9 @@ pub type Stretch = stretches.Stretch
 pub type BadStretch = stretches.BadStretch
 pub type Route = routers.Route
 pub type Omission = detours.Omission
+pub type Audit = audits.Audit
+pub type Trip = audits.Trip
+pub type NoSuchEdge = audits.NoSuchEdge
 
 // Each of the graph's edges is in exactly one of these lists. `kept` is in the order that `select`
 // gives, and `omissions` is in the graph's order.
@@ -32,3 +36,7 @@ pub fn thin(graph: Graph, stretch: Stretch) -> Spanner {
 // Returns the indexes of the edges to keep, in the order that they were accepted: the required ones
 // as they were given, and then the others from shortest to longest, with ties as they were given.
 pub fn select(graph: Graph, stretch: Stretch) -> List<Size> { greedy.select(graph, stretch) }
+
+// Finds the worst stretch between any two nodes if only these edges are kept. The indexes may be in
+// any order, and may repeat.
+pub fn audit(graph: Graph, kept: [Int]) -> Audit fails NoSuchEdge { audits.audit(graph, kept) }

@@ -1,14 +1,4 @@
-import ./src/model { SmallEdge, SmallExcess }
-
-fn graph_of(node_count: Size, edges: [(Int, Int, Int)], required: [Int] = []) -> Graph {
-  Graph.new(node_count, List.filled_by(edges.size, index => {
-    (from, to, length) = edges[index]
-    Edge { from, to, length, is_required: required.has(index) }
-  }))
-}
-
-// The longest side comes first. Going round it takes 7/5 as long.
-const triangle = [(0, 2, 5), (1, 2, 4), (0, 1, 3)]
+import ./src/model { SmallEdge, SmallExcess, graph_of, triangle }
 
 test "a detour that's exactly at the limit is acceptable" {
   expect select(graph_of(3, triangle), Stretch.new(7, 5)) == [2, 1]
@@ -75,6 +65,8 @@ fn check_thinning(graph: Graph, stretch: Stretch) {
     expect model.distances(graph, kept, edge.from)[edge.to] == detour.length
     model.check_route(graph, kept, detour.edges, edge.from, edge.to, detour.length)
   }
+
+  expect audit(graph, kept).is_within(stretch)
 
   // Whatever the rule for choosing edges, no trip may be lost or grow too much.
   for from in 0..graph.node_count {

@@ -11,7 +11,7 @@ pub data Subgraph { router: Router, omitted: List<Size> }
 
 // Edges that start at the same node are together in `omitted`, so the router can share a search
 // among them.
-pub fn Subgraph.new(graph: Graph, kept: [Size]) -> Subgraph {
+pub fn Subgraph.new(graph: Graph, kept: [Int]) -> Subgraph {
   var router = Router.new(graph), is_kept = List.filled(graph.edges.size, false)
   for index in kept {
     if not is_kept[index] { router.add(index) }

@@ -6,6 +6,17 @@ import random
 import ./graphs { Edge, Graph }
 import ./stretches { Stretch }
 
+// Each edge is its two ends and its length.
+pub fn graph_of(node_count: Size, edges: [(Int, Int, Int)], required: [Int] = []) -> Graph {
+  Graph.new(node_count, List.filled_by(edges.size, index => {
+    (from, to, length) = edges[index]
+    Edge { from, to, length, is_required: required.has(index) }
+  }))
+}
+
+// The longest side comes first. Going round it takes 7/5 as long.
+pub const triangle = [(0, 2, 5), (1, 2, 4), (0, 1, 3)]
+
 // With few nodes and few lengths, generated graphs are full of ties, loops and parallel edges.
 pub const small_node_count = 7
 

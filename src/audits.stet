@@ -1,0 +1,66 @@
+// Finds the worst stretch in any subgraph.
+//
+// A trip is a series of edges, so it can't grow by a larger factor than the worst of them does.
+// That leaves only the omitted edges to look at, and not every pair of nodes.
+
+import ./detours { Subgraph }
+import ./graphs { Graph }
+import ./routers { Route }
+import ./stretches { Stretch }
+
+// The trip between the ends of an omitted edge. It used to take `length`, and now takes the detour.
+pub data Trip { edge: Size, length: Int, detour: Route }
+
+pub type Audit =
+  // No distance has grown.
+  | unchanged
+  // The worst stretch is `detour.length / length`, which is more than 1.
+  | stretched(Trip)
+  // Nothing is cut apart, but a trip of length 0 has grown, which no factor allows.
+  | unbounded(Trip)
+  // No route joins the ends of this edge any more.
+  | disconnected(Size)
+
+pub data NoSuchEdge { index: Int }
+
+NoSuchEdge is Shown {
+  fn text(self) -> Text { "the graph has no edge {@index}" }
+}
+
+// Whether the subgraph that was audited is a spanner with this stretch.
+pub fn Audit.is_within(self, stretch: Stretch) -> Bool {
+  match self {
+    :unchanged => true
+    :stretched(trip) => trip.detour.length <= stretch.limit(trip.length)
+    :unbounded(_) | :disconnected(_) => false
+  }
+}
+
+pub fn audit(graph: Graph, kept: [Int]) -> Audit fails NoSuchEdge {
+  for index in kept {
+    if not 0 <= index < graph.edges.size { fail NoSuchEdge { index } }
+  }
+
+  var subgraph = Subgraph.new(graph, kept), worst: Trip? = none
+  for index in subgraph.omitted {
+    edge = graph.edges[index]
+    detour = subgraph.router.shortest_route(edge.from, edge.to) else return :disconnected(index)
+    if detour.length <= edge.length { continue }
+    trip = Trip { edge: index, length: edge.length, detour }
+    if worst is some(known) and not grows_more(trip, known) { continue }
+    worst = trip
+  }
+
+  trip = worst else return :unchanged
+  if trip.length == 0 { :unbounded(trip) } else { :stretched(trip) }
+}
+
+// Compares two trips that have both grown. Multiplying out their fractions could overflow even an
+// i128, so this compares the whole parts, and then what's left over.
+fn grows_more(a: Trip, b: Trip) -> Bool {
+  if a.length == 0 or b.length == 0 { return b.length != 0 }
+  whole_a = a.detour.length / a.length
+  whole_b = b.detour.length / b.length
+  if whole_a != whole_b { return whole_a > whole_b }
+  (a.detour.length % a.length) * b.length > (b.detour.length % b.length) * a.length
+}

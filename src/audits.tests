@@ -1,0 +1,90 @@
+import random
+import ./model { SmallEdge, graph_of, triangle }
+
+test "the worst trip is reported with its detour" {
+  expect audit(graph_of(3, triangle), [0, 1])
+    == :stretched(Trip { edge: 2, length: 3, detour: Route { edges: [0, 1], length: 9 } })
+}
+
+test "a subgraph is within exactly the stretches from its worst one up" {
+  found = audit(graph_of(3, triangle), [2, 1, 2])
+  expect found.is_within(Stretch.new(7, 5))
+  expect not found.is_within(Stretch.new(699_999, 500_000))
+}
+
+expect audit(graph_of(0, []), []) == :unchanged
+expect audit(graph_of(3, triangle), [0, 1, 2]) == :unchanged
+expect audit(graph_of(4, [(0, 1, 1), (1, 2, 1), (0, 2, 2), (3, 3, 0)]), [0, 1]) == :unchanged
+
+test "no factor covers a trip of length 0 that has grown" {
+  found = audit(graph_of(2, [(0, 1, 1), (0, 1, 0), (0, 1, 99)]), [2])
+  expect found == :unbounded(Trip { edge: 1, length: 0, detour: Route { edges: [2], length: 99 } })
+  expect not found.is_within(Stretch.new(Int.max_value()))
+}
+
+test "being cut apart is worse than any growth" {
+  found = audit(graph_of(3, [(0, 1, 0), (0, 1, 5), (1, 2, 1)]), [1])
+  expect found == :disconnected(2)
+  expect not found.is_within(Stretch.new(Int.max_value()))
+}
+
+test "stretches that are too large to multiply out are still told apart" {
+  most = Int.max_value()
+  shorter = each(5, 6)
+  edges = List<(Int, Int, Int)>.filled_by(7, index => {
+    if index < 5 { (index, index + 1, most) } else { (0, 5, most - Int(index == shorter)) }
+  })
+
+  expect audit(graph_of(6, edges), [0, 1, 2, 3, 4]) is :stretched(trip)
+    and trip.edge == shorter
+    and trip.detour.length == i128(most) * 5
+}
+
+test "an edge that the graph doesn't have is refused" {
+  index = each(-1, 3)
+  expect audit(graph_of(3, triangle), [0, index]) fails error
+    and "{error}" == "the graph has no edge {index}"
+}
+
+// Compares an audit with the distances between every pair of nodes.
+fn check_audit(graph: Graph, kept: [Size]) {
+  before = List.filled_by(graph.node_count, n => model.distances(graph, model.all_edges(graph), n))
+  after = List.filled_by(graph.node_count, n => model.distances(graph, kept, n))
+  found = audit(graph, kept)
+  var worst: (i128, i128) = (1, 1)
+  match found {
+    :unchanged => {}
+    :disconnected(index) => {
+      expect after[graph.edges[index].from][graph.edges[index].to] is none
+      return
+    }
+    :stretched(trip) | :unbounded(trip) => {
+      edge = graph.edges[trip.edge]
+      expect before[edge.from][edge.to] == i128(trip.length)
+      expect after[edge.from][edge.to] == trip.detour.length
+      expect trip.detour.length > trip.length and (found is :unbounded(_)) == (trip.length == 0)
+      model.check_route(graph, kept, trip.detour.edges, edge.from, edge.to, trip.detour.length)
+      worst = (trip.detour.length, trip.length)
+    }
+  }
+
+  for from in 0..graph.node_count {
+    for to, distance in before[from] {
+      was = distance else continue
+      expect after[from][to] is some(now) and model.is_at_most(now, was, worst.0, worst.1)
+    }
+  }
+}
+
+test "a small graph's audit agrees with every pair's distance" (edges: List<(SmallEdge, Bool)>) {
+  graph = model.small_graph(edges.map(((edge, _)) => edge))
+  check_audit(graph, model.all_edges(graph).filter(index => edges[index].1))
+}
+
+test "a medium graph's audit agrees with every pair's distance" {
+  seed = each(0..60)
+  graph = model.medium_graph(seed)
+  var kept = model.all_edges(graph), rng = random.new(seed)
+  rng.shuffle(edit kept)
+  check_audit(graph, kept.first_items(kept.size * each(5, 8) / 10))
+}
