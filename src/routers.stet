@@ -50,15 +50,36 @@ pub fn Router.shortest_route(edit self, from: Size, to: Size) -> Route? {
   Route { edges, length: meeting.length }
 }
 
+// Spreads the search from a node by up to `effort` more work, for `known_length` to read.
+pub fn Router.explore(edit self, from: Size, effort: Int) {
+  @search_from(from)
+  var spent = 0, ignored: Meeting? = none
+  while @forward.radius() is not none {
+    spent += @forward.next_cost(@network)
+    if spent > effort { break }
+    @forward.step(@network, @backward, edit ignored)
+  }
+}
+
+// The length of some route between two nodes, if one is known without searching any further. It may
+// not be the shortest.
+pub fn Router.known_length(self, from: Size, to: Size) -> i128? {
+  if @is_searching_from(from) { @forward.distance(to) } else { none }
+}
+
+fn Router.is_searching_from(self, from: Size) -> Bool { @is_current and @forward.origin == from }
+
+fn Router.search_from(edit self, from: Size) {
+  if @is_searching_from(from) { return }
+  @forward.start(from)
+  @is_current = true
+  @lead = 0
+}
+
 // Searches until no route that's still unknown could be both within the limit and better than the
 // best meeting.
 fn Router.meet(edit self, from: Size, to: Size, limit: i128?) -> Meeting? {
-  if not @is_current or @forward.origin != from {
-    @forward.start(from)
-    @is_current = true
-    @lead = 0
-  }
-
+  @search_from(from)
   @backward.start(to)
   var best = @forward.distance(to).map(length => Meeting { node: to, length })
   while @forward.radius() is some(ahead) and @backward.radius() is some(behind) {

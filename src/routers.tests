@@ -51,3 +51,19 @@ test "answers match the model's for every pair of nodes" {
     for to in 0..graph.node_count { check_question(edit router, graph, from, to) }
   }
 }
+
+test "exploring finds real lengths, and doesn't spoil later answers" {
+  graph = model.medium_graph(each(0..20))
+  effort = each(0, 25, 1_000_000)
+  var router = Router.new(graph)
+  for index in 0..graph.edges.size { router.add(index) }
+  router.explore(0, effort)
+  expect router.known_length(1, 0) is none
+  for to, distance in model.distances(graph, router.network.edges, 0) {
+    known = router.known_length(0, to)
+    if known is some(length) { expect distance is some(shortest) and shortest <= length }
+    if effort == 1_000_000 { expect known == distance }
+  }
+
+  for to in 0..graph.node_count { check_question(edit router, graph, 0, to) }
+}
