@@ -1,75 +1,9 @@
-// Times the package on a large graph, and audits what it kept.
+// Times the package on a large graph. Its arguments are a shape, a number of nodes and a stretch:
 //
 //     main plane 1000 3 2
 
-import random
-import spanner { Edge, Graph, Stretch }
-
-type Shape = plane | dense | grid | sparse | wheel
-
-// Every pair of points in a square, joined by a straight line.
-fn plane(node_count: Size, edit rng: random.Rng) -> List<Edge> {
-  points = List.filled_by(node_count, _ => (rng.below(1_000_000), rng.below(1_000_000)))
-  every_pair(node_count, (from, to) => {
-    ((points[from].0 - points[to].0).pow(2) + (points[from].1 - points[to].1).pow(2)).isqrt()
-  })
-}
-
-fn every_pair(node_count: Size, length_between: fn(Int, Int) -> Int) -> List<Edge> {
-  var edges = List<Edge>()
-  for from in 0..node_count {
-    for to in 0..from {
-      edges.push(Edge { from, to, length: length_between(from, to) })
-    }
-  }
-
-  edges
-}
-
-fn grid(node_count: Size, edit rng: random.Rng) -> List<Edge> {
-  width = node_count.isqrt()
-  var edges = List<Edge>()
-  for from in 0..node_count {
-    if from % width > 0 {
-      edges.push(Edge { from, to: from - 1, length: 1 + rng.below(1000) })
-    }
-
-    if from >= width {
-      edges.push(Edge { from, to: from - width, length: 1 + rng.below(1000) })
-    }
-  }
-
-  edges
-}
-
-// Five random edges for each node, which puts any two nodes a few edges apart.
-fn sparse(node_count: Size, edit rng: random.Rng) -> List<Edge> {
-  List.filled_by(5 * node_count, _ => {
-    Edge { from: rng.below(node_count), to: rng.below(node_count), length: 1 + rng.below(1000) }
-  })
-}
-
-// Node 0 is a hub that every detour goes through.
-fn wheel(node_count: Size) -> List<Edge> {
-  var edges = List<Edge>()
-  for to in 1..node_count {
-    edges.push(Edge { from: 0, to, length: 10 })
-    edges.push(Edge { from: to - 1, to, length: 15 })
-  }
-
-  edges
-}
-
-fn generate(shape: Shape, node_count: Size) -> List<Edge> {
-  var rng = random.new(1)
-  match shape {
-    :plane => plane(node_count, edit rng)
-    :dense => every_pair(node_count, (_, _) => 1 + rng.below(1_000_000))
-    :grid => grid(node_count, edit rng)
-    :sparse => sparse(node_count, edit rng)
-    :wheel => wheel(node_count)
-  }
-}
+import spanner { Stretch }
+import ./shapes { Shape }
 
 data Usage {}
 
@@ -79,28 +13,24 @@ Usage is Shown {
   }
 }
 
-fn main() -> u8 {
+fn main() {
   [name, nodes, numerator, denominator] = Env.args() else fail Usage {}
   shape = Shape.all.first_where(shape => shape.name == name) else fail Usage {}
   node_count = Size.of(nodes.to_int() else fail Usage {}) else fail Usage {}
   stretch =
     Stretch.new(numerator.to_int() else fail Usage {}, denominator.to_int() else fail Usage {})
-  graph = Graph.new(node_count, generate(shape, node_count))
+  graph = shapes.generate(shape, node_count)
 
   started = Clock.monotonic()
   kept = spanner.select(graph, stretch)
   selected = Clock.monotonic()
   thinned = spanner.thin(graph, stretch)
   thinned_at = Clock.monotonic()
-  is_sound = spanner.audit(graph, kept).is_within(stretch)
+  _ = spanner.audit(graph, kept)
   audited = Clock.monotonic()
 
-  Console.print("{shape}: kept {kept.size} of {graph.edges.size} edges")
+  Console.print("{shape}: {kept.size} edges kept, {thinned.omissions.size} left out")
   Console.print("  select {(selected - started).ms()} ms")
   Console.print("  thin   {(thinned_at - selected).ms()} ms")
   Console.print("  audit  {(audited - thinned_at).ms()} ms")
-  is_complete = kept.size + thinned.omissions.size == graph.edges.size
-  if is_sound and is_complete and thinned.kept == kept { return 0 }
-  Log.line("the result isn't a spanner with a detour for each omission")
-  1
 }

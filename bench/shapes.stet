@@ -1,0 +1,72 @@
+// Large graphs, each of which is hard in a different way.
+
+import random
+import spanner { Edge, Graph }
+
+pub type Shape = plane | dense | grid | sparse | wheel
+
+// Every pair of points in a square, joined by a straight line.
+fn plane(node_count: Size, edit rng: random.Rng) -> List<Edge> {
+  points = List.filled_by(node_count, _ => (rng.below(1_000_000), rng.below(1_000_000)))
+  every_pair(node_count, (from, to) => {
+    ((points[from].0 - points[to].0).pow(2) + (points[from].1 - points[to].1).pow(2)).isqrt()
+  })
+}
+
+fn every_pair(node_count: Size, length_between: fn(Int, Int) -> Int) -> List<Edge> {
+  var edges = List<Edge>()
+  for from in 0..node_count {
+    for to in 0..from {
+      edges.push(Edge { from, to, length: length_between(from, to) })
+    }
+  }
+
+  edges
+}
+
+fn grid(node_count: Size, edit rng: random.Rng) -> List<Edge> {
+  width = node_count.isqrt()
+  var edges = List<Edge>()
+  for from in 0..node_count {
+    if from % width > 0 {
+      edges.push(Edge { from, to: from - 1, length: 1 + rng.below(1000) })
+    }
+
+    if from >= width {
+      edges.push(Edge { from, to: from - width, length: 1 + rng.below(1000) })
+    }
+  }
+
+  edges
+}
+
+// Five random edges for each node, which puts any two nodes a few edges apart.
+fn sparse(node_count: Size, edit rng: random.Rng) -> List<Edge> {
+  List.filled_by(5 * node_count, _ => {
+    Edge { from: rng.below(node_count), to: rng.below(node_count), length: 1 + rng.below(1000) }
+  })
+}
+
+// Node 0 is a hub that every detour goes through.
+fn wheel(node_count: Size) -> List<Edge> {
+  var edges = List<Edge>()
+  for to in 1..node_count {
+    edges.push(Edge { from: 0, to, length: 10 })
+    edges.push(Edge { from: to - 1, to, length: 15 })
+  }
+
+  edges
+}
+
+pub fn generate(shape: Shape, node_count: Size) -> Graph {
+  var rng = random.new(1)
+  edges = match shape {
+    :plane => plane(node_count, edit rng)
+    :dense => every_pair(node_count, (_, _) => 1 + rng.below(1_000_000))
+    :grid => grid(node_count, edit rng)
+    :sparse => sparse(node_count, edit rng)
+    :wheel => wheel(node_count)
+  }
+
+  Graph.new(node_count, edges)
+}
