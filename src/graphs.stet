@@ -9,8 +9,12 @@ pub fn Edge.other_end(self, end: Int) -> Int {
   if end == @from { @to } else { @from }
 }
 
-// Only `Graph.new` makes one, so every edge is between two of its nodes, and none is negative.
 pub type Graph { pub readonly node_count: Size, pub readonly edges: List<Edge> }
+  claim every edge in @edges { fits(edge, @node_count) }
+
+spec fn fits(edge: Edge, node_count: Int) -> Bool {
+  0 <= edge.from < node_count and 0 <= edge.to < node_count and edge.length >= 0
+}
 
 pub type GraphError = no_such_node(BadEnd) | negative_length(Size)
 
@@ -28,6 +32,11 @@ GraphError is Shown {
 // Fails for the first edge that has a negative length, or an end outside `0..node_count`. Loops,
 // parallel edges, lengths of 0 and separate components are all allowed.
 pub fn Graph.new(node_count: Size, take edges: List<Edge>) -> Graph fails GraphError {
+  claim succeeds == every edge in old edges { fits(edge, node_count) }
+  claim if succeeds {
+    result.node_count == node_count and result.edges == old edges
+  }
+
   for index, edge in edges {
     for node in [edge.from, edge.to] {
       if not 0 <= node < node_count { fail :no_such_node(BadEnd { edge: index, node }) }

@@ -15,14 +15,29 @@ BadStretch is Shown {
 // `Stretch.new(3, 2)` lets a trip grow by half, and `Stretch.new(1)` keeps every distance as it is.
 // A factor below 1 is refused, since not even the whole graph could meet it.
 pub fn Stretch.new(numerator: Int, denominator: Int = 1) -> Stretch fails BadStretch {
+  claim succeeds == (1 <= denominator <= numerator)
+  claim if succeeds {
+    result.numerator == numerator and result.denominator == denominator
+  }
+
   if not 1 <= denominator <= numerator { fail BadStretch { numerator, denominator } }
   Stretch { numerator, denominator }
 }
 
-// The longest acceptable detour for a trip of this length. Lengths are whole numbers, so rounding
-// down loses nothing.
+// The longest that a trip of this length may become. Lengths are whole numbers, so rounding down
+// loses nothing.
+pub spec fn Stretch.longest(self, length: Int) -> Int {
+  opaque
+
+  claim result * @denominator <= length * @numerator < (result + 1) * @denominator
+
+  (length * @numerator).floor_div(@denominator)
+}
+
+// The longest acceptable detour for an edge of this length.
 pub fn Stretch.limit(self, length: Int) -> i128 {
   require length >= 0
+  claim result == @longest(length)
 
   i128(length) * @numerator / @denominator
 }

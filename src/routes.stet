@@ -1,0 +1,189 @@
+// What a route is, for the claims to use, and the facts about routes that their proofs need.
+//
+// A route is a list of edge indexes. Nothing here is compiled, and its arithmetic is exact.
+
+import ./graphs { Graph }
+
+// Lets a claim speak of every list of edges, however long.
+pub spec data Walk { edges: List<Int> }
+
+// Whether the graph has this edge, and it's between these two nodes.
+pub spec fn joins(graph: Graph, index: Int, a: Int, b: Int) -> Bool {
+  edge = graph.edges.get(index) else return false
+  (edge.from == a and edge.to == b) or (edge.from == b and edge.to == a)
+}
+
+// Whether a route leads from one node to another, over usable edges alone.
+pub spec fn leads(graph: Graph, usable: [Int], route: [Int], from: Int, to: Int) -> Bool {
+  decreases route.size
+
+  last = route.last() else return from == to
+  usable.has(last)
+    and joins(graph, last, before(graph, last, to), to)
+    and leads(graph, usable, route[..route.size - 1], from, before(graph, last, to))
+}
+
+// Where a route was before it took this edge to this node.
+pub spec fn before(graph: Graph, index: Int, node: Int) -> Int {
+  edge = graph.edges.get(index) else return node
+  if edge.to == node { edge.from } else { edge.to }
+}
+
+pub spec fn edge_length(graph: Graph, index: Int) -> Int {
+  claim result >= 0
+
+  graph.edges.get(index)?.length else 0
+}
+
+pub spec fn length_of(graph: Graph, route: [Int]) -> Int {
+  claim result >= 0
+
+  route.sum(index => edge_length(graph, index))
+}
+
+// Whether the distance between two nodes, over the usable edges, is at most the limit.
+pub spec fn reaches(graph: Graph, usable: [Int], from: Int, to: Int, limit: Int) -> Bool {
+  opaque
+
+  any walk: Walk {
+    leads(graph, usable, walk.edges, from, to) and length_of(graph, walk.edges) <= limit
+  }
+}
+
+pub proof fn route_reaches(
+  graph: Graph,
+  usable: [Int],
+  route: [Int],
+  from: Int,
+  to: Int,
+  limit: Int,
+) {
+  require leads(graph, usable, route, from, to), length_of(graph, route) <= limit
+  claim reaches(graph, usable, from, to, limit)
+
+  walk = Walk { edges: route }
+  prove leads(graph, usable, walk.edges, from, to)
+}
+
+pub proof fn one_edge_leads(graph: Graph, usable: [Int], index: Int, from: Int, to: Int) {
+  require usable.has(index), joins(graph, index, from, to)
+  claim leads(graph, usable, [index], from, to)
+  claim reaches(graph, usable, from, to, edge_length(graph, index))
+
+  route_reaches(graph, usable, [index], from, to, edge_length(graph, index))
+}
+
+pub proof fn routes_join(
+  graph: Graph,
+  usable: [Int],
+  first: [Int],
+  second: [Int],
+  a: Int,
+  b: Int,
+  c: Int,
+) {
+  require leads(graph, usable, first, a, b), leads(graph, usable, second, b, c)
+  decreases second.size
+  claim leads(graph, usable, first + second, a, c)
+
+  if second.last() is some(last) {
+    rest = second[..second.size - 1]
+    routes_join(graph, usable, first, rest, a, b, before(graph, last, c))
+    prove (first + second)[..first.size + rest.size] == first + rest
+  }
+}
+
+pub proof fn route_reverses(graph: Graph, usable: [Int], route: [Int], from: Int, to: Int) {
+  require leads(graph, usable, route, from, to)
+  decreases route.size
+  claim leads(graph, usable, route.reversed(), to, from)
+  claim length_of(graph, route.reversed()) == length_of(graph, route)
+
+  if route.last() is some(last) {
+    rest = route[..route.size - 1]
+    previous = before(graph, last, to)
+    route_reverses(graph, usable, rest, from, previous)
+    one_edge_leads(graph, usable, last, to, previous)
+    routes_join(graph, usable, [last], rest.reversed(), to, previous, from)
+    prove route.reversed() == [last] + rest.reversed()
+  }
+}
+
+pub proof fn route_survives(
+  graph: Graph,
+  usable: [Int],
+  more: [Int],
+  route: [Int],
+  from: Int,
+  to: Int,
+) {
+  require leads(graph, usable, route, from, to), every index in usable { more.has(index) }
+  decreases route.size
+  claim leads(graph, more, route, from, to)
+
+  if route.last() is some(last) {
+    route_survives(graph, usable, more, route[..route.size - 1], from, before(graph, last, to))
+  }
+}
+
+pub proof fn reach_is_mutual(graph: Graph, usable: [Int], from: Int, to: Int, limit: Int) {
+  require reaches(graph, usable, from, to, limit)
+  claim reaches(graph, usable, to, from, limit)
+
+  prove every walk: Walk {
+    if leads(graph, usable, walk.edges, from, to) and length_of(graph, walk.edges) <= limit {
+      reaches(graph, usable, to, from, limit)
+    }
+  } by {
+    route_reverses(graph, usable, walk.edges, from, to)
+    route_reaches(graph, usable, walk.edges.reversed(), to, from, limit)
+  }
+}
+
+pub proof fn reach_adds_up(
+  graph: Graph,
+  usable: [Int],
+  a: Int,
+  b: Int,
+  c: Int,
+  first: Int,
+  second: Int,
+) {
+  require reaches(graph, usable, a, b, first), reaches(graph, usable, b, c, second)
+  claim reaches(graph, usable, a, c, first + second)
+
+  prove every there: Walk {
+    if leads(graph, usable, there.edges, a, b) and length_of(graph, there.edges) <= first {
+      reaches(graph, usable, a, c, first + second)
+    }
+  } by {
+    prove every onward: Walk {
+      if leads(graph, usable, onward.edges, b, c) and length_of(graph, onward.edges) <= second {
+        reaches(graph, usable, a, c, first + second)
+      }
+    } by {
+      routes_join(graph, usable, there.edges, onward.edges, a, b, c)
+      route_reaches(graph, usable, there.edges + onward.edges, a, c, first + second)
+    }
+  }
+}
+
+pub proof fn reach_survives(
+  graph: Graph,
+  usable: [Int],
+  more: [Int],
+  from: Int,
+  to: Int,
+  limit: Int,
+) {
+  require reaches(graph, usable, from, to, limit), every index in usable { more.has(index) }
+  claim reaches(graph, more, from, to, limit)
+
+  prove every walk: Walk {
+    if leads(graph, usable, walk.edges, from, to) and length_of(graph, walk.edges) <= limit {
+      reaches(graph, more, from, to, limit)
+    }
+  } by {
+    route_survives(graph, usable, more, walk.edges, from, to)
+  }
+}
