@@ -6,10 +6,18 @@
 
 import ./graphs { Graph }
 import ./networks { Network }
-import ./searches { Meeting, Search }
+import ./routes { connects, leads, length_of, reaches }
+import ./searches { Meeting, Search, is_best }
 
 // The edges of a trip in the order that they're traveled, and their total length.
 pub data Route { edges: List<Size>, length: i128 }
+
+// Whether a route leads between two nodes, its length is true, and no other is shorter.
+pub spec fn Route.is_shortest(self, graph: Graph, usable: [Int], from: Int, to: Int) -> Bool {
+  leads(graph, usable, @edges, from, to)
+    and @length == length_of(graph, @edges)
+    and not reaches(graph, usable, from, to, @length - 1)
+}
 
 pub type Router {
   pub readonly network: Network,
@@ -20,8 +28,13 @@ pub type Router {
   // The forward search's work, less that of all the backward searches since it was started.
   lead: Int,
 }
+  claim @forward.node_count() == @network.graph.node_count
+  claim @backward.node_count() == @network.graph.node_count
+  claim if @is_current { @forward.is_sound(@network) }
 
 pub fn Router.new(graph: Graph) -> Router {
+  claim result.network.graph == graph and result.network.edges.is_empty()
+
   Router {
     network: Network.new(graph),
     forward: Search.new(graph.node_count),
@@ -32,22 +45,41 @@ pub fn Router.new(graph: Graph) -> Router {
 }
 
 pub fn Router.add(edit self, edge: Size) {
+  claim @network.graph == old @network.graph and @network.edges == old @network.edges + [edge]
+
   @is_current = false
   @network.add(edge)
 }
 
 // Whether some route between two nodes is no longer than the limit.
 pub fn Router.is_within(edit self, from: Size, to: Size, limit: i128) -> Bool {
+  claim result == reaches(@network.graph, @network.edges, from, to, limit)
+
   @meet(from, to, limit) is some(meeting) and meeting.length <= limit
 }
 
 // A shortest route between two nodes, or none if they aren't connected.
 pub fn Router.shortest_route(edit self, from: Size, to: Size) -> Route? {
+  claim (result is not none) == connects(@network.graph, @network.edges, from, to)
+  claim if result is some(route) { route.is_shortest(@network.graph, @network.edges, from, to) }
+
   meeting = try @meet(from, to, none)
-  var edges = @forward.way_back(@network, meeting.node)
-  edges.reverse()
-  edges.append(@backward.way_back(@network, meeting.node))
-  Route { edges, length: meeting.length }
+  back = @forward.way_back(@network, meeting.node)
+  onward = @backward.way_back(@network, meeting.node)
+  proof routes.route_reverses(@network.graph, @network.edges, back, meeting.node, from)
+  proof routes.routes_join(
+    @network.graph,
+    @network.edges,
+    back.reversed(),
+    onward,
+    from,
+    meeting.node,
+    to,
+  )
+  spec walk = routes.Walk { edges: back.reversed() + onward }
+  prove leads(@network.graph, @network.edges, walk.edges, from, to)
+  prove length_of(@network.graph, walk.edges) == meeting.length
+  Route { edges: back.reversed() + onward, length: meeting.length }
 }
 
 // Spreads the search from a node by up to `effort` more work, for `known_length` to read.
@@ -55,6 +87,8 @@ pub fn Router.explore(edit self, from: Size, effort: Int) {
   @search_from(from)
   var spent = 0, ignored: Meeting? = none
   while @forward.radius() is not none {
+    invariant @is_searching_from(from) and @forward.is_sound(@network)
+
     spent += @forward.next_cost(@network)
     if spent > effort { break }
     @forward.step(@network, @backward, edit ignored)
@@ -64,14 +98,19 @@ pub fn Router.explore(edit self, from: Size, effort: Int) {
 // The length of some route between two nodes, if one is known without searching any further. It may
 // not be the shortest.
 pub fn Router.known_length(self, from: Size, to: Size) -> i128? {
+  claim if result is some(length) { reaches(@network.graph, @network.edges, from, to, length) }
+
   if @is_searching_from(from) { @forward.distance(to) } else { none }
 }
 
 fn Router.is_searching_from(self, from: Size) -> Bool { @is_current and @forward.origin == from }
 
 fn Router.search_from(edit self, from: Size) {
+  claim @is_searching_from(from)
+
   if @is_searching_from(from) { return }
   @forward.start(from)
+  proof searches.fresh_is_sound(@forward, @network)
   @is_current = true
   @lead = 0
 }
@@ -79,10 +118,30 @@ fn Router.search_from(edit self, from: Size) {
 // Searches until no route that's still unknown could be both within the limit and better than the
 // best meeting.
 fn Router.meet(edit self, from: Size, to: Size, limit: i128?) -> Meeting? {
+  claim @is_searching_from(from) and @backward.origin == to and @backward.is_sound(@network)
+  claim is_best(result, @forward, @backward)
+  claim if result is some(meeting) {
+    reaches(@network.graph, @network.edges, from, to, meeting.length)
+  }
+
+  claim every walk: routes.Walk {
+    if leads(@network.graph, @network.edges, walk.edges, from, to) {
+      (result is some(meeting) and meeting.length <= length_of(@network.graph, walk.edges))
+        or (limit is some(longest) and longest < length_of(@network.graph, walk.edges))
+    }
+  } by {
+    searches.unknown_route_is_long(@forward, @backward, @network, result, walk.edges)
+  }
+
   @search_from(from)
   @backward.start(to)
+  proof searches.fresh_is_sound(@backward, @network)
   var best = @forward.distance(to).map(length => Meeting { node: to, length })
   while @forward.radius() is some(ahead) and @backward.radius() is some(behind) {
+    invariant @is_searching_from(from) and @forward.is_sound(@network)
+    invariant @backward.origin == to and @backward.is_sound(@network)
+    invariant is_best(best, @forward, @backward)
+
     if best is some(meeting) and meeting.length <= ahead + behind { break }
     if limit is some(longest) and longest < ahead + behind { break }
     forward_cost = @forward.next_cost(@network)
@@ -94,6 +153,10 @@ fn Router.meet(edit self, from: Size, to: Size, limit: i128?) -> Meeting? {
       @lead -= backward_cost
       @backward.step(@network, @forward, edit best)
     }
+  }
+
+  proof if best is some(meeting) {
+    searches.meeting_is_real(@forward, @backward, @network, meeting)
   }
 
   best

@@ -50,6 +50,10 @@ pub spec fn reaches(graph: Graph, usable: [Int], from: Int, to: Int, limit: Int)
   }
 }
 
+pub spec fn connects(graph: Graph, usable: [Int], from: Int, to: Int) -> Bool {
+  any walk: Walk { leads(graph, usable, walk.edges, from, to) }
+}
+
 pub proof fn route_reaches(
   graph: Graph,
   usable: [Int],

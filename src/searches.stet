@@ -1,6 +1,9 @@
 // Dijkstra's algorithm, one node at a time, so that two searches can take turns.
 
-import ./networks { Network }
+import ./networks { Link, Network }
+import ./routes { before, edge_length, joins, leads, length_of, reaches }
+
+part proofs/searches
 
 // The best way to a node so far: its length, and its last edge. The origin's `via` means nothing.
 type Label { round: Size, via: Size, distance: i128 }
@@ -15,6 +18,11 @@ pub type Search {
   labels: List<Label>,
   queue: Heap<Entry>,
 }
+  claim every label in @labels { label.round <= @round and label.distance >= 0 }
+  claim every entry in @queue.items() {
+    entry.node < @labels.size and @labels[entry.node].round == @round
+  }
+  claim is_heap(@queue.items(), is_nearer)
 
 // A node that two searches have both reached, and the length of the way through it.
 pub data Meeting { node: Size, length: i128 }
@@ -23,11 +31,15 @@ fn is_nearer(a: Entry, b: Entry) -> Bool { a.distance < b.distance }
 
 // A search that hasn't been started, and has reached nothing.
 pub fn Search.new(node_count: Size) -> Search {
+  claim result.node_count() == node_count
+
   labels = List.filled(node_count, Label { round: 0, via: 0, distance: 0 })
   Search { origin: 0, round: 1, labels, queue: Heap() }
 }
 
 pub fn Search.start(edit self, origin: Size) {
+  claim @origin == origin and @node_count() == (old self).node_count() and @is_fresh()
+
   @origin = origin
   @round += 1
   @labels[origin] = Label { round: @round, via: 0, distance: 0 }
@@ -52,13 +64,22 @@ pub fn Search.next_cost(self, network: Network) -> Size {
 
 // Expands the nearest node in the queue, and keeps `best` as the best meeting with `other`.
 pub fn Search.step(edit self, network: Network, other: Search, edit best: Meeting?) {
+  proved require @is_sound(network)
+  claim @is_sound(network) and @origin == old @origin
+  claim if is_best(old best, old self, other) { is_best(best, self, other) }
+
   entry = @queue.pop(is_nearer) else return
   if entry.distance != @labels[entry.node].distance { return }
-  for link in network.links[entry.node] {
+  for done, link in network.links[entry.node] {
+    invariant @origin == old @origin and @has_real_ways(network)
+    invariant @is_reached(entry.node) and @so_far(entry.node) == entry.distance
+    invariant every node in 0..@node_count() { node == entry.node or @is_tended(network, node) }
+    invariant every i in 0..done { @is_relaxed(entry.node, network.links[entry.node][i]) }
+    invariant if is_best(old best, old self, other) { is_best(best, self, other) }
+
     distance = entry.distance + link.length
     if @distance(link.to) is some(known) and known <= distance { continue }
-    @labels[link.to] = Label { round: @round, via: link.edge, distance }
-    @queue.push(Entry { distance, node: link.to }, is_nearer)
+    @improve(network, entry.node, link)
     if other.distance(link.to) is some(rest) {
       if best is some(meeting) and meeting.length <= distance + rest { continue }
       best = Meeting { node: link.to, length: distance + rest }
@@ -66,10 +87,49 @@ pub fn Search.step(edit self, network: Network, other: Search, edit best: Meetin
   }
 }
 
+// Records that a link from a node that has been reached is a better way to where it leads.
+fn Search.improve(edit self, network: Network, from: Size, link: Link) {
+  proved require @has_real_ways(network) and @is_reached(from) and network.links[from].has(link)
+  proved require not @is_relaxed(from, link)
+  claim @has_real_ways(network) and @origin == old @origin and link.to != from
+  claim @is_reached(link.to) and @so_far(link.to) == (old self).so_far(from) + link.length
+  claim every node in 0..@node_count() {
+    node == link.to
+      or (@is_reached(node) == (old self).is_reached(node)
+        and @so_far(node) == (old self).so_far(node))
+  }
+
+  claim every node in 0..@node_count() {
+    if (old self).is_tended(network, node) { @is_tended(network, node) }
+  }
+
+  spec was = self
+  distance = @labels[from].distance + link.length
+  proof routes.one_edge_leads(network.graph, network.edges, link.edge, from, link.to)
+  proof routes.reach_adds_up(
+    network.graph,
+    network.edges,
+    @origin,
+    from,
+    link.to,
+    @so_far(from),
+    link.length,
+  )
+  @labels[link.to] = Label { round: @round, via: link.edge, distance }
+  @queue.push(Entry { distance, node: link.to }, is_nearer)
+}
+
 // The edges that lead from a node that has been reached back to the origin.
 pub fn Search.way_back(self, network: Network, node: Size) -> List<Size> {
+  proved require @is_sound(network) and @is_reached(node)
+  claim leads(network.graph, network.edges, result, node, @origin)
+  claim length_of(network.graph, result) <= @so_far(node)
+
   var edges = List<Size>(), at = node
   while at != @origin {
+    invariant @is_reached(at) and leads(network.graph, network.edges, edges, node, at)
+    invariant length_of(network.graph, edges) + @so_far(at) <= @so_far(node)
+
     via = @labels[at].via
     edges.push(via)
     at = network.graph.edges[via].other_end(at)

@@ -1,0 +1,209 @@
+// What a search knows between its steps.
+
+part of searches
+
+pub spec fn Search.node_count(self) -> Int { @labels.size }
+
+pub spec fn Search.is_reached(self, node: Int) -> Bool {
+  0 <= node < @labels.size and @labels[node].round == @round
+}
+
+// The distance to a node, which only means something if it has been reached.
+pub spec fn Search.so_far(self, node: Int) -> Int {
+  if 0 <= node < @labels.size { @labels[node].distance } else { 0 }
+}
+
+spec fn Search.is_queued(self, node: Int) -> Bool {
+  any entry in @queue.items() { entry.node == node and entry.distance == @so_far(node) }
+}
+
+// The search has reached its origin and nothing else.
+pub spec fn Search.is_fresh(self) -> Bool {
+  @is_reached(@origin)
+    and @so_far(@origin) == 0
+    and @is_queued(@origin)
+    and every node in 0..@labels.size { @is_reached(node) == (node == @origin) }
+}
+
+// A node's last edge is in the network, and comes from a node that's nearer by at least its length.
+spec fn Search.has_way_in(self, network: Network, node: Int) -> Bool {
+  require 0 <= node < @labels.size
+
+  via = @labels[node].via
+  previous = before(network.graph, via, node)
+  network.edges.has(via)
+    and joins(network.graph, via, previous, node)
+    and @is_reached(previous)
+    and @so_far(previous) + edge_length(network.graph, via) <= @so_far(node)
+}
+
+// No distance is too short.
+spec fn Search.has_real_ways(self, network: Network) -> Bool {
+  @labels.size == network.graph.node_count
+    and @is_reached(@origin)
+    and @so_far(@origin) == 0
+    and (every node in 0..@labels.size {
+      if @is_reached(node) {
+        reaches(network.graph, network.edges, @origin, node, @so_far(node))
+      }
+    })
+    and every node in 0..@labels.size {
+      if @is_reached(node) and node != @origin { @has_way_in(network, node) }
+    }
+}
+
+// Following this link wouldn't improve the distance of the node that it leads to.
+spec fn Search.is_relaxed(self, from: Int, link: Link) -> Bool {
+  @is_reached(link.to) and @so_far(link.to) <= @so_far(from) + link.length
+}
+
+// If the node has been reached, then it's waiting to be expanded, or expanding it would do nothing.
+spec fn Search.is_tended(self, network: Network, node: Int) -> Bool {
+  require 0 <= node < network.links.size
+
+  not @is_reached(node)
+    or @is_queued(node)
+    or every link in network.links[node] { @is_relaxed(node, link) }
+}
+
+pub spec fn Search.is_sound(self, network: Network) -> Bool {
+  @has_real_ways(network) and every node in 0..@labels.size { @is_tended(network, node) }
+}
+
+// Whether this is the best of the nodes that both searches have reached, or none if there are none.
+pub spec fn is_best(best: Meeting?, a: Search, b: Search) -> Bool {
+  (if best is some(meeting) {
+    a.is_reached(meeting.node)
+      and b.is_reached(meeting.node)
+      and a.so_far(meeting.node) + b.so_far(meeting.node) == meeting.length
+  })
+    and a.node_count() == b.node_count()
+    and every node in 0..a.node_count() {
+      if a.is_reached(node) and b.is_reached(node) {
+        best is some(meeting) and meeting.length <= a.so_far(node) + b.so_far(node)
+      }
+    }
+}
+
+pub proof fn fresh_is_sound(search: Search, network: Network) {
+  require search.is_fresh(), search.node_count() == network.graph.node_count
+  claim search.is_sound(network)
+
+  routes.route_reaches(network.graph, network.edges, [], search.origin, search.origin, 0)
+}
+
+spec fn Search.has_expanded_within(self, radius: Int) -> Bool {
+  every entry in @queue.items() { radius <= entry.distance }
+}
+
+// A node's distance, or the radius if that's less.
+spec fn Search.capped(self, node: Int, radius: Int) -> Int {
+  if @is_reached(node) { min(@so_far(node), radius) } else { radius }
+}
+
+proof fn edge_is_relaxed(
+  search: Search,
+  network: Network,
+  radius: Int,
+  index: Int,
+  from: Int,
+  to: Int,
+) {
+  require search.is_sound(network), search.has_expanded_within(radius)
+  require network.edges.has(index), joins(network.graph, index, from, to)
+  claim if search.capped(from, radius) < radius {
+    search.is_reached(to)
+      and search.so_far(to) <= search.so_far(from) + edge_length(network.graph, index)
+  }
+
+  prove networks.has_link(network.links[from], index)
+  prove search.is_tended(network, from)
+}
+
+// The least length of a route from `a`'s origin to a node. Within `a`'s radius, it's the distance
+// that `a` found. Beyond that, it rises as the node gets nearer to `b`'s origin.
+spec fn least_length(a: Search, b: Search, ahead: Int, behind: Int, node: Int) -> Int {
+  if a.capped(node, ahead) < ahead {
+    a.so_far(node)
+  } else {
+    ahead + behind - b.capped(node, behind)
+  }
+}
+
+proof fn route_is_long(
+  a: Search,
+  b: Search,
+  network: Network,
+  ahead: Int,
+  behind: Int,
+  route: [Int],
+  to: Int,
+) {
+  require a.is_sound(network), a.has_expanded_within(ahead)
+  require b.is_sound(network), b.has_expanded_within(behind)
+  require every node in 0..a.node_count() {
+    if a.is_reached(node) and b.is_reached(node) {
+      ahead + behind <= a.so_far(node) + b.so_far(node)
+    }
+  }
+
+  require leads(network.graph, network.edges, route, a.origin, to)
+  decreases route.size
+  claim least_length(a, b, ahead, behind, to) <= length_of(network.graph, route)
+
+  if route.last() is some(last) {
+    previous = before(network.graph, last, to)
+    rest = route[..route.size - 1]
+    route_is_long(a, b, network, ahead, behind, rest, previous)
+    edge_is_relaxed(a, network, ahead, last, previous, to)
+    edge_is_relaxed(b, network, behind, last, to, previous)
+    prove length_of(network.graph, route)
+      == length_of(network.graph, rest) + edge_length(network.graph, last)
+    prove least_length(a, b, ahead, behind, to)
+      <= least_length(a, b, ahead, behind, previous) + edge_length(network.graph, last)
+  }
+}
+
+// Why two searches can stop: a route that beats their best meeting is at least as long as their two
+// radii together, and there's none if either search has run out.
+pub proof fn unknown_route_is_long(
+  a: Search,
+  b: Search,
+  network: Network,
+  best: Meeting?,
+  route: [Int],
+) {
+  require a.is_sound(network), b.is_sound(network), is_best(best, a, b)
+  require leads(network.graph, network.edges, route, a.origin, b.origin)
+  claim (best is some(meeting) and meeting.length <= length_of(network.graph, route))
+    or (a.radius() is some(ahead)
+      and b.radius() is some(behind)
+      and ahead + behind <= length_of(network.graph, route))
+
+  length = length_of(network.graph, route)
+  heap_root_is_minimum(a.queue.items(), is_nearer)
+  heap_root_is_minimum(b.queue.items(), is_nearer)
+
+  // Suppose not. Then the searches cover radii that add up to `length + 1`.
+  if best is some(meeting) and meeting.length <= length { return }
+  if a.radius() is some(ahead) {
+    if b.radius() is some(behind) and ahead + behind <= length { return }
+    route_is_long(a, b, network, ahead, length + 1 - ahead, route, b.origin)
+  } else if b.radius() is some(behind) {
+    route_is_long(a, b, network, length + 1 - behind, behind, route, b.origin)
+  } else {
+    route_is_long(a, b, network, length + 1, 0, route, b.origin)
+  }
+}
+
+pub proof fn meeting_is_real(a: Search, b: Search, network: Network, meeting: Meeting) {
+  require a.is_sound(network), b.is_sound(network), is_best(meeting, a, b)
+  claim reaches(network.graph, network.edges, a.origin, b.origin, meeting.length)
+
+  there = a.so_far(meeting.node)
+  onward = b.so_far(meeting.node)
+  routes.reach_is_mutual(network.graph, network.edges, b.origin, meeting.node, onward)
+  routes.reach_adds_up(
+    network.graph, network.edges, a.origin, meeting.node, b.origin, there, onward,
+  )
+}
