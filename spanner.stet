@@ -7,6 +7,7 @@ import ./src/audits
 import ./src/detours
 import ./src/graphs
 import ./src/greedy
+import ./src/promises { is_spanner, stays_connected }
 import ./src/routers
 import ./src/stretches
 
@@ -35,7 +36,25 @@ pub fn thin(graph: Graph, stretch: Stretch) -> Spanner {
 
 // Returns the indexes of the edges to keep, in the order that they were accepted: the required ones
 // as they were given, and then the others from shortest to longest, with ties as they were given.
-pub fn select(graph: Graph, stretch: Stretch) -> List<Size> { greedy.select(graph, stretch) }
+pub fn select(graph: Graph, stretch: Stretch) -> List<Size> {
+  // No trip grows by more than the stretch, and connected nodes stay connected.
+  claim is_spanner(graph, result, stretch.numerator, stretch.denominator)
+  claim stays_connected(graph, result)
+
+  // Required edges always remain.
+  claim every index, edge in graph.edges {
+    if edge.is_required { result.has(index) }
+  }
+
+  // An optional edge is kept only if those accepted before it offered no acceptable detour.
+  claim greedy.is_in_order(graph, result)
+  claim greedy.has_no_needless_edge(graph, result, stretch)
+
+  kept = greedy.select(graph, stretch)
+  proof promises.covered_edges_make_a_spanner(graph, kept, stretch.numerator, stretch.denominator)
+  proof promises.bridged_edges_stay_connected(graph, kept)
+  kept
+}
 
 // Finds the worst stretch between any two nodes if only these edges are kept. The indexes may be in
 // any order, and may repeat.

@@ -48,4 +48,8 @@ pub fn Graph.new(node_count: Size, take edges: List<Edge>) -> Graph fails GraphE
   Graph { node_count, edges }
 }
 
-pub fn Graph.edge_indexes(self) -> List<Size> { List.filled_by(@edges.size, index => index) }
+pub fn Graph.edge_indexes(self) -> List<Size> {
+  claim result.size == @edges.size and every i, index in result { index == i }
+
+  List.filled_by(@edges.size, index => index)
+}

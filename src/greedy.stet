@@ -1,25 +1,89 @@
 // Chooses the edges of a spanner.
 
 import ./graphs { Edge, Graph }
+import ./promises { covers }
 import ./routers { Router }
+import ./routes { reaches }
 import ./stretches { Stretch }
+
+part proofs/greedy
 
 // How much searching it's worth to settle one edge early. This only affects speed.
 const effort_per_edge = 16
 
+// Whether the kept edges offer an acceptable way between this edge's ends.
+pub spec fn has_acceptable_way(graph: Graph, kept: [Int], stretch: Stretch, index: Int) -> Bool {
+  covers(graph, kept, index, stretch.numerator, stretch.denominator)
+}
+
+// Whether required edges come first and the rest go from shortest to longest, with none twice, and
+// with ties in the graph's order.
+pub spec fn is_in_order(graph: Graph, indexes: [Int]) -> Bool {
+  (every index in indexes { 0 <= index < graph.edges.size }) and every j in 0..indexes.size {
+    every i in 0..j { comes_first(graph, indexes[i], indexes[j]) }
+  }
+}
+
+spec fn comes_first(graph: Graph, a: Int, b: Int) -> Bool {
+  first = graph.edges.get(a) else return false
+  second = graph.edges.get(b) else return false
+  if first.is_required != second.is_required { return first.is_required }
+  if first.is_required or first.length == second.length {
+    a < b
+  } else {
+    first.length < second.length
+  }
+}
+
+// Whether each optional edge lacked an acceptable detour over the edges before it.
+pub spec fn has_no_needless_edge(graph: Graph, kept: [Int], stretch: Stretch) -> Bool {
+  every turn, index in kept {
+    graph.edges.get(index) is some(edge)
+      and (edge.is_required or not has_acceptable_way(graph, kept[..turn], stretch, index))
+  }
+}
+
 // Returns the indexes of the edges to keep, in the order that they were accepted.
 pub fn select(graph: Graph, stretch: Stretch) -> List<Size> {
+  claim is_in_order(graph, result) and has_no_needless_edge(graph, result, stretch)
+  claim every index, edge in graph.edges {
+    if edge.is_required { result.has(index) }
+  }
+
+  claim every index in 0..graph.edges.size { has_acceptable_way(graph, result, stretch, index) }
+
   edges_at = edges_by_node(graph)
   var router = Router.new(graph), has_detour = List.filled(graph.edges.size, false)
-  for index in ranked_edges(graph) {
+  order = ranked_edges(graph)
+  for turn, index in order {
+    invariant router.network.graph == graph
+      and are_marks_right(graph, router.network.edges, stretch, has_detour)
+    invariant is_in_order(graph, router.network.edges)
+    invariant every kept in router.network.edges {
+      every i in turn..order.size { comes_first(graph, kept, order[i]) }
+    }
+
+    invariant has_no_needless_edge(graph, router.network.edges, stretch)
+    invariant every i in 0..turn {
+      has_acceptable_way(graph, router.network.edges, stretch, order[i])
+    }
+
+    invariant every i in 0..turn {
+      if graph.edges[order[i]].is_required { router.network.edges.has(order[i]) }
+    }
+
     if has_detour[index] { continue }
     edge = graph.edges[index]
+
+    spec accepted = router.network.edges
 
     // Looking ahead costs time for each edge at `near`, so that shouldn't be a hub.
     near = if edges_at[edge.from].size <= edges_at[edge.to].size { edge.from } else { edge.to }
     limit = stretch.limit(edge.length)
+    proof either_end_will_do(graph, accepted, stretch, index, near)
     if edge.is_required or not router.is_within(near, edge.other_end(near), limit) {
       router.add(index)
+      proof accepting_spoils_nothing(graph, accepted, stretch, index)
     } else {
       look_ahead(edit router, stretch, near, edges_at[near], edit has_detour)
     }
@@ -38,19 +102,37 @@ fn look_ahead(
   indexes: [Size],
   edit has_detour: List<Bool>,
 ) {
+  spec graph = (old router).network.graph
+  spec accepted = (old router).network.edges
+
+  proved require every index in indexes { is_optional_at(graph, node, index) }
+  proved require are_marks_right(graph, accepted, stretch, has_detour)
+  claim are_marks_right(graph, accepted, stretch, has_detour)
+
   router.explore(node, effort_per_edge * indexes.size)
   for index in indexes {
+    invariant are_marks_right(graph, accepted, stretch, has_detour)
+
     if has_detour[index] { continue }
     edge = router.network.graph.edges[index]
     length = router.known_length(node, edge.other_end(node)) else continue
+    proof either_end_will_do(graph, accepted, stretch, index, node)
     has_detour[index] = length <= stretch.limit(edge.length)
   }
 }
 
 // The optional edges at each node.
 fn edges_by_node(graph: Graph) -> List<List<Size>> {
+  claim every node, indexes in result {
+    every index in indexes { is_optional_at(graph, node, index) }
+  }
+
   var edges_at = List.filled(graph.node_count, List<Size>())
   for index, edge in graph.edges {
+    invariant every node, indexes in edges_at {
+      every other in indexes { is_optional_at(graph, node, other) }
+    }
+
     if edge.is_required { continue }
     edges_at[edge.from].push(index)
     edges_at[edge.to].push(index)
@@ -65,6 +147,9 @@ fn rank(edge: Edge) -> Int {
 }
 
 fn ranked_edges(graph: Graph) -> List<Size> {
+  claim is_in_order(graph, result)
+  claim every index in 0..graph.edges.size { result.has(index) }
+
   var order = graph.edge_indexes()
   order.sort_by_int(index => rank(graph.edges[index]))
   order

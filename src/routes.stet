@@ -191,3 +191,37 @@ pub proof fn reach_survives(
     route_survives(graph, usable, more, walk.edges, from, to)
   }
 }
+
+pub proof fn connection_is_mutual(graph: Graph, usable: [Int], from: Int, to: Int) {
+  require connects(graph, usable, from, to)
+  claim connects(graph, usable, to, from)
+
+  prove every walk: Walk {
+    if leads(graph, usable, walk.edges, from, to) { connects(graph, usable, to, from) }
+  } by {
+    reach_is_mutual(graph, usable, from, to, length_of(graph, walk.edges))
+  }
+}
+
+pub proof fn connections_join(graph: Graph, usable: [Int], a: Int, b: Int, c: Int) {
+  require connects(graph, usable, a, b), connects(graph, usable, b, c)
+  claim connects(graph, usable, a, c)
+
+  prove every there: Walk {
+    every onward: Walk {
+      if leads(graph, usable, there.edges, a, b) and leads(graph, usable, onward.edges, b, c) {
+        connects(graph, usable, a, c)
+      }
+    }
+  } by {
+    reach_adds_up(
+      graph,
+      usable,
+      a,
+      b,
+      c,
+      length_of(graph, there.edges),
+      length_of(graph, onward.edges),
+    )
+  }
+}

@@ -24,20 +24,38 @@ pub fn Stretch.new(numerator: Int, denominator: Int = 1) -> Stretch fails BadStr
   Stretch { numerator, denominator }
 }
 
-// The longest that a trip of this length may become. Lengths are whole numbers, so rounding down
-// loses nothing.
-pub spec fn Stretch.longest(self, length: Int) -> Int {
-  opaque
-
-  claim result * @denominator <= length * @numerator < (result + 1) * @denominator
-
-  (length * @numerator).floor_div(@denominator)
-}
-
 // The longest acceptable detour for an edge of this length.
 pub fn Stretch.limit(self, length: Int) -> i128 {
   require length >= 0
-  claim result == @longest(length)
+  claim result == scaled(length, @numerator, @denominator)
 
   i128(length) * @numerator / @denominator
+}
+
+// A length times a factor. Lengths are whole numbers, so rounding down loses nothing: `d <= result`
+// exactly when `d * denominator <= length * numerator`.
+pub spec fn scaled(length: Int, numerator: Int, denominator: Int) -> Int {
+  opaque
+
+  require denominator >= 1
+  claim result * denominator <= length * numerator < (result + 1) * denominator
+
+  (length * numerator).floor_div(denominator)
+}
+
+pub proof fn scaled_parts_fit(a: Int, b: Int, numerator: Int, denominator: Int) {
+  require denominator >= 1
+  claim scaled(a, numerator, denominator) + scaled(b, numerator, denominator)
+    <= scaled(a + b, numerator, denominator)
+}
+
+// The factors are `a / b` and `c / d`.
+pub proof fn larger_factor_allows_more(length: Int, a: Int, b: Int, c: Int, d: Int) {
+  require length >= 0, b >= 1, d >= 1, a * d <= c * b
+  claim scaled(length, a, b) <= scaled(length, c, d)
+
+  smaller = scaled(length, a, b)
+  prove smaller * b * d <= length * a * d
+  prove length * a * d <= length * c * b
+  prove smaller * d <= length * c
 }
