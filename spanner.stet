@@ -27,28 +27,41 @@ pub type NoSuchEdge = audits.NoSuchEdge
 // gives, and `omissions` is in the graph's order.
 pub data Spanner { kept: List<Size>, omissions: List<Omission> }
 
+// What's promised of the edges that are kept.
+pub spec fn is_greedy_spanner(graph: Graph, kept: [Int], stretch: Stretch) -> Bool {
+  // No trip grows by more than the stretch, and connected nodes stay connected.
+  is_spanner(graph, kept, stretch.numerator, stretch.denominator)
+    and stays_connected(graph, kept)
+    // Required edges always remain.
+    and (every index, edge in graph.edges {
+      if edge.is_required { kept.has(index) }
+    })
+    // An optional edge is kept only if those accepted before it offered no acceptable detour.
+    and greedy.is_in_order(graph, kept)
+    and greedy.has_no_needless_edge(graph, kept, stretch)
+}
+
 // Thins a graph, and finds the shortest detour for each edge that's left out. On a large graph the
 // detours can take most of the time and memory, so call `select` if you don't need them.
 pub fn thin(graph: Graph, stretch: Stretch) -> Spanner {
+  claim is_greedy_spanner(graph, result.kept, stretch)
+
+  // Each edge that's left out has its shortest detour reported, and that's within the stretch.
+  claim detours.explains(graph, result.kept, result.omissions)
+  claim every omission in result.omissions {
+    omission.detour.length * stretch.denominator
+      <= graph.edges[omission.edge].length * stretch.numerator
+  }
+
   kept = select(graph, stretch)
+  proof promises.spanner_covers_its_edges(graph, kept, stretch.numerator, stretch.denominator)
   Spanner { kept, omissions: detours.omissions(graph, kept) }
 }
 
 // Returns the indexes of the edges to keep, in the order that they were accepted: the required ones
 // as they were given, and then the others from shortest to longest, with ties as they were given.
 pub fn select(graph: Graph, stretch: Stretch) -> List<Size> {
-  // No trip grows by more than the stretch, and connected nodes stay connected.
-  claim is_spanner(graph, result, stretch.numerator, stretch.denominator)
-  claim stays_connected(graph, result)
-
-  // Required edges always remain.
-  claim every index, edge in graph.edges {
-    if edge.is_required { result.has(index) }
-  }
-
-  // An optional edge is kept only if those accepted before it offered no acceptable detour.
-  claim greedy.is_in_order(graph, result)
-  claim greedy.has_no_needless_edge(graph, result, stretch)
+  claim is_greedy_spanner(graph, result, stretch)
 
   kept = greedy.select(graph, stretch)
   proof promises.covered_edges_make_a_spanner(graph, kept, stretch.numerator, stretch.denominator)

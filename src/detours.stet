@@ -1,10 +1,26 @@
 // Finds the way round each edge that a subgraph leaves out.
 
 import ./graphs { Graph }
+import ./promises { bridges }
 import ./routers { Route, Router }
 
 // An edge that was left out, and a shortest route from its `from` to its `to` over the kept edges.
 pub data Omission { edge: Size, detour: Route }
+
+// Whether this is a shortest route between an edge's ends, over the kept edges.
+pub spec fn is_detour(graph: Graph, kept: [Int], index: Int, route: Route) -> Bool {
+  graph.edges.get(index) is some(edge) and route.is_shortest(graph, kept, edge.from, edge.to)
+}
+
+// Whether each edge that isn't kept is listed, with its shortest detour, and no other is.
+pub spec fn explains(graph: Graph, kept: [Int], omissions: [Omission]) -> Bool {
+  (every omission in omissions {
+    not kept.has(omission.edge) and is_detour(graph, kept, omission.edge, omission.detour)
+  })
+    and every index in 0..graph.edges.size {
+      kept.has(index) or any omission in omissions { omission.edge == index }
+    }
+}
 
 // A router over some of a graph's edges, and the edges that it lacks.
 pub data Subgraph { router: Router, omitted: List<Size> }
@@ -12,9 +28,16 @@ pub data Subgraph { router: Router, omitted: List<Size> }
 // Edges that start at the same node are together in `omitted`, so the router can share a search
 // among them.
 pub fn Subgraph.new(graph: Graph, kept: [Int]) -> Subgraph {
+  claim result.router.network.graph == graph and result.router.network.edges == kept
+  claim every index in result.omitted { index < graph.edges.size and not kept.has(index) }
+  claim every index in 0..graph.edges.size { kept.has(index) or result.omitted.has(index) }
+
   var router = Router.new(graph), is_kept = List.filled(graph.edges.size, false)
-  for index in kept {
-    if not is_kept[index] { router.add(index) }
+  for done, index in kept {
+    invariant router.network.graph == graph and router.network.edges == kept[..done]
+    invariant every other in 0..graph.edges.size { is_kept[other] == kept[..done].has(other) }
+
+    router.add(index)
     is_kept[index] = true
   }
 
@@ -25,8 +48,18 @@ pub fn Subgraph.new(graph: Graph, kept: [Int]) -> Subgraph {
 
 // The edges that a spanner leaves out, in the order that they were given.
 pub fn omissions(graph: Graph, kept: [Size]) -> List<Omission> {
+  proved require every index in 0..graph.edges.size { bridges(graph, kept, index) }
+  claim explains(graph, kept, result)
+
   var subgraph = Subgraph.new(graph, kept), found = List<Omission>()
-  for index in subgraph.omitted {
+  for done, index in subgraph.omitted {
+    invariant subgraph.router.network.graph == graph and subgraph.router.network.edges == kept
+    invariant found.size == done and every i, omission in found {
+      omission.edge == subgraph.omitted[i]
+        and is_detour(graph, kept, omission.edge, omission.detour)
+    }
+
+    prove bridges(graph, kept, index)
     edge = graph.edges[index]
     detour = subgraph.router.shortest_route(edge.from, edge.to)
       else panic("a spanner has a detour for every edge")

@@ -146,6 +146,20 @@ pub proof fn covered_edges_make_a_spanner(
   }
 }
 
+pub proof fn spanner_covers_its_edges(graph: Graph, kept: [Int], numerator: Int, denominator: Int) {
+  require denominator >= 1
+  require is_spanner(graph, kept, numerator, denominator)
+  claim every index in 0..graph.edges.size {
+    covers(graph, kept, index, numerator, denominator)
+  } by {
+    edge = graph.edges[index]
+    trip = Walk { edges: [index] }
+    routes.one_edge_leads(graph, all_edges(graph), index, edge.from, edge.to)
+    prove leads(graph, all_edges(graph), trip.edges, edge.from, edge.to)
+    prove length_of(graph, trip.edges) == edge.length
+  }
+}
+
 proof fn trip_is_bridged(graph: Graph, kept: [Int], trip: [Int], from: Int, to: Int) {
   require every index in 0..graph.edges.size { bridges(graph, kept, index) }
   require leads(graph, all_edges(graph), trip, from, to)
