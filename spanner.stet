@@ -71,4 +71,18 @@ pub fn select(graph: Graph, stretch: Stretch) -> List<Size> {
 
 // Finds the worst stretch between any two nodes if only these edges are kept. The indexes may be in
 // any order, and may repeat.
-pub fn audit(graph: Graph, kept: [Int]) -> Audit fails NoSuchEdge { audits.audit(graph, kept) }
+pub fn audit(graph: Graph, kept: [Int]) -> Audit fails NoSuchEdge {
+  claim succeeds == every index in kept { 0 <= index < graph.edges.size }
+  claim if succeeds { result.is_true_of(graph, kept) }
+
+  // A subgraph passes for just those stretches that every trip stays within.
+  claim if succeeds {
+    every stretch: Stretch {
+      result.is_within(stretch) == is_spanner(graph, kept, stretch.numerator, stretch.denominator)
+    }
+  } by {
+    audits.verdict_decides(graph, kept, result, stretch)
+  }
+
+  audits.audit(graph, kept)
+}

@@ -3,10 +3,13 @@
 // A trip is a series of edges, so it can't grow by a larger factor than the worst of them does.
 // That leaves only the omitted edges to look at, and not every pair of nodes.
 
-import ./detours { Subgraph }
+import ./detours { Subgraph, is_detour }
 import ./graphs { Graph }
+import ./promises { bridges, covers, is_spanner, stays_connected }
 import ./routers { Route }
 import ./stretches { Stretch }
+
+part proofs/audits
 
 // The trip between the ends of an omitted edge. It used to take `length`, and now takes the detour.
 pub data Trip { edge: Size, length: Int, detour: Route }
@@ -27,6 +30,28 @@ NoSuchEdge is Shown {
   fn text(self) -> Text { "the graph has no edge {@index}" }
 }
 
+// Whether this is an edge's real length and its shortest detour, and the detour is longer.
+spec fn Trip.has_grown(self, graph: Graph, kept: [Int]) -> Bool {
+  is_detour(graph, kept, @edge, @detour)
+    and @length == graph.edges[@edge].length
+    and @detour.length > @length
+}
+
+// What each verdict promises.
+pub spec fn Audit.is_true_of(self, graph: Graph, kept: [Int]) -> Bool {
+  match self {
+    :unchanged => is_spanner(graph, kept, 1, 1)
+    :stretched(trip) => {
+      trip.has_grown(graph, kept)
+        and trip.length > 0
+        and is_spanner(graph, kept, trip.detour.length, trip.length)
+    }
+    :unbounded(trip) =>
+      trip.has_grown(graph, kept) and trip.length == 0 and stays_connected(graph, kept)
+    :disconnected(index) => index < graph.edges.size and not bridges(graph, kept, index)
+  }
+}
+
 // Whether the subgraph that was audited is a spanner with this stretch.
 pub fn Audit.is_within(self, stretch: Stretch) -> Bool {
   match self {
@@ -37,20 +62,30 @@ pub fn Audit.is_within(self, stretch: Stretch) -> Bool {
 }
 
 pub fn audit(graph: Graph, kept: [Int]) -> Audit fails NoSuchEdge {
+  claim succeeds == every index in kept { 0 <= index < graph.edges.size }
+  claim if succeeds { result.is_true_of(graph, kept) }
+
   for index in kept {
     if not 0 <= index < graph.edges.size { fail NoSuchEdge { index } }
   }
 
   var subgraph = Subgraph.new(graph, kept), worst: Trip? = none
-  for index in subgraph.omitted {
+  for done, index in subgraph.omitted {
+    invariant subgraph.router.network.graph == graph and subgraph.router.network.edges == kept
+    invariant if worst is some(known) { known.has_grown(graph, kept) }
+    invariant every i in 0..done { is_no_worse(graph, kept, subgraph.omitted[i], worst) }
+
     edge = graph.edges[index]
     detour = subgraph.router.shortest_route(edge.from, edge.to) else return :disconnected(index)
+    proof detour_is_measured(graph, kept, index, detour, worst)
     if detour.length <= edge.length { continue }
     trip = Trip { edge: index, length: edge.length, detour }
     if worst is some(known) and not grows_more(trip, known) { continue }
+    proof worse_trip_takes_over(graph, kept, worst, trip)
     worst = trip
   }
 
+  proof worst_edge_is_worst_trip(graph, kept, worst)
   trip = worst else return :unchanged
   if trip.length == 0 { :unbounded(trip) } else { :stretched(trip) }
 }
@@ -58,6 +93,9 @@ pub fn audit(graph: Graph, kept: [Int]) -> Audit fails NoSuchEdge {
 // Compares two trips that have both grown. Multiplying out their fractions could overflow even an
 // i128, so this compares the whole parts, and then what's left over.
 fn grows_more(a: Trip, b: Trip) -> Bool {
+  proved require 0 <= a.length < a.detour.length and 0 <= b.length < b.detour.length
+  claim result == (a.detour.length * b.length > b.detour.length * a.length)
+
   if a.length == 0 or b.length == 0 { return b.length != 0 }
   whole_a = a.detour.length / a.length
   whole_b = b.detour.length / b.length

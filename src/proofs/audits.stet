@@ -1,0 +1,158 @@
+// Why the worst of the omitted edges is the worst of all trips.
+
+part of audits
+
+import ../routes
+
+// Whether an edge's ends are still connected, by a way that has grown no more than `worst` has.
+spec fn is_no_worse(graph: Graph, kept: [Int], index: Int, worst: Trip?) -> Bool {
+  trip = worst else return covers(graph, kept, index, 1, 1)
+  if trip.length <= 0 { return bridges(graph, kept, index) }
+  covers(graph, kept, index, trip.detour.length, trip.length)
+}
+
+// An edge is covered by just those factors that allow its shortest detour.
+proof fn detour_decides(
+  graph: Graph,
+  kept: [Int],
+  index: Int,
+  detour: Route,
+  numerator: Int,
+  denominator: Int,
+) {
+  require denominator >= 1, is_detour(graph, kept, index, detour)
+  claim bridges(graph, kept, index)
+  claim covers(graph, kept, index, numerator, denominator)
+    == (detour.length * denominator <= graph.edges[index].length * numerator)
+
+  edge = graph.edges[index]
+  limit = stretches.scaled(edge.length, numerator, denominator)
+  routes.route_reaches(graph, kept, detour.edges, edge.from, edge.to, detour.length)
+  prove (detour.length <= limit) == (detour.length * denominator <= edge.length * numerator)
+}
+
+proof fn detour_is_measured(graph: Graph, kept: [Int], index: Int, detour: Route, worst: Trip?) {
+  require is_detour(graph, kept, index, detour)
+  require if worst is some(known) { known.has_grown(graph, kept) }
+
+  spec length = graph.edges[index].length
+  claim if detour.length <= length { is_no_worse(graph, kept, index, worst) }
+  claim if worst is some(known) and detour.length * known.length <= known.detour.length * length {
+    is_no_worse(graph, kept, index, worst)
+  }
+
+  detour_decides(graph, kept, index, detour, 1, 1)
+  if worst is some(known) and known.length > 0 {
+    detour_decides(graph, kept, index, detour, known.detour.length, known.length)
+  }
+}
+
+proof fn larger_factor_covers(
+  graph: Graph,
+  kept: [Int],
+  index: Int,
+  a: Int,
+  b: Int,
+  c: Int,
+  d: Int,
+) {
+  require b >= 1, d >= 1, a * d <= c * b, covers(graph, kept, index, a, b)
+  claim covers(graph, kept, index, c, d)
+
+  stretches.larger_factor_allows_more(graph.edges[index].length, a, b, c, d)
+}
+
+proof fn worse_trip_takes_over(graph: Graph, kept: [Int], worst: Trip?, trip: Trip) {
+  require trip.has_grown(graph, kept)
+  require if worst is some(known) {
+    known.has_grown(graph, kept)
+      and trip.detour.length * known.length > known.detour.length * trip.length
+  }
+
+  claim is_no_worse(graph, kept, trip.edge, trip)
+  claim every index in 0..graph.edges.size {
+    if is_no_worse(graph, kept, index, worst) { is_no_worse(graph, kept, index, trip) }
+  } by {
+    if trip.length > 0 {
+      if worst is some(known) {
+        larger_factor_covers(
+          graph, kept, index, known.detour.length, known.length, trip.detour.length, trip.length,
+        )
+      } else {
+        larger_factor_covers(graph, kept, index, 1, 1, trip.detour.length, trip.length)
+      }
+    }
+  }
+
+  detour_is_measured(graph, kept, trip.edge, trip.detour, trip)
+}
+
+proof fn worst_edge_is_worst_trip(graph: Graph, kept: [Int], worst: Trip?) {
+  require if worst is some(trip) { trip.has_grown(graph, kept) }
+  require every index in 0..graph.edges.size {
+    kept.has(index) or is_no_worse(graph, kept, index, worst)
+  }
+
+  claim if worst is none { is_spanner(graph, kept, 1, 1) }
+  claim if worst is some(trip) {
+    if trip.length == 0 {
+      stays_connected(graph, kept)
+    } else {
+      is_spanner(graph, kept, trip.detour.length, trip.length)
+    }
+  }
+
+  prove every index in 0..graph.edges.size {
+    if kept.has(index) { is_no_worse(graph, kept, index, worst) }
+  } by {
+    promises.kept_edge_is_covered(graph, kept, index, 1, 1)
+    if worst is some(trip) and trip.length > 0 {
+      promises.kept_edge_is_covered(graph, kept, index, trip.detour.length, trip.length)
+    }
+  }
+
+  if worst is some(trip) {
+    if trip.length == 0 {
+      promises.bridged_edges_stay_connected(graph, kept)
+    } else {
+      promises.covered_edges_make_a_spanner(graph, kept, trip.detour.length, trip.length)
+    }
+  } else {
+    promises.covered_edges_make_a_spanner(graph, kept, 1, 1)
+  }
+}
+
+proof fn larger_factor_is_met(graph: Graph, kept: [Int], a: Int, b: Int, c: Int, d: Int) {
+  require b >= 1, d >= 1, a * d <= c * b, is_spanner(graph, kept, a, b)
+  claim is_spanner(graph, kept, c, d)
+
+  promises.spanner_covers_its_edges(graph, kept, a, b)
+  prove every index in 0..graph.edges.size { covers(graph, kept, index, c, d) } by {
+    larger_factor_covers(graph, kept, index, a, b, c, d)
+  }
+
+  promises.covered_edges_make_a_spanner(graph, kept, c, d)
+}
+
+pub proof fn verdict_decides(graph: Graph, kept: [Int], verdict: Audit, stretch: Stretch) {
+  require verdict.is_true_of(graph, kept)
+
+  spec numerator = stretch.numerator
+  spec denominator = stretch.denominator
+  claim verdict.is_within(stretch) == is_spanner(graph, kept, numerator, denominator)
+
+  if is_spanner(graph, kept, numerator, denominator) {
+    promises.spanner_covers_its_edges(graph, kept, numerator, denominator)
+  }
+
+  match verdict {
+    :unchanged => larger_factor_is_met(graph, kept, 1, 1, numerator, denominator)
+    :stretched(trip) | :unbounded(trip) => {
+      detour_decides(graph, kept, trip.edge, trip.detour, numerator, denominator)
+      if trip.detour.length * denominator <= trip.length * numerator {
+        larger_factor_is_met(graph, kept, trip.detour.length, trip.length, numerator, denominator)
+      }
+    }
+    :disconnected(index) => prove not covers(graph, kept, index, numerator, denominator)
+  }
+}
