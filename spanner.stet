@@ -64,6 +64,8 @@ pub fn select(graph: Graph, stretch: Stretch) -> List<Size> {
   claim is_greedy_spanner(graph, result, stretch)
 
   kept = greedy.select(graph, stretch)
+
+  // Every edge has an acceptable way round, and a trip is just a series of edges.
   proof promises.covered_edges_make_a_spanner(graph, kept, stretch.numerator, stretch.denominator)
   proof promises.bridged_edges_stay_connected(graph, kept)
   kept

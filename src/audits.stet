@@ -71,8 +71,6 @@ pub fn audit(graph: Graph, kept: [Int]) -> Audit fails NoSuchEdge {
 
   var subgraph = Subgraph.new(graph, kept), worst: Trip? = none
   for done, index in subgraph.omitted {
-    invariant subgraph.router.network.graph == graph and subgraph.router.network.edges == kept
-    invariant if worst is some(known) { known.has_grown(graph, kept) }
     invariant every i in 0..done { is_no_worse(graph, kept, subgraph.omitted[i], worst) }
 
     edge = graph.edges[index]

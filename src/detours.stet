@@ -34,7 +34,6 @@ pub fn Subgraph.new(graph: Graph, kept: [Int]) -> Subgraph {
 
   var router = Router.new(graph), is_kept = List.filled(graph.edges.size, false)
   for done, index in kept {
-    invariant router.network.graph == graph and router.network.edges == kept[..done]
     invariant every other in 0..graph.edges.size { is_kept[other] == kept[..done].has(other) }
 
     router.add(index)
@@ -53,13 +52,12 @@ pub fn omissions(graph: Graph, kept: [Size]) -> List<Omission> {
 
   var subgraph = Subgraph.new(graph, kept), found = List<Omission>()
   for done, index in subgraph.omitted {
-    invariant subgraph.router.network.graph == graph and subgraph.router.network.edges == kept
     invariant found.size == done and every i, omission in found {
       omission.edge == subgraph.omitted[i]
         and is_detour(graph, kept, omission.edge, omission.detour)
     }
 
-    prove bridges(graph, kept, index)
+    prove bridges(graph, kept, index)  // So the search below always finds a route.
     edge = graph.edges[index]
     detour = subgraph.router.shortest_route(edge.from, edge.to)
       else panic("a spanner has a detour for every edge")

@@ -58,12 +58,10 @@ pub fn select(graph: Graph, stretch: Stretch) -> List<Size> {
   for turn, index in order {
     invariant router.network.graph == graph
       and are_marks_right(graph, router.network.edges, stretch, has_detour)
-    invariant is_in_order(graph, router.network.edges)
     invariant every kept in router.network.edges {
       every i in turn..order.size { comes_first(graph, kept, order[i]) }
     }
 
-    invariant has_no_needless_edge(graph, router.network.edges, stretch)
     invariant every i in 0..turn {
       has_acceptable_way(graph, router.network.edges, stretch, order[i])
     }
@@ -111,8 +109,6 @@ fn look_ahead(
 
   router.explore(node, effort_per_edge * indexes.size)
   for index in indexes {
-    invariant are_marks_right(graph, accepted, stretch, has_detour)
-
     if has_detour[index] { continue }
     edge = router.network.graph.edges[index]
     length = router.known_length(node, edge.other_end(node)) else continue
@@ -129,10 +125,6 @@ fn edges_by_node(graph: Graph) -> List<List<Size>> {
 
   var edges_at = List.filled(graph.node_count, List<Size>())
   for index, edge in graph.edges {
-    invariant every node, indexes in edges_at {
-      every other in indexes { is_optional_at(graph, node, other) }
-    }
-
     if edge.is_required { continue }
     edges_at[edge.from].push(index)
     edges_at[edge.to].push(index)

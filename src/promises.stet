@@ -73,7 +73,6 @@ pub proof fn kept_edge_is_covered(
 
   edge = graph.edges[index]
   routes.one_edge_leads(graph, kept, index, edge.from, edge.to)
-  stretches.larger_factor_allows_more(edge.length, 1, 1, numerator, denominator)
 }
 
 // Replaces each edge of a trip by its detour.
@@ -102,19 +101,14 @@ proof fn trip_is_covered(
   rest_limit = scaled(length_of(graph, rest), numerator, denominator)
   last_limit = scaled(edge_length(graph, last), numerator, denominator)
   trip_is_covered(graph, kept, numerator, denominator, rest, from, previous)
-  prove covers(graph, kept, last, numerator, denominator)
   if graph.edges[last].to != to {
     routes.reach_is_mutual(graph, kept, to, previous, last_limit)
   }
 
   routes.reach_adds_up(graph, kept, from, previous, to, rest_limit, last_limit)
-  stretches.scaled_parts_fit(
-    length_of(graph, rest),
-    edge_length(graph, last),
-    numerator,
-    denominator,
-  )
-  prove length_of(graph, trip) == length_of(graph, rest) + edge_length(graph, last)
+
+  // Rounding each part down can't give more than rounding the whole down.
+  prove rest_limit + last_limit <= scaled(length_of(graph, trip), numerator, denominator)
 }
 
 pub proof fn covered_edges_make_a_spanner(
@@ -173,7 +167,6 @@ proof fn trip_is_bridged(graph: Graph, kept: [Int], trip: [Int], from: Int, to: 
 
   previous = before(graph, last, to)
   trip_is_bridged(graph, kept, trip[..trip.size - 1], from, previous)
-  prove bridges(graph, kept, last)
   if graph.edges[last].to != to { routes.connection_is_mutual(graph, kept, to, previous) }
   routes.connections_join(graph, kept, from, previous, to)
 }

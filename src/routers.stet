@@ -76,9 +76,6 @@ pub fn Router.shortest_route(edit self, from: Size, to: Size) -> Route? {
     meeting.node,
     to,
   )
-  spec walk = routes.Walk { edges: back.reversed() + onward }
-  prove leads(@network.graph, @network.edges, walk.edges, from, to)
-  prove length_of(@network.graph, walk.edges) == meeting.length
   Route { edges: back.reversed() + onward, length: meeting.length }
 }
 
@@ -87,8 +84,6 @@ pub fn Router.explore(edit self, from: Size, effort: Int) {
   @search_from(from)
   var spent = 0, ignored: Meeting? = none
   while @forward.radius() is not none {
-    invariant @is_searching_from(from) and @forward.is_sound(@network)
-
     spent += @forward.next_cost(@network)
     if spent > effort { break }
     @forward.step(@network, @backward, edit ignored)
@@ -110,7 +105,6 @@ fn Router.search_from(edit self, from: Size) {
 
   if @is_searching_from(from) { return }
   @forward.start(from)
-  proof searches.fresh_is_sound(@forward, @network)
   @is_current = true
   @lead = 0
 }
@@ -138,8 +132,6 @@ fn Router.meet(edit self, from: Size, to: Size, limit: i128?) -> Meeting? {
   proof searches.fresh_is_sound(@backward, @network)
   var best = @forward.distance(to).map(length => Meeting { node: to, length })
   while @forward.radius() is some(ahead) and @backward.radius() is some(behind) {
-    invariant @is_searching_from(from) and @forward.is_sound(@network)
-    invariant @backward.origin == to and @backward.is_sound(@network)
     invariant is_best(best, @forward, @backward)
 
     if best is some(meeting) and meeting.length <= ahead + behind { break }

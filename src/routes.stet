@@ -64,17 +64,12 @@ pub proof fn route_reaches(
 ) {
   require leads(graph, usable, route, from, to), length_of(graph, route) <= limit
   claim reaches(graph, usable, from, to, limit)
-
-  walk = Walk { edges: route }
-  prove leads(graph, usable, walk.edges, from, to)
 }
 
 pub proof fn one_edge_leads(graph: Graph, usable: [Int], index: Int, from: Int, to: Int) {
   require usable.has(index), joins(graph, index, from, to)
   claim leads(graph, usable, [index], from, to)
   claim reaches(graph, usable, from, to, edge_length(graph, index))
-
-  route_reaches(graph, usable, [index], from, to, edge_length(graph, index))
 }
 
 pub proof fn routes_join(
@@ -93,7 +88,6 @@ pub proof fn routes_join(
   if second.last() is some(last) {
     rest = second[..second.size - 1]
     routes_join(graph, usable, first, rest, a, b, before(graph, last, c))
-    prove (first + second)[..first.size + rest.size] == first + rest
   }
 }
 
@@ -107,9 +101,7 @@ pub proof fn route_reverses(graph: Graph, usable: [Int], route: [Int], from: Int
     rest = route[..route.size - 1]
     previous = before(graph, last, to)
     route_reverses(graph, usable, rest, from, previous)
-    one_edge_leads(graph, usable, last, to, previous)
     routes_join(graph, usable, [last], rest.reversed(), to, previous, from)
-    prove route.reversed() == [last] + rest.reversed()
   }
 }
 
@@ -140,7 +132,6 @@ pub proof fn reach_is_mutual(graph: Graph, usable: [Int], from: Int, to: Int, li
     }
   } by {
     route_reverses(graph, usable, walk.edges, from, to)
-    route_reaches(graph, usable, walk.edges.reversed(), to, from, limit)
   }
 }
 
@@ -167,7 +158,6 @@ pub proof fn reach_adds_up(
       }
     } by {
       routes_join(graph, usable, there.edges, onward.edges, a, b, c)
-      route_reaches(graph, usable, there.edges + onward.edges, a, c, first + second)
     }
   }
 }

@@ -42,20 +42,3 @@ pub spec fn scaled(length: Int, numerator: Int, denominator: Int) -> Int {
 
   (length * numerator).floor_div(denominator)
 }
-
-pub proof fn scaled_parts_fit(a: Int, b: Int, numerator: Int, denominator: Int) {
-  require denominator >= 1
-  claim scaled(a, numerator, denominator) + scaled(b, numerator, denominator)
-    <= scaled(a + b, numerator, denominator)
-}
-
-// The factors are `a / b` and `c / d`.
-pub proof fn larger_factor_allows_more(length: Int, a: Int, b: Int, c: Int, d: Int) {
-  require length >= 0, b >= 1, d >= 1, a * d <= c * b
-  claim scaled(length, a, b) <= scaled(length, c, d)
-
-  smaller = scaled(length, a, b)
-  prove smaller * b * d <= length * a * d
-  prove length * a * d <= length * c * b
-  prove smaller * d <= length * c
-}

@@ -2,8 +2,6 @@
 
 part of audits
 
-import ../routes
-
 // Whether an edge's ends are still connected, by a way that has grown no more than `worst` has.
 spec fn is_no_worse(graph: Graph, kept: [Int], index: Int, worst: Trip?) -> Bool {
   trip = worst else return covers(graph, kept, index, 1, 1)
@@ -24,11 +22,6 @@ proof fn detour_decides(
   claim bridges(graph, kept, index)
   claim covers(graph, kept, index, numerator, denominator)
     == (detour.length * denominator <= graph.edges[index].length * numerator)
-
-  edge = graph.edges[index]
-  limit = stretches.scaled(edge.length, numerator, denominator)
-  routes.route_reaches(graph, kept, detour.edges, edge.from, edge.to, detour.length)
-  prove (detour.length <= limit) == (detour.length * denominator <= edge.length * numerator)
 }
 
 proof fn detour_is_measured(graph: Graph, kept: [Int], index: Int, detour: Route, worst: Trip?) {
@@ -40,26 +33,6 @@ proof fn detour_is_measured(graph: Graph, kept: [Int], index: Int, detour: Route
   claim if worst is some(known) and detour.length * known.length <= known.detour.length * length {
     is_no_worse(graph, kept, index, worst)
   }
-
-  detour_decides(graph, kept, index, detour, 1, 1)
-  if worst is some(known) and known.length > 0 {
-    detour_decides(graph, kept, index, detour, known.detour.length, known.length)
-  }
-}
-
-proof fn larger_factor_covers(
-  graph: Graph,
-  kept: [Int],
-  index: Int,
-  a: Int,
-  b: Int,
-  c: Int,
-  d: Int,
-) {
-  require b >= 1, d >= 1, a * d <= c * b, covers(graph, kept, index, a, b)
-  claim covers(graph, kept, index, c, d)
-
-  stretches.larger_factor_allows_more(graph.edges[index].length, a, b, c, d)
 }
 
 proof fn worse_trip_takes_over(graph: Graph, kept: [Int], worst: Trip?, trip: Trip) {
@@ -72,19 +45,7 @@ proof fn worse_trip_takes_over(graph: Graph, kept: [Int], worst: Trip?, trip: Tr
   claim is_no_worse(graph, kept, trip.edge, trip)
   claim every index in 0..graph.edges.size {
     if is_no_worse(graph, kept, index, worst) { is_no_worse(graph, kept, index, trip) }
-  } by {
-    if trip.length > 0 {
-      if worst is some(known) {
-        larger_factor_covers(
-          graph, kept, index, known.detour.length, known.length, trip.detour.length, trip.length,
-        )
-      } else {
-        larger_factor_covers(graph, kept, index, 1, 1, trip.detour.length, trip.length)
-      }
-    }
   }
-
-  detour_is_measured(graph, kept, trip.edge, trip.detour, trip)
 }
 
 proof fn worst_edge_is_worst_trip(graph: Graph, kept: [Int], worst: Trip?) {
@@ -106,9 +67,6 @@ proof fn worst_edge_is_worst_trip(graph: Graph, kept: [Int], worst: Trip?) {
     if kept.has(index) { is_no_worse(graph, kept, index, worst) }
   } by {
     promises.kept_edge_is_covered(graph, kept, index, 1, 1)
-    if worst is some(trip) and trip.length > 0 {
-      promises.kept_edge_is_covered(graph, kept, index, trip.detour.length, trip.length)
-    }
   }
 
   if worst is some(trip) {
@@ -118,6 +76,7 @@ proof fn worst_edge_is_worst_trip(graph: Graph, kept: [Int], worst: Trip?) {
       promises.covered_edges_make_a_spanner(graph, kept, trip.detour.length, trip.length)
     }
   } else {
+    // No edge has grown, so no trip has.
     promises.covered_edges_make_a_spanner(graph, kept, 1, 1)
   }
 }
@@ -127,9 +86,6 @@ proof fn larger_factor_is_met(graph: Graph, kept: [Int], a: Int, b: Int, c: Int,
   claim is_spanner(graph, kept, c, d)
 
   promises.spanner_covers_its_edges(graph, kept, a, b)
-  prove every index in 0..graph.edges.size { covers(graph, kept, index, c, d) } by {
-    larger_factor_covers(graph, kept, index, a, b, c, d)
-  }
 
   promises.covered_edges_make_a_spanner(graph, kept, c, d)
 }

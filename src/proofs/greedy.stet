@@ -29,10 +29,6 @@ proof fn either_end_will_do(graph: Graph, kept: [Int], stretch: Stretch, index: 
   if reaches(graph, kept, edge.from, edge.to, limit) {
     routes.reach_is_mutual(graph, kept, edge.from, edge.to, limit)
   }
-
-  if reaches(graph, kept, edge.to, edge.from, limit) {
-    routes.reach_is_mutual(graph, kept, edge.to, edge.from, limit)
-  }
 }
 
 proof fn accepting_spoils_nothing(graph: Graph, kept: [Int], stretch: Stretch, index: Int) {

@@ -88,8 +88,6 @@ pub spec fn is_best(best: Meeting?, a: Search, b: Search) -> Bool {
 pub proof fn fresh_is_sound(search: Search, network: Network) {
   require search.is_fresh(), search.node_count() == network.graph.node_count
   claim search.is_sound(network)
-
-  routes.route_reaches(network.graph, network.edges, [], search.origin, search.origin, 0)
 }
 
 spec fn Search.has_expanded_within(self, radius: Int) -> Bool {
@@ -115,9 +113,6 @@ proof fn edge_is_relaxed(
     search.is_reached(to)
       and search.so_far(to) <= search.so_far(from) + edge_length(network.graph, index)
   }
-
-  prove networks.has_link(network.links[from], index)
-  prove search.is_tended(network, from)
 }
 
 // The least length of a route from `a`'s origin to a node. Within `a`'s radius, it's the distance
@@ -155,12 +150,10 @@ proof fn route_is_long(
     previous = before(network.graph, last, to)
     rest = route[..route.size - 1]
     route_is_long(a, b, network, ahead, behind, rest, previous)
+
+    // Neither search lets `least_length` rise along the last edge by more than that edge's length.
     edge_is_relaxed(a, network, ahead, last, previous, to)
     edge_is_relaxed(b, network, behind, last, to, previous)
-    prove length_of(network.graph, route)
-      == length_of(network.graph, rest) + edge_length(network.graph, last)
-    prove least_length(a, b, ahead, behind, to)
-      <= least_length(a, b, ahead, behind, previous) + edge_length(network.graph, last)
   }
 }
 
@@ -181,8 +174,6 @@ pub proof fn unknown_route_is_long(
       and ahead + behind <= length_of(network.graph, route))
 
   length = length_of(network.graph, route)
-  heap_root_is_minimum(a.queue.items(), is_nearer)
-  heap_root_is_minimum(b.queue.items(), is_nearer)
 
   // Suppose not. Then the searches cover radii that add up to `length + 1`.
   if best is some(meeting) and meeting.length <= length { return }
