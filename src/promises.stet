@@ -2,7 +2,7 @@
 // compiled.
 
 import ./graphs { Graph }
-import ./routes { Walk, before, connects, edge_length, leads, length_of, reaches }
+import ./routes { Walk, connects, edge_length, leads, length_of, previous_node, reaches }
 import ./stretches { scaled }
 
 pub spec fn all_edges(graph: Graph) -> [Int] { range_list(0, graph.edges.size) }
@@ -97,7 +97,7 @@ proof fn trip_is_covered(
   }
 
   rest = trip[..trip.size - 1]
-  previous = before(graph, last, to)
+  previous = previous_node(graph, last, to)
   rest_limit = scaled(length_of(graph, rest), numerator, denominator)
   last_limit = scaled(edge_length(graph, last), numerator, denominator)
   trip_is_covered(graph, kept, numerator, denominator, rest, from, previous)
@@ -165,7 +165,7 @@ proof fn trip_is_bridged(graph: Graph, kept: [Int], trip: [Int], from: Int, to: 
     return
   }
 
-  previous = before(graph, last, to)
+  previous = previous_node(graph, last, to)
   trip_is_bridged(graph, kept, trip[..trip.size - 1], from, previous)
   if graph.edges[last].to != to { routes.connection_is_mutual(graph, kept, to, previous) }
   routes.connections_join(graph, kept, from, previous, to)

@@ -19,12 +19,12 @@ pub spec fn leads(graph: Graph, usable: [Int], route: [Int], from: Int, to: Int)
 
   last = route.last() else return from == to
   usable.has(last)
-    and joins(graph, last, before(graph, last, to), to)
-    and leads(graph, usable, route[..route.size - 1], from, before(graph, last, to))
+    and joins(graph, last, previous_node(graph, last, to), to)
+    and leads(graph, usable, route[..route.size - 1], from, previous_node(graph, last, to))
 }
 
 // Where a route was before it took this edge to this node.
-pub spec fn before(graph: Graph, index: Int, node: Int) -> Int {
+pub spec fn previous_node(graph: Graph, index: Int, node: Int) -> Int {
   edge = graph.edges.get(index) else return node
   if edge.to == node { edge.from } else { edge.to }
 }
@@ -87,7 +87,7 @@ pub proof fn routes_join(
 
   if second.last() is some(last) {
     rest = second[..second.size - 1]
-    routes_join(graph, usable, first, rest, a, b, before(graph, last, c))
+    routes_join(graph, usable, first, rest, a, b, previous_node(graph, last, c))
   }
 }
 
@@ -99,7 +99,7 @@ pub proof fn route_reverses(graph: Graph, usable: [Int], route: [Int], from: Int
 
   if route.last() is some(last) {
     rest = route[..route.size - 1]
-    previous = before(graph, last, to)
+    previous = previous_node(graph, last, to)
     route_reverses(graph, usable, rest, from, previous)
     routes_join(graph, usable, [last], rest.reversed(), to, previous, from)
   }
@@ -118,7 +118,14 @@ pub proof fn route_survives(
   claim leads(graph, more, route, from, to)
 
   if route.last() is some(last) {
-    route_survives(graph, usable, more, route[..route.size - 1], from, before(graph, last, to))
+    route_survives(
+      graph,
+      usable,
+      more,
+      route[..route.size - 1],
+      from,
+      previous_node(graph, last, to),
+    )
   }
 }
 

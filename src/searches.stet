@@ -1,7 +1,7 @@
 // Dijkstra's algorithm, one node at a time, so that two searches can take turns.
 
 import ./networks { Link, Network }
-import ./routes { before, edge_length, joins, leads, length_of, reaches }
+import ./routes { edge_length, joins, leads, length_of, previous_node, reaches }
 
 part proofs/searches
 

@@ -30,7 +30,7 @@ spec fn Search.has_way_in(self, network: Network, node: Int) -> Bool {
   require 0 <= node < @labels.size
 
   via = @labels[node].via
-  previous = before(network.graph, via, node)
+  previous = previous_node(network.graph, via, node)
   network.edges.has(via)
     and joins(network.graph, via, previous, node)
     and @is_reached(previous)
@@ -147,7 +147,7 @@ proof fn route_is_long(
   claim least_length(a, b, ahead, behind, to) <= length_of(network.graph, route)
 
   if route.last() is some(last) {
-    previous = before(network.graph, last, to)
+    previous = previous_node(network.graph, last, to)
     rest = route[..route.size - 1]
     route_is_long(a, b, network, ahead, behind, rest, previous)
 
