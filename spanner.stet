@@ -39,6 +39,8 @@ pub spec fn is_greedy_spanner(graph: Graph, kept: [Int], stretch: Stretch) -> Bo
     // An optional edge is kept only if those accepted before it offered no acceptable detour.
     and greedy.is_in_order(graph, kept)
     and greedy.has_no_needless_edge(graph, kept, stretch)
+    // And it's left out only if they did offer one.
+    and greedy.has_no_early_omission(graph, kept, stretch)
 }
 
 // Thins a graph, and finds the shortest detour for each edge that's left out. On a large graph the

@@ -53,6 +53,11 @@ test "a detour is the shortest in the finished spanner" {
   expect spanner.omissions == [Omission { edge: 4, detour: Route { edges: [5, 3], length: 21 } }]
 }
 
+test "a detour over edges that are accepted later is no reason to leave an edge out" {
+  // At edge 0's turn nothing joins its ends, though edges 1 and 2 would do so within the stretch.
+  expect select(graph_of(3, [(0, 1, 10), (1, 2, 11), (2, 0, 11)]), Stretch.new(3)) == [0, 1]
+}
+
 fn check_thinning(graph: Graph, stretch: Stretch) {
   Spanner { kept, omissions } = thin(graph, stretch)
   expect kept == model.select(graph, stretch)

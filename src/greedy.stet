@@ -43,9 +43,25 @@ pub spec fn has_no_needless_edge(graph: Graph, kept: [Int], stretch: Stretch) ->
   }
 }
 
+// The kept edges whose turns came before this edge's.
+spec fn accepted_before(graph: Graph, kept: [Int], index: Int) -> [Int] {
+  kept.filter(other => comes_first(graph, other, index))
+}
+
+// Whether an edge was kept, or else already had an acceptable detour at its turn. A detour over
+// edges that were accepted later doesn't count.
+spec fn is_justified(graph: Graph, kept: [Int], stretch: Stretch, index: Int) -> Bool {
+  kept.has(index) or has_acceptable_way(graph, accepted_before(graph, kept, index), stretch, index)
+}
+
+pub spec fn has_no_early_omission(graph: Graph, kept: [Int], stretch: Stretch) -> Bool {
+  every index in 0..graph.edges.size { is_justified(graph, kept, stretch, index) }
+}
+
 // Returns the indexes of the edges to keep, in the order that they were accepted.
 pub fn select(graph: Graph, stretch: Stretch) -> List<Size> {
   claim is_in_order(graph, result) and has_no_needless_edge(graph, result, stretch)
+  claim has_no_early_omission(graph, result, stretch)
   claim every index, edge in graph.edges {
     if edge.is_required { result.has(index) }
   }
@@ -66,14 +82,16 @@ pub fn select(graph: Graph, stretch: Stretch) -> List<Size> {
       has_acceptable_way(graph, router.network.edges, stretch, order[i])
     }
 
+    invariant every i in 0..turn { is_justified(graph, router.network.edges, stretch, order[i]) }
     invariant every i in 0..turn {
       if graph.edges[order[i]].is_required { router.network.edges.has(order[i]) }
     }
 
+    spec accepted = router.network.edges
+    prove accepted_before(graph, accepted, index) == accepted
+
     if has_detour[index] { continue }
     edge = graph.edges[index]
-
-    spec accepted = router.network.edges
 
     // Looking ahead costs time for each edge at `near`, so that shouldn't be a hub.
     near = if edges_at[edge.from].size <= edges_at[edge.to].size { edge.from } else { edge.to }
@@ -82,6 +100,7 @@ pub fn select(graph: Graph, stretch: Stretch) -> List<Size> {
     if edge.is_required or not router.is_within(near, edge.other_end(near), limit) {
       router.add(index)
       proof accepting_spoils_nothing(graph, accepted, stretch, index)
+      proof earlier_turns_stand(graph, accepted, stretch, index)
     } else {
       look_ahead(edit router, stretch, near, edges_at[near], edit has_detour)
     }

@@ -52,3 +52,13 @@ proof fn accepting_spoils_nothing(graph: Graph, kept: [Int], stretch: Stretch, i
     stretch.denominator,
   )
 }
+
+proof fn earlier_turns_stand(graph: Graph, kept: [Int], stretch: Stretch, index: Int) {
+  claim every other in 0..graph.edges.size {
+    if comes_first(graph, other, index) and is_justified(graph, kept, stretch, other) {
+      is_justified(graph, kept + [index], stretch, other)
+    }
+  } by {
+    prove accepted_before(graph, kept + [index], other) == accepted_before(graph, kept, other)
+  }
+}
