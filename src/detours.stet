@@ -12,13 +12,17 @@ pub spec fn is_detour(graph: Graph, kept: [Int], index: Int, route: Route) -> Bo
   graph.edges.get(index) is some(edge) and route.is_shortest(graph, kept, edge.from, edge.to)
 }
 
-// Whether each edge that isn't kept is listed, with its shortest detour, and no other is.
+// Whether each edge that isn't kept is listed, with its shortest detour, and no other is. They must
+// be in the graph's order, with none twice.
 pub spec fn explains(graph: Graph, kept: [Int], omissions: [Omission]) -> Bool {
   (every omission in omissions {
     not kept.has(omission.edge) and is_detour(graph, kept, omission.edge, omission.detour)
   })
     and every index in 0..graph.edges.size {
       kept.has(index) or any omission in omissions { omission.edge == index }
+    }
+    and every j in 0..omissions.size {
+      every i in 0..j { omissions[i].edge < omissions[j].edge }
     }
 }
 
@@ -31,6 +35,7 @@ pub fn Subgraph.new(graph: Graph, kept: [Int]) -> Subgraph {
   claim result.router.network.graph == graph and result.router.network.edges == kept
   claim every index in result.omitted { index < graph.edges.size and not kept.has(index) }
   claim every index in 0..graph.edges.size { kept.has(index) or result.omitted.has(index) }
+  claim result.omitted.all_distinct(index => index)
 
   var router = Router.new(graph), is_kept = List.filled(graph.edges.size, false)
   for done, index in kept {
