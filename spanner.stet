@@ -77,6 +77,10 @@ pub fn select(graph: Graph, stretch: Stretch) -> List<Size> {
 // any order, and may repeat.
 pub fn audit(graph: Graph, kept: [Int]) -> Audit fails NoSuchEdge {
   claim succeeds == every index in kept { 0 <= index < graph.edges.size }
+  claim if fails error {
+    kept.has(error.index) and not 0 <= error.index < graph.edges.size
+  }
+
   claim if succeeds { result.is_true_of(graph, kept) }
 
   // A subgraph passes for just those stretches that every trip stays within.

@@ -63,6 +63,10 @@ pub fn Audit.is_within(self, stretch: Stretch) -> Bool {
 
 pub fn audit(graph: Graph, kept: [Int]) -> Audit fails NoSuchEdge {
   claim succeeds == every index in kept { 0 <= index < graph.edges.size }
+  claim if fails error {
+    kept.has(error.index) and not 0 <= error.index < graph.edges.size
+  }
+
   claim if succeeds { result.is_true_of(graph, kept) }
 
   for index in kept {

@@ -20,6 +20,22 @@ pub type GraphError = no_such_node(BadEnd) | negative_length(Size)
 
 pub data BadEnd { edge: Size, node: Int }
 
+// Whether this names the first edge that doesn't fit, and something that's really wrong with it.
+spec fn GraphError.is_true_of(self, node_count: Int, edges: [Edge]) -> Bool {
+  match self {
+    :no_such_node(end) => {
+      is_first_misfit(edges, node_count, end.edge)
+        and (end.node == edges[end.edge].from or end.node == edges[end.edge].to)
+        and not 0 <= end.node < node_count
+    }
+    :negative_length(index) => is_first_misfit(edges, node_count, index) and edges[index].length < 0
+  }
+}
+
+spec fn is_first_misfit(edges: [Edge], node_count: Int, index: Int) -> Bool {
+  edges.find_where(edge => not fits(edge, node_count)) is some(first) and first == index
+}
+
 GraphError is Shown {
   fn text(self) -> Text {
     match self {
@@ -36,6 +52,8 @@ pub fn Graph.new(node_count: Size, take edges: List<Edge>) -> Graph fails GraphE
   claim if succeeds {
     result.node_count == node_count and result.edges == old edges
   }
+
+  claim if fails error { error.is_true_of(node_count, old edges) }
 
   for index, edge in edges {
     for node in [edge.from, edge.to] {

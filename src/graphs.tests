@@ -19,6 +19,13 @@ test "an edge can't end outside the graph" {
 
 expect Graph.new(2, [Edge { from: 0, to: 1, length: -1 }]) fails :negative_length(0)
 
+test "of several bad edges, the first is reported" {
+  bad_length = Edge { from: 0, to: 1, length: -1 }
+  bad_end = Edge { from: 0, to: 2, length: 1 }
+  expect Graph.new(2, [bad_length, bad_end]) fails :negative_length(0)
+  expect Graph.new(2, [bad_end, bad_length]) fails :no_such_node(BadEnd { edge: 0, node: 2 })
+}
+
 test "a failure names the edge" {
   bad_end = GraphError.no_such_node(BadEnd { edge: 4, node: 9 })
   expect "{bad_end}" == "edge 4 ends at node 9, which isn't in the graph"
