@@ -29,6 +29,17 @@ pub spec fn previous_node(graph: Graph, index: Int, node: Int) -> Int {
   if edge.to == node { edge.from } else { edge.to }
 }
 
+// The nodes that a route visits, in order, given where it ends.
+pub spec fn stops(graph: Graph, route: [Int], to: Int) -> [Int] {
+  decreases route.size
+  claim result.size == route.size + 1 and result[route.size] == to
+
+  last = route.last() else return [to]
+  stops(graph, route[..route.size - 1], previous_node(graph, last, to)) + [to]
+}
+
+pub spec fn has_no_repeat(nodes: [Int]) -> Bool { nodes.all_distinct(node => node) }
+
 pub spec fn edge_length(graph: Graph, index: Int) -> Int {
   claim result >= 0
 

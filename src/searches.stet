@@ -1,12 +1,20 @@
 // Dijkstra's algorithm, one node at a time, so that two searches can take turns.
 
 import ./networks { Link, Network }
-import ./routes { edge_length, joins, leads, length_of, previous_node, reaches }
+import ./routes {
+  edge_length, has_no_repeat, joins, leads, length_of, previous_node, reaches, stops,
+}
 
 part proofs/searches
 
 // The best way to a node so far: its length, and its last edge. The origin's `via` means nothing.
-type Label { round: Size, via: Size, distance: i128 }
+type Label {
+  round: Size,
+  via: Size,
+  distance: i128,
+  // The other nodes on that way, going back to the origin.
+  trail: ProofOnly<List<Int>> = proof_only([]),
+}
 
 // A node is queued again whenever its distance falls, and its older entries are skipped.
 type Entry { distance: i128, node: Size }
@@ -17,11 +25,14 @@ pub type Search {
   round: Size,
   labels: List<Label>,
   queue: Heap<Entry>,
+  // The distance of the latest node to be expanded. No distance as short as this can fall again.
+  frontier: ProofOnly<i128> = proof_only(0),
 }
   claim every label in @labels { label.round <= @round and label.distance >= 0 }
   claim every entry in @queue.items() {
     entry.node < @labels.size and @labels[entry.node].round == @round
   }
+  claim every entry in @queue.items() { @frontier <= entry.distance }
   claim is_heap(@queue.items(), is_nearer)
 
 // A node that two searches have both reached, and the length of the way through it.
@@ -43,6 +54,7 @@ pub fn Search.start(edit self, origin: Size) {
   @origin = origin
   @round += 1
   @labels[origin] = Label { round: @round, via: 0, distance: 0 }
+  @frontier = proof_only(0)
   @queue.clear()
   @queue.push(Entry { distance: 0, node: origin }, is_nearer)
 }
@@ -70,9 +82,10 @@ pub fn Search.step(edit self, network: Network, other: Search, edit best: Meetin
 
   entry = @queue.pop(is_nearer) else return
   if entry.distance != @labels[entry.node].distance { return }
+  @frontier = proof_only(entry.distance)
   for done, link in network.links[entry.node] {
     invariant @origin == old @origin and @has_real_ways(network)
-    invariant @is_reached(entry.node) and @so_far(entry.node) == entry.distance
+    invariant @is_reached(entry.node) and @so_far(entry.node) == entry.distance == @frontier
     invariant every node in 0..@node_count() { node == entry.node or @is_tended(network, node) }
     invariant every i in 0..done { @is_relaxed(entry.node, network.links[entry.node][i]) }
     invariant if is_best(old best, old self, other) { is_best(best, self, other) }
@@ -90,7 +103,8 @@ pub fn Search.step(edit self, network: Network, other: Search, edit best: Meetin
 // Records that a link from a node that has been reached is a better way to where it leads.
 fn Search.improve(edit self, network: Network, from: Size, link: Link) {
   proved require @has_real_ways(network) and @is_reached(from) and network.links[from].has(link)
-  proved require not @is_relaxed(from, link)
+  proved require @so_far(from) == @frontier and not @is_relaxed(from, link)
+  claim @frontier == old @frontier
   claim @has_real_ways(network) and @origin == old @origin and link.to != from
   claim @is_reached(link.to) and @so_far(link.to) == (old self).so_far(from) + link.length
   claim every node in 0..@node_count() {
@@ -103,7 +117,6 @@ fn Search.improve(edit self, network: Network, from: Size, link: Link) {
     if (old self).is_tended(network, node) { @is_tended(network, node) }
   }
 
-  spec was = self
   distance = @labels[from].distance + link.length
   proof routes.one_edge_leads(network.graph, network.edges, link.edge, from, link.to)
   proof routes.reach_adds_up(
@@ -115,7 +128,8 @@ fn Search.improve(edit self, network: Network, from: Size, link: Link) {
     @so_far(from),
     link.length,
   )
-  @labels[link.to] = Label { round: @round, via: link.edge, distance }
+  spec trail = [from] + @trail(from)
+  @labels[link.to] = Label { round: @round, via: link.edge, distance, trail: proof_only(trail) }
   @queue.push(Entry { distance, node: link.to }, is_nearer)
 }
 
@@ -124,11 +138,16 @@ pub fn Search.way_back(self, network: Network, node: Size) -> List<Size> {
   proved require @is_sound(network) and @is_reached(node)
   claim leads(network.graph, network.edges, result, node, @origin)
   claim length_of(network.graph, result) <= @so_far(node)
+  claim stops(network.graph, result, @origin) == [node] + @trail(node)
+  claim has_no_repeat(stops(network.graph, result, @origin))
+  claim terminates
 
   var edges = List<Size>(), at = node
   while at != @origin {
     invariant @is_reached(at) and leads(network.graph, network.edges, edges, node, at)
     invariant length_of(network.graph, edges) + @so_far(at) <= @so_far(node)
+    invariant stops(network.graph, edges, at) + @trail(at) == [node] + @trail(node)
+    decreases @trail(at).size
 
     via = @labels[at].via
     edges.push(via)

@@ -13,6 +13,11 @@ pub spec fn Search.so_far(self, node: Int) -> Int {
   if 0 <= node < @labels.size { @labels[node].distance } else { 0 }
 }
 
+// The nodes that the way to this one passes, from the nearest back to the origin.
+pub spec fn Search.trail(self, node: Int) -> [Int] {
+  if 0 <= node < @labels.size { @labels[node].trail } else { [] }
+}
+
 spec fn Search.is_queued(self, node: Int) -> Bool {
   any entry in @queue.items() { entry.node == node and entry.distance == @so_far(node) }
 }
@@ -21,6 +26,7 @@ spec fn Search.is_queued(self, node: Int) -> Bool {
 pub spec fn Search.is_fresh(self) -> Bool {
   @is_reached(@origin)
     and @so_far(@origin) == 0
+    and @trail(@origin).is_empty()
     and @is_queued(@origin)
     and every node in 0..@labels.size { @is_reached(node) == (node == @origin) }
 }
@@ -35,13 +41,26 @@ spec fn Search.has_way_in(self, network: Network, node: Int) -> Bool {
     and joins(network.graph, via, previous, node)
     and @is_reached(previous)
     and @so_far(previous) + edge_length(network.graph, via) <= @so_far(node)
+    and @trail(node) == [previous] + @trail(previous)
 }
 
-// No distance is too short.
+// The way to a node passes no node twice, and only those whose own ways can't change any more. So
+// finding a better way to one node never changes the way to another.
+spec fn Search.has_firm_trail(self, node: Int) -> Bool {
+  has_no_repeat(@trail(node)) and every stop in @trail(node) {
+    stop != node and @is_reached(stop) and @so_far(stop) <= min(@so_far(node), @frontier)
+  }
+}
+
+// No distance is too short, and no way goes round in a circle.
 spec fn Search.has_real_ways(self, network: Network) -> Bool {
   @labels.size == network.graph.node_count
     and @is_reached(@origin)
     and @so_far(@origin) == 0
+    and @trail(@origin).is_empty()
+    and (every node in 0..@labels.size {
+      if @is_reached(node) { @has_firm_trail(node) }
+    })
     and (every node in 0..@labels.size {
       if @is_reached(node) {
         reaches(network.graph, network.edges, @origin, node, @so_far(node))
