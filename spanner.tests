@@ -53,6 +53,24 @@ test "a detour is the shortest in the finished spanner" {
   expect spanner.omissions == [Omission { edge: 4, detour: Route { edges: [5, 3], length: 21 } }]
 }
 
+test "a detour doesn't wander over edges of length 0" {
+  // Each node of the way from 0 to 3 has a loop, a twin edge or a triangle that costs nothing.
+  free: List<(Int, Int, Int)> = [
+    (1, 1, 0),
+    (1, 2, 0),
+    (2, 1, 0),
+    (0, 4, 0),
+    (4, 5, 0),
+    (5, 0, 0),
+    (3, 3, 0),
+  ]
+  (from, to) = each((0, 3), (3, 0))
+  edges = [(from, to, 2), (0, 1, 1), (2, 3, 1)] + free
+  graph = graph_of(6, edges, required: [1, 2, 3, 4, 5, 6, 7, 8, 9])
+  expect thin(graph, Stretch.new(1)).omissions is [omission] and omission.detour.edges.size == 3
+  check_thinning(graph, Stretch.new(1))
+}
+
 test "a detour over edges that are accepted later is no reason to leave an edge out" {
   // At edge 0's turn nothing joins its ends, though edges 1 and 2 would do so within the stretch.
   expect select(graph_of(3, [(0, 1, 10), (1, 2, 11), (2, 0, 11)]), Stretch.new(3)) == [0, 1]

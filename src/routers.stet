@@ -6,15 +6,17 @@
 
 import ./graphs { Graph }
 import ./networks { Network }
-import ./routes { connects, leads, length_of, reaches }
+import ./routes { connects, has_no_repeat, leads, length_of, reaches, stops }
 import ./searches { Meeting, Search, is_best }
 
 // The edges of a trip in the order that they're traveled, and their total length.
 pub data Route { edges: List<Size>, length: i128 }
 
-// Whether a route leads between two nodes, its length is true, and no other is shorter.
+// Whether a route leads between two nodes and visits none twice, its length is true, and no other
+// is shorter.
 pub spec fn Route.is_shortest(self, graph: Graph, usable: [Int], from: Int, to: Int) -> Bool {
   leads(graph, usable, @edges, from, to)
+    and has_no_repeat(stops(graph, @edges, to))
     and @length == length_of(graph, @edges)
     and not reaches(graph, usable, from, to, @length - 1)
 }
@@ -66,15 +68,8 @@ pub fn Router.shortest_route(edit self, from: Size, to: Size) -> Route? {
   meeting = try @meet(from, to, none)
   back = @forward.way_back(@network, meeting.node)
   onward = @backward.way_back(@network, meeting.node)
-  proof routes.route_reverses(@network.graph, @network.edges, back, meeting.node, from)
-  proof routes.routes_join(
-    @network.graph,
-    @network.edges,
-    back.reversed(),
-    onward,
-    from,
-    meeting.node,
-    to,
+  proof routes.two_ways_make_a_route(
+    @network.graph, @network.edges, back, onward, from, meeting.node, to,
   )
   Route { edges: back.reversed() + onward, length: meeting.length }
 }

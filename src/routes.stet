@@ -83,7 +83,7 @@ pub proof fn one_edge_leads(graph: Graph, usable: [Int], index: Int, from: Int, 
   claim reaches(graph, usable, from, to, edge_length(graph, index))
 }
 
-pub proof fn routes_join(
+proof fn routes_join(
   graph: Graph,
   usable: [Int],
   first: [Int],
@@ -95,6 +95,7 @@ pub proof fn routes_join(
   require leads(graph, usable, first, a, b), leads(graph, usable, second, b, c)
   decreases second.size
   claim leads(graph, usable, first + second, a, c)
+  claim stops(graph, first + second, c) == stops(graph, first, b) + stops(graph, second, c)[1..]
 
   if second.last() is some(last) {
     rest = second[..second.size - 1]
@@ -102,11 +103,12 @@ pub proof fn routes_join(
   }
 }
 
-pub proof fn route_reverses(graph: Graph, usable: [Int], route: [Int], from: Int, to: Int) {
+proof fn route_reverses(graph: Graph, usable: [Int], route: [Int], from: Int, to: Int) {
   require leads(graph, usable, route, from, to)
   decreases route.size
   claim leads(graph, usable, route.reversed(), to, from)
   claim length_of(graph, route.reversed()) == length_of(graph, route)
+  claim stops(graph, route.reversed(), from) == stops(graph, route, to).reversed()
 
   if route.last() is some(last) {
     rest = route[..route.size - 1]
@@ -114,6 +116,34 @@ pub proof fn route_reverses(graph: Graph, usable: [Int], route: [Int], from: Int
     route_reverses(graph, usable, rest, from, previous)
     routes_join(graph, usable, [last], rest.reversed(), to, previous, from)
   }
+}
+
+// Two ways out of one node make a route between their ends. It visits no node twice if neither of
+// them does, and they never meet again.
+pub proof fn two_ways_make_a_route(
+  graph: Graph,
+  usable: [Int],
+  back: [Int],
+  onward: [Int],
+  from: Int,
+  middle: Int,
+  to: Int,
+) {
+  spec left = stops(graph, back, from)
+  spec right = stops(graph, onward, to)
+  spec route = back.reversed() + onward
+
+  require leads(graph, usable, back, middle, from), leads(graph, usable, onward, middle, to)
+  require has_no_repeat(left), has_no_repeat(right), left[0] == right[0]
+  require every stop in left[1..] { not right[1..].has(stop) }
+
+  claim leads(graph, usable, route, from, to) and has_no_repeat(stops(graph, route, to))
+  claim length_of(graph, route) == length_of(graph, back) + length_of(graph, onward)
+
+  route_reverses(graph, usable, back, middle, from)
+  routes_join(graph, usable, back.reversed(), onward, from, middle, to)
+  prove every stop in left { not right[1..].has(stop) }
+  prove has_no_repeat(left.reversed() + right[1..])
 }
 
 pub proof fn route_survives(

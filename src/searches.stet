@@ -78,7 +78,9 @@ pub fn Search.next_cost(self, network: Network) -> Size {
 pub fn Search.step(edit self, network: Network, other: Search, edit best: Meeting?) {
   proved require @is_sound(network)
   claim @is_sound(network) and @origin == old @origin
-  claim if is_best(old best, old self, other) { is_best(best, self, other) }
+  claim if other.is_sound(network) and is_best(old best, old self, other) {
+    is_best(best, self, other)
+  }
 
   entry = @queue.pop(is_nearer) else return
   if entry.distance != @labels[entry.node].distance { return }
@@ -88,7 +90,9 @@ pub fn Search.step(edit self, network: Network, other: Search, edit best: Meetin
     invariant @is_reached(entry.node) and @so_far(entry.node) == entry.distance == @frontier
     invariant every node in 0..@node_count() { node == entry.node or @is_tended(network, node) }
     invariant every i in 0..done { @is_relaxed(entry.node, network.links[entry.node][i]) }
-    invariant if is_best(old best, old self, other) { is_best(best, self, other) }
+    invariant if other.is_sound(network) and is_best(old best, old self, other) {
+      is_best(best, self, other)
+    }
 
     distance = entry.distance + link.length
     if @distance(link.to) is some(known) and known <= distance { continue }
@@ -110,6 +114,7 @@ fn Search.improve(edit self, network: Network, from: Size, link: Link) {
   claim every node in 0..@node_count() {
     node == link.to
       or (@is_reached(node) == (old self).is_reached(node)
+        and @trail(node) == (old self).trail(node)
         and @so_far(node) == (old self).so_far(node))
   }
 

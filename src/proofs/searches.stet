@@ -90,11 +90,14 @@ pub spec fn Search.is_sound(self, network: Network) -> Bool {
 }
 
 // Whether this is the best of the nodes that both searches have reached, or none if there are none.
+// Over edges of length 0, several nodes of one route can tie. It must then be one whose two ways
+// don't overlap, which holds because a meeting only gives way to a strictly better one.
 pub spec fn is_best(best: Meeting?, a: Search, b: Search) -> Bool {
   (if best is some(meeting) {
     a.is_reached(meeting.node)
       and b.is_reached(meeting.node)
       and a.so_far(meeting.node) + b.so_far(meeting.node) == meeting.length
+      and every stop in a.trail(meeting.node) { not b.trail(meeting.node).has(stop) }
   })
     and a.node_count() == b.node_count()
     and every node in 0..a.node_count() {
