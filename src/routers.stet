@@ -79,6 +79,8 @@ pub fn Router.explore(edit self, from: Size, effort: Int) {
   @search_from(from)
   var spent = 0, ignored: Meeting? = none
   while @forward.radius() is not none {
+    decreases @forward.work_left()
+
     spent += @forward.next_cost(@network)
     if spent > effort { break }
     @forward.step(@network, @backward, edit ignored)
@@ -128,6 +130,7 @@ fn Router.meet(edit self, from: Size, to: Size, limit: i128?) -> Meeting? {
   var best = @forward.distance(to).map(length => Meeting { node: to, length })
   while @forward.radius() is some(ahead) and @backward.radius() is some(behind) {
     invariant is_best(best, @forward, @backward)
+    decreases @forward.work_left() + @backward.work_left()
 
     if best is some(meeting) and meeting.length <= ahead + behind { break }
     if limit is some(longest) and longest < ahead + behind { break }

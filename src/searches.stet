@@ -7,17 +7,23 @@ import ./routes {
 
 part proofs/searches
 
+// More than the length of any way that visits no node twice, since there are at most 2^56 nodes and
+// every length is below 2^63. Two of these still add up within an i128.
+const longest_way: i128 = 1 << 120
+
+pub type Distance = i128 where 0 <= it <= longest_way
+
 // The best way to a node so far: its length, and its last edge. The origin's `via` means nothing.
 type Label {
   round: Size,
   via: Size,
-  distance: i128,
+  distance: Distance,
   // The other nodes on that way, going back to the origin.
   trail: ProofOnly<List<Int>> = proof_only([]),
 }
 
 // A node is queued again whenever its distance falls, and its older entries are skipped.
-type Entry { distance: i128, node: Size }
+type Entry { distance: Distance, node: Size }
 
 pub type Search {
   pub readonly origin: Size,
@@ -28,7 +34,7 @@ pub type Search {
   // The distance of the latest node to be expanded. No distance as short as this can fall again.
   frontier: ProofOnly<i128> = proof_only(0),
 }
-  claim every label in @labels { label.round <= @round and label.distance >= 0 }
+  claim every label in @labels { label.round <= @round }
   claim every entry in @queue.items() {
     entry.node < @labels.size and @labels[entry.node].round == @round
   }
@@ -60,13 +66,13 @@ pub fn Search.start(edit self, origin: Size) {
 }
 
 // The length of the best way to a node so far, or none if it hasn't been reached.
-pub fn Search.distance(self, node: Size) -> i128? {
+pub fn Search.distance(self, node: Size) -> Distance? {
   label = @labels[node]
   if label.round == @round { label.distance } else { none }
 }
 
 // Every node that's nearer than this has been expanded. It's none once nothing is left to expand.
-pub fn Search.radius(self) -> i128? { @queue.peek()?.distance }
+pub fn Search.radius(self) -> Distance? { @queue.peek()?.distance }
 
 // Roughly how much work the next step will be.
 pub fn Search.next_cost(self, network: Network) -> Size {
@@ -78,6 +84,7 @@ pub fn Search.next_cost(self, network: Network) -> Size {
 pub fn Search.step(edit self, network: Network, other: Search, edit best: Meeting?) {
   proved require @is_sound(network)
   claim @is_sound(network) and @origin == old @origin
+  claim if (old self).radius() is not none { @work_left() < (old self).work_left() }
   claim if other.is_sound(network) and is_best(old best, old self, other) {
     is_best(best, self, other)
   }
@@ -87,6 +94,7 @@ pub fn Search.step(edit self, network: Network, other: Search, edit best: Meetin
   @frontier = proof_only(entry.distance)
   for done, link in network.links[entry.node] {
     invariant @origin == old @origin and @has_real_ways(network)
+    invariant @work_left() < (old self).work_left()
     invariant @is_reached(entry.node) and @so_far(entry.node) == entry.distance == @frontier
     invariant every node in 0..@node_count() { node == entry.node or @is_tended(network, node) }
     invariant every i in 0..done { @is_relaxed(entry.node, network.links[entry.node][i]) }
@@ -108,7 +116,7 @@ pub fn Search.step(edit self, network: Network, other: Search, edit best: Meetin
 fn Search.improve(edit self, network: Network, from: Size, link: Link) {
   proved require @has_real_ways(network) and @is_reached(from) and network.links[from].has(link)
   proved require @so_far(from) == @frontier and not @is_relaxed(from, link)
-  claim @frontier == old @frontier
+  claim @frontier == old @frontier and @work_left() < (old self).work_left()
   claim @has_real_ways(network) and @origin == old @origin and link.to != from
   claim @is_reached(link.to) and @so_far(link.to) == (old self).so_far(from) + link.length
   claim every node in 0..@node_count() {
@@ -122,6 +130,7 @@ fn Search.improve(edit self, network: Network, from: Size, link: Link) {
     if (old self).is_tended(network, node) { @is_tended(network, node) }
   }
 
+  proof way_is_short(self, network, from)
   distance = @labels[from].distance + link.length
   proof routes.one_edge_leads(network.graph, network.edges, link.edge, from, link.to)
   proof routes.reach_adds_up(
@@ -145,7 +154,6 @@ pub fn Search.way_back(self, network: Network, node: Size) -> List<Size> {
   claim length_of(network.graph, result) <= @so_far(node)
   claim stops(network.graph, result, @origin) == [node] + @trail(node)
   claim has_no_repeat(stops(network.graph, result, @origin))
-  claim terminates
 
   var edges = List<Size>(), at = node
   while at != @origin {

@@ -52,6 +52,11 @@ spec fn Search.has_firm_trail(self, node: Int) -> Bool {
   }
 }
 
+// The way to a node is no longer than its edges could possibly be.
+spec fn Search.is_in_bounds(self, node: Int) -> Bool {
+  @so_far(node) <= @trail(node).size * Int.max_value()
+}
+
 // No distance is too short, and no way goes round in a circle.
 spec fn Search.has_real_ways(self, network: Network) -> Bool {
   @labels.size == network.graph.node_count
@@ -59,7 +64,7 @@ spec fn Search.has_real_ways(self, network: Network) -> Bool {
     and @so_far(@origin) == 0
     and @trail(@origin).is_empty()
     and (every node in 0..@labels.size {
-      if @is_reached(node) { @has_firm_trail(node) }
+      if @is_reached(node) { @has_firm_trail(node) and @is_in_bounds(node) }
     })
     and (every node in 0..@labels.size {
       if @is_reached(node) {
@@ -105,6 +110,20 @@ pub spec fn is_best(best: Meeting?, a: Search, b: Search) -> Bool {
         best is some(meeting) and meeting.length <= a.so_far(node) + b.so_far(node)
       }
     }
+}
+
+// A number that falls with every step, so that a search has to end. A step takes an entry from the
+// queue, and only adds one when it shortens a distance, which counts for twice as much.
+pub spec fn Search.work_left(self) -> Int {
+  claim result >= 0
+
+  @queue.size + 2 * @labels.sum(label => room_to_fall(label, @round))
+}
+
+spec fn room_to_fall(label: Label, round: Int) -> Int {
+  claim result >= 0
+
+  if label.round == round { label.distance } else { longest_way + 1 }
 }
 
 pub proof fn fresh_is_sound(search: Search, network: Network) {
@@ -219,4 +238,12 @@ pub proof fn meeting_is_real(a: Search, b: Search, network: Network, meeting: Me
   routes.reach_adds_up(
     network.graph, network.edges, a.origin, meeting.node, b.origin, there, onward,
   )
+}
+
+// A way passes no node twice, so it has fewer edges than there are nodes.
+proof fn way_is_short(search: Search, network: Network, node: Int) {
+  require search.has_real_ways(network), search.is_reached(node)
+  claim search.so_far(node) + Int.max_value() <= longest_way
+
+  pigeonhole_in_range(search.trail(node), stop => stop, 0, search.node_count())
 }
