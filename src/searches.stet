@@ -13,6 +13,9 @@ const longest_way: i128 = 1 << 120
 
 pub type Distance = i128 where 0 <= it <= longest_way
 
+// The largest Size.
+const last_round = 1 << 56
+
 // The best way to a node so far: its length, and its last edge. The origin's `via` means nothing.
 type Label {
   round: Size,
@@ -57,6 +60,7 @@ pub fn Search.new(node_count: Size) -> Search {
 pub fn Search.start(edit self, origin: Size) {
   claim @origin == origin and @node_count() == (old self).node_count() and @is_fresh()
 
+  if @round == last_round { self = Search.new(@labels.size) }
   @origin = origin
   @round += 1
   @labels[origin] = Label { round: @round, via: 0, distance: 0 }
