@@ -3,7 +3,9 @@
 
 pub module
 
+must not panic
 must terminate
+must be proved
 
 import ./src/audits
 import ./src/detours
@@ -48,6 +50,7 @@ pub spec fn is_greedy_spanner(graph: Graph, kept: [Int], stretch: Stretch) -> Bo
 // Thins a graph, and finds the shortest detour for each edge that's left out. On a large graph the
 // detours can take most of the time and memory, so call `select` if you don't need them.
 pub fn thin(graph: Graph, stretch: Stretch) -> Spanner {
+  claim never panics
   claim terminates
   claim is_greedy_spanner(graph, result.kept, stretch)
 
@@ -66,6 +69,7 @@ pub fn thin(graph: Graph, stretch: Stretch) -> Spanner {
 // Returns the indexes of the edges to keep, in the order that they were accepted: the required ones
 // as they were given, and then the others from shortest to longest, with ties as they were given.
 pub fn select(graph: Graph, stretch: Stretch) -> List<Size> {
+  claim never panics
   claim terminates
   claim is_greedy_spanner(graph, result, stretch)
 
@@ -80,6 +84,7 @@ pub fn select(graph: Graph, stretch: Stretch) -> List<Size> {
 // Finds the worst stretch between any two nodes if only these edges are kept. The indexes may be in
 // any order, and may repeat.
 pub fn audit(graph: Graph, kept: [Int]) -> Audit fails NoSuchEdge {
+  claim never panics
   claim terminates
   claim succeeds == every index in kept { 0 <= index < graph.edges.size }
   claim if fails error {

@@ -12,7 +12,7 @@ import ./stretches { Stretch }
 part proofs/audits
 
 // The trip between the ends of an omitted edge. It used to take `length`, and now takes the detour.
-pub data Trip { edge: Size, length: Int, detour: Route }
+pub data Trip { edge: Size, length: Int, detour: Route } where length >= 0
 
 pub type Audit =
   // No distance has grown.

@@ -32,6 +32,7 @@ pub data Subgraph { router: Router, omitted: List<Size> }
 // Edges that start at the same node are together in `omitted`, so the router can share a search
 // among them.
 pub fn Subgraph.new(graph: Graph, kept: [Int]) -> Subgraph {
+  proved require every index in kept { 0 <= index < graph.edges.size }
   claim result.router.network.graph == graph and result.router.network.edges == kept
   claim every index in result.omitted { index < graph.edges.size and not kept.has(index) }
   claim every index in 0..graph.edges.size { kept.has(index) or result.omitted.has(index) }
@@ -52,6 +53,7 @@ pub fn Subgraph.new(graph: Graph, kept: [Int]) -> Subgraph {
 
 // The edges that a spanner leaves out, in the order that they were given.
 pub fn omissions(graph: Graph, kept: [Size]) -> List<Omission> {
+  proved require every index in kept { index < graph.edges.size }
   proved require every index in 0..graph.edges.size { bridges(graph, kept, index) }
   claim explains(graph, kept, result)
 
@@ -64,8 +66,7 @@ pub fn omissions(graph: Graph, kept: [Size]) -> List<Omission> {
 
     prove bridges(graph, kept, index)  // So the search below always finds a route.
     edge = graph.edges[index]
-    detour = subgraph.router.shortest_route(edge.from, edge.to)
-      else panic("a spanner has a detour for every edge")
+    detour = subgraph.router.shortest_route(edge.from, edge.to) else never
     found.push(Omission { edge: index, detour })
   }
 

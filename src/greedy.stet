@@ -122,6 +122,7 @@ fn look_ahead(
   spec graph = (old router).network.graph
   spec accepted = (old router).network.edges
 
+  proved require router.has_node(node)
   proved require every index in indexes { is_optional_at(graph, node, index) }
   proved require are_marks_right(graph, accepted, stretch, has_detour)
   claim are_marks_right(graph, accepted, stretch, has_detour)

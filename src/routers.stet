@@ -30,9 +30,13 @@ pub type Router {
   // The forward search's work, less that of all the backward searches since it was started.
   lead: Int,
 }
+  // The side that's behind goes next, so neither gets ahead by more than one step.
+  claim -Size.largest() <= @lead <= Size.largest()
   claim @forward.node_count() == @network.graph.node_count
   claim @backward.node_count() == @network.graph.node_count
   claim if @is_current { @forward.is_sound(@network) }
+
+pub spec fn Router.has_node(self, node: Int) -> Bool { 0 <= node < @network.graph.node_count }
 
 pub fn Router.new(graph: Graph) -> Router {
   claim result.network.graph == graph and result.network.edges.is_empty()
@@ -47,6 +51,7 @@ pub fn Router.new(graph: Graph) -> Router {
 }
 
 pub fn Router.add(edit self, edge: Size) {
+  proved require edge < @network.graph.edges.size
   claim @network.graph == old @network.graph and @network.edges == old @network.edges + [edge]
 
   @is_current = false
@@ -55,6 +60,7 @@ pub fn Router.add(edit self, edge: Size) {
 
 // Whether some route between two nodes is no longer than the limit.
 pub fn Router.is_within(edit self, from: Size, to: Size, limit: i128) -> Bool {
+  proved require @has_node(from) and @has_node(to)
   claim result == reaches(@network.graph, @network.edges, from, to, limit)
 
   @meet(from, to, limit) is some(meeting) and meeting.length <= limit
@@ -62,6 +68,7 @@ pub fn Router.is_within(edit self, from: Size, to: Size, limit: i128) -> Bool {
 
 // A shortest route between two nodes, or none if they aren't connected.
 pub fn Router.shortest_route(edit self, from: Size, to: Size) -> Route? {
+  proved require @has_node(from) and @has_node(to)
   claim (result is not none) == connects(@network.graph, @network.edges, from, to)
   claim if result is some(route) { route.is_shortest(@network.graph, @network.edges, from, to) }
 
@@ -76,13 +83,16 @@ pub fn Router.shortest_route(edit self, from: Size, to: Size) -> Route? {
 
 // Spreads the search from a node by up to `effort` more work, for `known_length` to read.
 pub fn Router.explore(edit self, from: Size, effort: Int) {
+  proved require @has_node(from)
+
   @search_from(from)
-  var spent = 0, ignored: Meeting? = none
+  var left = effort, ignored: Meeting? = none
   while @forward.radius() is not none {
     decreases @forward.work_left()
 
-    spent += @forward.next_cost(@network)
-    if spent > effort { break }
+    cost = @forward.next_cost(@network)
+    if cost > left { break }
+    left -= cost
     @forward.step(@network, @backward, edit ignored)
   }
 }
@@ -90,6 +100,7 @@ pub fn Router.explore(edit self, from: Size, effort: Int) {
 // The length of some route between two nodes, if one is known without searching any further. It may
 // not be the shortest.
 pub fn Router.known_length(self, from: Size, to: Size) -> i128? {
+  proved require @has_node(to)
   claim if result is some(length) { reaches(@network.graph, @network.edges, from, to, length) }
 
   if @is_searching_from(from) { @forward.distance(to) } else { none }
@@ -98,6 +109,7 @@ pub fn Router.known_length(self, from: Size, to: Size) -> i128? {
 fn Router.is_searching_from(self, from: Size) -> Bool { @is_current and @forward.origin == from }
 
 fn Router.search_from(edit self, from: Size) {
+  proved require @has_node(from)
   claim @is_searching_from(from)
 
   if @is_searching_from(from) { return }
@@ -109,6 +121,7 @@ fn Router.search_from(edit self, from: Size) {
 // Searches until no route that's still unknown could be both within the limit and better than the
 // best meeting.
 fn Router.meet(edit self, from: Size, to: Size, limit: i128?) -> Meeting? {
+  proved require @has_node(from) and @has_node(to)
   claim @is_searching_from(from) and @backward.origin == to and @backward.is_sound(@network)
   claim is_best(result, @forward, @backward)
   claim if result is some(meeting) {

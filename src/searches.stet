@@ -13,9 +13,6 @@ const longest_way: i128 = 1 << 120
 
 pub type Distance = i128 where 0 <= it <= longest_way
 
-// The largest Size.
-const last_round = 1 << 56
-
 // The best way to a node so far: its length, and its last edge. The origin's `via` means nothing.
 type Label {
   round: Size,
@@ -58,9 +55,10 @@ pub fn Search.new(node_count: Size) -> Search {
 }
 
 pub fn Search.start(edit self, origin: Size) {
+  proved require origin < @node_count()
   claim @origin == origin and @node_count() == (old self).node_count() and @is_fresh()
 
-  if @round == last_round { self = Search.new(@labels.size) }
+  if @round == Size.largest() { self = Search.new(@labels.size) }
   @origin = origin
   @round += 1
   @labels[origin] = Label { round: @round, via: 0, distance: 0 }
@@ -71,6 +69,8 @@ pub fn Search.start(edit self, origin: Size) {
 
 // The length of the best way to a node so far, or none if it hasn't been reached.
 pub fn Search.distance(self, node: Size) -> Distance? {
+  proved require node < @node_count()
+
   label = @labels[node]
   if label.round == @round { label.distance } else { none }
 }
@@ -80,13 +80,15 @@ pub fn Search.radius(self) -> Distance? { @queue.peek()?.distance }
 
 // Roughly how much work the next step will be.
 pub fn Search.next_cost(self, network: Network) -> Size {
+  proved require @node_count() == network.graph.node_count
+
   entry = @queue.peek() else return 1
   1 + network.links[entry.node].size
 }
 
 // Expands the nearest node in the queue, and keeps `best` as the best meeting with `other`.
 pub fn Search.step(edit self, network: Network, other: Search, edit best: Meeting?) {
-  proved require @is_sound(network)
+  proved require @is_sound(network) and other.node_count() == @node_count()
   claim @is_sound(network) and @origin == old @origin
   claim if (old self).radius() is not none { @work_left() < (old self).work_left() }
   claim if other.is_sound(network) and is_best(old best, old self, other) {
