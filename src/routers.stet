@@ -34,7 +34,9 @@ pub type Router {
   claim -Size.largest() <= @lead <= Size.largest()
   claim @forward.node_count() == @network.graph.node_count
   claim @backward.node_count() == @network.graph.node_count
-  claim if @is_current { @forward.is_sound(@network) }
+  claim if @is_current {
+    @forward.is_sound(@network) and @forward.steps_left(@network) <= @network.edges.size + 1
+  }
 
 pub spec fn Router.has_node(self, node: Int) -> Bool { 0 <= node < @network.graph.node_count }
 
@@ -88,7 +90,7 @@ pub fn Router.explore(edit self, from: Size, effort: Int) {
   @search_from(from)
   var left = effort, ignored: Meeting? = none
   while @forward.radius() is not none {
-    decreases @forward.work_left()
+    decreases left
 
     cost = @forward.next_cost(@network)
     if cost > left { break }
@@ -141,10 +143,15 @@ fn Router.meet(edit self, from: Size, to: Size, limit: i128?) -> Meeting? {
   @backward.start(to)
   proof searches.fresh_is_sound(@backward, @network)
   var best = @forward.distance(to).map(length => Meeting { node: to, length })
-  while @forward.radius() is some(ahead) and @backward.radius() is some(behind) {
-    invariant is_best(best, @forward, @backward)
-    decreases @forward.work_left() + @backward.work_left()
 
+  // Each search takes at most one step for its origin and one for each edge.
+  most_steps = 2 * (@network.edges.size + 1)
+  for taken in 0..most_steps {
+    invariant is_best(best, @forward, @backward)
+    invariant taken + @forward.steps_left(@network) + @backward.steps_left(@network) <= most_steps
+
+    ahead = @forward.radius() else break
+    behind = @backward.radius() else break
     if best is some(meeting) and meeting.length <= ahead + behind { break }
     if limit is some(longest) and longest < ahead + behind { break }
     forward_cost = @forward.next_cost(@network)

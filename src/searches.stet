@@ -31,7 +31,7 @@ pub type Search {
   round: Size,
   labels: List<Label>,
   queue: Heap<Entry>,
-  // The distance of the latest node to be expanded. No distance as short as this can fall again.
+  // The distance of the latest entry to leave the queue. No distance this short can fall again.
   frontier: ProofOnly<i128> = proof_only(0),
 }
   claim every label in @labels { label.round <= @round }
@@ -90,17 +90,19 @@ pub fn Search.next_cost(self, network: Network) -> Size {
 pub fn Search.step(edit self, network: Network, other: Search, edit best: Meeting?) {
   proved require @is_sound(network) and other.node_count() == @node_count()
   claim @is_sound(network) and @origin == old @origin
-  claim if (old self).radius() is not none { @work_left() < (old self).work_left() }
+  claim @steps_left(network) + Int((old self).radius() is not none)
+    <= (old self).steps_left(network)
   claim if other.is_sound(network) and is_best(old best, old self, other) {
     is_best(best, self, other)
   }
 
   entry = @queue.pop(is_nearer) else return
-  if entry.distance != @labels[entry.node].distance { return }
   @frontier = proof_only(entry.distance)
+  proof edges_run_out(old self, self, network, network.edges, 0)
+  if entry.distance != @labels[entry.node].distance { return }
   for done, link in network.links[entry.node] {
     invariant @origin == old @origin and @has_real_ways(network)
-    invariant @work_left() < (old self).work_left()
+    invariant @steps_left(network) < (old self).steps_left(network)
     invariant @is_reached(entry.node) and @so_far(entry.node) == entry.distance == @frontier
     invariant every node in 0..@node_count() { node == entry.node or @is_tended(network, node) }
     invariant every i in 0..done { @is_relaxed(entry.node, network.links[entry.node][i]) }
@@ -122,7 +124,7 @@ pub fn Search.step(edit self, network: Network, other: Search, edit best: Meetin
 fn Search.improve(edit self, network: Network, from: Size, link: Link) {
   proved require @has_real_ways(network) and @is_reached(from) and network.links[from].has(link)
   proved require @so_far(from) == @frontier and not @is_relaxed(from, link)
-  claim @frontier == old @frontier and @work_left() < (old self).work_left()
+  claim @frontier == old @frontier and @steps_left(network) <= (old self).steps_left(network)
   claim @has_real_ways(network) and @origin == old @origin and link.to != from
   claim @is_reached(link.to) and @so_far(link.to) == (old self).so_far(from) + link.length
   claim every node in 0..@node_count() {
@@ -151,6 +153,7 @@ fn Search.improve(edit self, network: Network, from: Size, link: Link) {
   spec trail = [from] + @trail(from)
   @labels[link.to] = Label { round: @round, via: link.edge, distance, trail: proof_only(trail) }
   @queue.push(Entry { distance, node: link.to }, is_nearer)
+  proof edges_run_out(old self, self, network, network.edges, link.edge)
 }
 
 // The edges that lead from a node that has been reached back to the origin.
@@ -161,13 +164,17 @@ pub fn Search.way_back(self, network: Network, node: Size) -> List<Size> {
   claim stops(network.graph, result, @origin) == [node] + @trail(node)
   claim has_no_repeat(stops(network.graph, result, @origin))
 
+  proof way_is_short(self, network, node)
   var edges = List<Size>(), at = node
-  while at != @origin {
+
+  // A way visits no node twice, so it has fewer edges than there are nodes.
+  for taken in 0..@labels.size {
     invariant @is_reached(at) and leads(network.graph, network.edges, edges, node, at)
     invariant length_of(network.graph, edges) + @so_far(at) <= @so_far(node)
     invariant stops(network.graph, edges, at) + @trail(at) == [node] + @trail(node)
-    decreases @trail(at).size
+    invariant taken + @trail(at).size == @trail(node).size
 
+    if at == @origin { break }
     via = @labels[at].via
     edges.push(via)
     at = network.graph.edges[via].other_end(at)

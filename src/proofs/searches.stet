@@ -28,6 +28,7 @@ pub spec fn Search.is_fresh(self) -> Bool {
     and @so_far(@origin) == 0
     and @trail(@origin).is_empty()
     and @is_queued(@origin)
+    and @queue.size == 1
     and every node in 0..@labels.size { @is_reached(node) == (node == @origin) }
 }
 
@@ -112,23 +113,50 @@ pub spec fn is_best(best: Meeting?, a: Search, b: Search) -> Bool {
     }
 }
 
-// A number that falls with every step, so that a search has to end. A step takes an entry from the
-// queue, and only adds one when it shortens a distance, which counts for twice as much.
-pub spec fn Search.work_left(self) -> Int {
-  claim result >= 0
-
-  @queue.size + 2 * @labels.sum(label => room_to_fall(label, @round))
+// Whether a node's distance can't fall any more, and nor can the next node's by this edge.
+spec fn Search.has_crossed(self, from: Int, to: Int, length: Int) -> Bool {
+  @is_reached(from)
+    and @so_far(from) <= @frontier
+    and @is_reached(to)
+    and @so_far(to) <= @so_far(from) + length
 }
 
-spec fn room_to_fall(label: Label, round: Int) -> Int {
-  claim result >= 0
+// Whether this edge could still shorten a distance, which it can do only once.
+spec fn Search.may_use(self, network: Network, index: Int) -> Bool {
+  network.graph.edges.get(index) is some(edge)
+    and not @has_crossed(edge.from, edge.to, edge.length)
+    and not @has_crossed(edge.to, edge.from, edge.length)
+}
 
-  if label.round == round { label.distance } else { longest_way + 1 }
+// A limit on the steps that are still to come. Each takes an entry from the queue, and only adds
+// one by using up an edge.
+pub spec fn Search.steps_left(self, network: Network) -> Int {
+  claim result >= @queue.size
+
+  @queue.size + network.edges.count(index => @may_use(network, index))
+}
+
+// The count of usable edges never rises, and it falls if one of them was used.
+proof fn edges_run_out(before: Search, after: Search, network: Network, edges: [Int], used: Int) {
+  require every index in edges {
+    if after.may_use(network, index) { before.may_use(network, index) }
+  }
+
+  decreases edges.size
+
+  spec was_used =
+    edges.has(used) and before.may_use(network, used) and not after.may_use(network, used)
+  claim edges.count(index => after.may_use(network, index)) + Int(was_used)
+    <= edges.count(index => before.may_use(network, index))
+
+  if edges.size > 0 {
+    edges_run_out(before, after, network, edges[..edges.size - 1], used)
+  }
 }
 
 pub proof fn fresh_is_sound(search: Search, network: Network) {
   require search.is_fresh(), search.node_count() == network.graph.node_count
-  claim search.is_sound(network)
+  claim search.is_sound(network) and search.steps_left(network) <= network.edges.size + 1
 }
 
 spec fn Search.has_expanded_within(self, radius: Int) -> Bool {
@@ -243,6 +271,7 @@ pub proof fn meeting_is_real(a: Search, b: Search, network: Network, meeting: Me
 // A way passes no node twice, so it has fewer edges than there are nodes.
 proof fn way_is_short(search: Search, network: Network, node: Int) {
   require search.has_real_ways(network), search.is_reached(node)
+  claim search.trail(node).size <= search.node_count()
   claim search.so_far(node) + Int.max_value() <= longest_way
 
   pigeonhole_in_range(search.trail(node), stop => stop, 0, search.node_count())
