@@ -1,51 +1,139 @@
-// Thins graphs that are too large for the model, and checks each detour on its own terms.
+// Thins graphs that are too large for the model. It checks each detour on its own terms, and a
+// sample of the decisions against a plain search.
 
-import spanner { Graph, Omission, Stretch }
+import random
+import spanner { Edge, Graph, Route, Spanner, Stretch }
 import ../bench/shapes { Shape }
+import ./plain { Roads }
 
-data Wrong { shape: Shape, problem: Text }
+// About how many kept edges of each graph get a plain search, and how many omitted ones.
+const sample_size = 40
+
+// What's done to a shape's edges.
+type Twist =
+  | as_given
+  // One in 16 has a length of 0, one in 16 is near the largest Int, and one in 64 is required.
+  | mixed
+  // Every length is near the largest Int, so any two of them overflow one.
+  | huge
+
+data Wrong { problem: Text }
 
 Wrong is Shown {
-  fn text(self) -> Text { "{@shape}: {@problem}" }
+  fn text(self) -> Text { @problem }
 }
 
-fn is_acceptable(graph: Graph, stretch: Stretch, is_kept: [Bool], omission: Omission) -> Bool {
-  omitted = graph.edges[omission.edge]
-  var at = omitted.from, total = 0
-  for index in omission.detour.edges {
+fn ensure(is_true: Bool, problem: Str) {
+  if not is_true { fail Wrong { problem } }
+}
+
+fn twisted(graph: Graph, twist: Twist) -> Graph {
+  var edges = copy graph.edges, rng = random.new(2)
+  for edit edge in edges {
+    match twist {
+      :as_given => {}
+      :mixed => {
+        edge.is_required = rng.below(64) == 0
+        edge.length = match rng.below(16) {
+          0 => 0
+          1 => Int.max_value() - edge.length
+          else => edge.length
+        }
+      }
+      :huge => edge.length = Int.max_value() - edge.length
+    }
+  }
+
+  Graph.new(graph.node_count, edges)
+}
+
+fn is_acceptable(stretch: Stretch, edge: Edge, distance: i128?) -> Bool {
+  distance is some(length) and length * stretch.denominator <= i128(edge.length) * stretch.numerator
+}
+
+fn check_detour(graph: Graph, is_kept: [Bool], omitted: Edge, detour: Route) {
+  var at = omitted.from, total: i128 = 0, visited = Set.of([omitted.from])
+  for index in detour.edges {
     edge = graph.edges[index]
-    if not is_kept[index] or (at != edge.from and at != edge.to) { return false }
+    ensure(is_kept[index] and (at == edge.from or at == edge.to), "a detour is broken")
     at = edge.from + edge.to - at
+    ensure(visited.add(at), "a detour visits a node twice")
     total += edge.length
   }
 
-  at == omitted.to
-    and total == omission.detour.length
-    and total * stretch.denominator <= omitted.length * stretch.numerator
+  ensure(at == omitted.to and total == detour.length, "a detour's end or length is wrong")
 }
 
-fn check(shape: Shape, node_count: Size, stretch: Stretch) {
-  graph = shapes.generate(shape, node_count)
+fn check_omissions(graph: Graph, stretch: Stretch, thinned: Spanner, is_kept: [Bool]) {
+  omitted = indexes_of(graph).filter(index => not is_kept[index])
+  ensure(thinned.omissions.map(omission => omission.edge) == omitted, "the omissions are wrong")
+
+  roads = Roads.new(graph, thinned.kept)
+  for count, omission in thinned.omissions {
+    edge = graph.edges[omission.edge]
+    check_detour(graph, is_kept, edge, omission.detour)
+    ensure(not edge.is_required, "a required edge was left out")
+    ensure(is_acceptable(stretch, edge, omission.detour.length), "a detour is too long")
+    if is_sampled(count, omitted.size) {
+      ensure(roads.distance_across(edge) == omission.detour.length, "a detour isn't the shortest")
+    }
+  }
+}
+
+// Goes through the edges in their turns, and makes some of the decisions again.
+fn check_decisions(graph: Graph, stretch: Stretch, kept: [Size], is_kept: [Bool]) {
+  required = indexes_of(graph).filter(index => graph.edges[index].is_required)
+  optional = indexes_of(graph).filter(index => not graph.edges[index].is_required)
+  turns = optional.sorted_by(index => (graph.edges[index].length, index))
+  accepted = turns.filter(index => is_kept[index])
+  ensure(kept == required + accepted, "the kept edges are out of order")
+
+  var roads = Roads.new(graph, required), accepted_count = 0
+  for turn, index in turns {
+    edge = graph.edges[index]
+    if is_kept[index] {
+      if is_sampled(accepted_count, accepted.size) {
+        ensure(not is_acceptable(stretch, edge, roads.distance_across(edge)), "an edge is needless")
+      }
+
+      roads.add(edge)
+      accepted_count += 1
+    } else if is_sampled(turn - accepted_count, turns.size - accepted.size) {
+      ensure(is_acceptable(stretch, edge, roads.distance_across(edge)), "an omission came too soon")
+    }
+  }
+}
+
+fn indexes_of(graph: Graph) -> List<Size> { List.filled_by(graph.edges.size, index => index) }
+
+// The sample is evenly spaced, and includes the last item.
+fn is_sampled(position: Int, count: Int) -> Bool {
+  (count - 1 - position) % count.ceil_div(sample_size) == 0
+}
+
+fn check(shape: Shape, node_count: Size, twist: Twist, stretch: Stretch) {
+  Log.line("checking {shape}, {twist}")
+  graph = twisted(shapes.generate(shape, node_count), twist)
   thinned = spanner.thin(graph, stretch)
   var is_kept = List.filled(graph.edges.size, false)
   for index in thinned.kept { is_kept[index] = true }
-  if thinned.kept.size + thinned.omissions.size != graph.edges.size {
-    fail Wrong { shape, problem: "the edges don't add up" }
-  }
 
-  if not thinned.omissions.all(omission => is_acceptable(graph, stretch, is_kept, omission)) {
-    fail Wrong { shape, problem: "a detour isn't acceptable" }
-  }
-
-  if not spanner.audit(graph, thinned.kept).is_within(stretch) {
-    fail Wrong { shape, problem: "the audit rejects the spanner" }
-  }
+  check_omissions(graph, stretch, thinned, is_kept)
+  check_decisions(graph, stretch, thinned.kept, is_kept)
+  ensure(spanner.audit(graph, thinned.kept).is_within(stretch), "the audit rejects the spanner")
 }
 
 fn main() {
-  check(:plane, 1000, Stretch.new(3, 2))
-  check(:dense, 1000, Stretch.new(3))
-  check(:grid, 100_000, Stretch.new(3))
-  check(:sparse, 5000, Stretch.new(3))
-  check(:wheel, 200_000, Stretch.new(2))
+  for twist in [Twist.as_given, :mixed] {
+    check(:plane, 1000, twist, Stretch.new(3, 2))
+    check(:dense, 1000, twist, Stretch.new(3))
+    check(:grid, 100_000, twist, Stretch.new(3))
+    check(:sparse, 5000, twist, Stretch.new(3))
+    check(:wheel, 200_000, twist, Stretch.new(2))
+  }
+
+  // These stretches are whole numbers of edges, so that the lengths' last digits decide.
+  check(:dense, 300, :huge, Stretch.new(2))
+  check(:grid, 100_000, :huge, Stretch.new(3))
+  check(:sparse, 5000, :huge, Stretch.new(4))
 }

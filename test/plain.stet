@@ -1,0 +1,35 @@
+// Dijkstra's algorithm at its plainest, to check graphs that are too large for the model. It shares
+// no logic with the package.
+
+import spanner { Edge, Graph }
+
+// Some of a graph's edges, listed at both of their ends.
+pub type Roads { edges_at: List<List<Edge>> }
+
+pub fn Roads.new(graph: Graph, indexes: [Size]) -> Roads {
+  var roads = Roads { edges_at: List.filled(graph.node_count, List<Edge>()) }
+  for index in indexes { roads.add(graph.edges[index]) }
+  roads
+}
+
+pub fn Roads.add(edit self, edge: Edge) {
+  @edges_at[edge.from].push(edge)
+  @edges_at[edge.to].push(edge)
+}
+
+// The distance between an edge's ends, or none if they aren't connected.
+pub fn Roads.distance_across(self, goal: Edge) -> i128? {
+  var is_done = List.filled(@edges_at.size, false), queue = Heap<(i128, Int)>()
+  queue.push((0, goal.from), (a, b) => a < b)
+  while queue.pop((a, b) => a < b) is some((distance, node)) {
+    if node == goal.to { return distance }
+    if is_done[node] { continue }
+    is_done[node] = true
+    for edge in @edges_at[node] {
+      next = edge.from + edge.to - node
+      if not is_done[next] { queue.push((distance + edge.length, next), (a, b) => a < b) }
+    }
+  }
+
+  none
+}
