@@ -1,8 +1,10 @@
 // Thins graphs that are too large for the model. It checks each detour on its own terms, and a
-// sample of the decisions against a plain search.
+// sample of the decisions against a plain search. Then it spoils each spanner, for audits to
+// notice.
 
+import big
 import random
-import spanner { Edge, Graph, Route, Spanner, Stretch }
+import spanner { Audit, Edge, Graph, Route, Spanner, Stretch }
 import ../bench/shapes { Shape }
 import ./plain { Roads }
 
@@ -12,8 +14,9 @@ const sample_size = 40
 // What's done to a shape's edges.
 type Twist =
   | as_given
-  // One in 16 has a length of 0, one in 16 is near the largest Int, and one in 64 is required.
-  | mixed
+  // One edge in this many has a length of 0, and as many are near the largest Int. A quarter as
+  // many are required.
+  | mixed(Int)
   // Every length is near the largest Int, so any two of them overflow one.
   | huge
 
@@ -32,9 +35,9 @@ fn twisted(graph: Graph, twist: Twist) -> Graph {
   for edit edge in edges {
     match twist {
       :as_given => {}
-      :mixed => {
-        edge.is_required = rng.below(64) == 0
-        edge.length = match rng.below(16) {
+      :mixed(rarity) => {
+        edge.is_required = rng.below(4 * rarity) == 0
+        edge.length = match rng.below(rarity) {
           0 => 0
           1 => Int.max_value() - edge.length
           else => edge.length
@@ -104,6 +107,68 @@ fn check_decisions(graph: Graph, stretch: Stretch, kept: [Size], is_kept: [Bool]
   }
 }
 
+// Audits a subgraph, and checks the edge that's reported against a plain search.
+fn checked_audit(graph: Graph, kept: [Size]) -> Audit {
+  found = spanner.audit(graph, kept)
+  roads = Roads.new(graph, kept)
+  match found {
+    :unchanged => {}
+    :stretched(trip) | :unbounded(trip) => {
+      edge = graph.edges[trip.edge]
+      check_detour(graph, marks(graph, kept), edge, trip.detour)
+      ensure(roads.distance_across(edge) == trip.detour.length, "the audit exaggerates a trip")
+      ensure(edge.length == trip.length < trip.detour.length, "the audit's trip hasn't grown")
+    }
+    :disconnected(index) =>
+      ensure(roads.distance_across(graph.edges[index]) is none, "the audit invents a cut")
+  }
+
+  found
+}
+
+fn product(a: i128, b: Int) -> big.Integer { big.Integer.from_i128(a).mul(big.Integer.from_int(b)) }
+
+fn check_worst_stretch(graph: Graph, stretch: Stretch, thinned: Spanner) {
+  found = checked_audit(graph, thinned.kept)
+  ensure(found.is_within(stretch), "the audit rejects the spanner")
+  worst: (i128, Int) = if found is :stretched(trip) {
+    (trip.detour.length, trip.length)
+  } else {
+    (1, 1)
+  }
+
+  for omission in thinned.omissions {
+    grown = product(omission.detour.length, worst.1)
+    allowed = product(worst.0, graph.edges[omission.edge].length)
+    ensure(grown.compare(allowed) <= 0, "the audit misses a worse trip")
+  }
+}
+
+fn check_spoiled_subgraphs(graph: Graph, stretch: Stretch, kept: [Size]) {
+  // The last edge was accepted because all of the others offered no acceptable detour.
+  found = checked_audit(graph, kept[..kept.size - 1])
+  ensure(not found.is_within(stretch), "the audit misses a needed edge")
+
+  node = graph.node_count / 2
+  others = indexes_of(graph).filter(i => graph.edges[i].from != node and graph.edges[i].to != node)
+  ensure(checked_audit(graph, others) is :disconnected(_), "the audit misses a node that's cut off")
+
+  // Likewise, no other kept edges of length 0 can stand in for the last optional one.
+  free = kept.filter(index => graph.edges[index].length == 0)
+  if free.is_empty() { return }
+  costly = indexes_of(graph).filter(index => graph.edges[index].length > 0)
+  ensure(
+    checked_audit(graph, costly + free[..free.size - 1]) is :unbounded(_),
+    "the audit misses a trip of length 0 that has grown",
+  )
+}
+
+fn marks(graph: Graph, indexes: [Size]) -> List<Bool> {
+  var is_marked = List.filled(graph.edges.size, false)
+  for index in indexes { is_marked[index] = true }
+  is_marked
+}
+
 fn indexes_of(graph: Graph) -> List<Size> { List.filled_by(graph.edges.size, index => index) }
 
 // The sample is evenly spaced, and includes the last item.
@@ -115,21 +180,26 @@ fn check(shape: Shape, node_count: Size, twist: Twist, stretch: Stretch) {
   Log.line("checking {shape}, {twist}")
   graph = twisted(shapes.generate(shape, node_count), twist)
   thinned = spanner.thin(graph, stretch)
-  var is_kept = List.filled(graph.edges.size, false)
-  for index in thinned.kept { is_kept[index] = true }
-
+  is_kept = marks(graph, thinned.kept)
   check_omissions(graph, stretch, thinned, is_kept)
   check_decisions(graph, stretch, thinned.kept, is_kept)
-  ensure(spanner.audit(graph, thinned.kept).is_within(stretch), "the audit rejects the spanner")
+  check_worst_stretch(graph, stretch, thinned)
+  check_spoiled_subgraphs(graph, stretch, thinned.kept)
 }
 
 fn main() {
-  for twist in [Twist.as_given, :mixed] {
-    check(:plane, 1000, twist, Stretch.new(3, 2))
-    check(:dense, 1000, twist, Stretch.new(3))
+  check(:plane, 1000, :as_given, Stretch.new(3, 2))
+  check(:dense, 1000, :as_given, Stretch.new(3))
+  for twist in [Twist.as_given, :mixed(16)] {
     check(:grid, 100_000, twist, Stretch.new(3))
     check(:sparse, 5000, twist, Stretch.new(3))
     check(:wheel, 200_000, twist, Stretch.new(2))
+  }
+
+  // In a dense graph, edges of length 0 join all the nodes unless they're very rare.
+  for rarity in [16, 1000] {
+    check(:plane, 500, :mixed(rarity), Stretch.new(3, 2))
+    check(:dense, 500, :mixed(rarity), Stretch.new(3))
   }
 
   // These stretches are whole numbers of edges, so that the lengths' last digits decide.
