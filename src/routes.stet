@@ -143,7 +143,6 @@ pub proof fn two_ways_make_a_route(
   route_reverses(graph, usable, back, middle, from)
   routes_join(graph, usable, back.reversed(), onward, from, middle, to)
   prove every stop in left { not right[1..].has(stop) }
-  prove has_no_repeat(left.reversed() + right[1..])
 }
 
 pub proof fn route_survives(

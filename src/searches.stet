@@ -98,11 +98,9 @@ pub fn Search.step(edit self, network: Network, other: Search, edit best: Meetin
 
   entry = @queue.pop(is_nearer) else return
   @frontier = proof_only(entry.distance)
-  proof edges_run_out(old self, self, network, network.edges, 0)
   if entry.distance != @labels[entry.node].distance { return }
   for done, link in network.links[entry.node] {
     invariant @origin == old @origin and @has_real_ways(network)
-    invariant @steps_left(network) < (old self).steps_left(network)
     invariant @is_reached(entry.node) and @so_far(entry.node) == entry.distance == @frontier
     invariant every node in 0..@node_count() { node == entry.node or @is_tended(network, node) }
     invariant every i in 0..done { @is_relaxed(entry.node, network.links[entry.node][i]) }

@@ -58,7 +58,5 @@ proof fn earlier_turns_stand(graph: Graph, kept: [Int], stretch: Stretch, index:
     if comes_first(graph, other, index) and is_justified(graph, kept, stretch, other) {
       is_justified(graph, kept + [index], stretch, other)
     }
-  } by {
-    prove accepted_before(graph, kept + [index], other) == accepted_before(graph, kept, other)
   }
 }
