@@ -8,9 +8,10 @@
 1. No trip grows by more than the factor that I allowed, with no rounding or overflow in the comparison.
 2. Nodes that were connected stay connected.
 3. An edge that I required is never dropped.
-4. Edges are considered from shortest to longest, and an optional one is kept only if those accepted before it offered no acceptable detour.
-5. Every edge that's left out is reported with a real detour over kept edges, at its true length.
+4. Edges are considered from shortest to longest, and an optional one is kept if and only if those accepted before it offered no acceptable detour.
+5. Every edge that's left out is reported once, with a real detour over kept edges, at its true length and with no node twice.
 6. An audit neither hides nor exaggerates the worst stretch, and tells me if nodes were cut apart.
+7. No graph or stretch that I give makes a call panic or run forever, so long as it fits in memory.
 
 ## Other rules
 - If several trips tie for the worst stretch, or several detours for the shortest, one of them is reported. The same input always gives the same one.
