@@ -1,10 +1,13 @@
 // Checks that one search serves all of a depot's edges. Each call here takes a small part of its
 // limit if so, and many times the limit if each of those edges costs a walk across the graph.
 
+import random
 import spanner { Edge, Graph }
 import tasks
+import ../bench/shapes
 
 const cpu_limit = 3s
+const town_count = 100_000
 
 data TooSlow { what: Text }
 
@@ -29,8 +32,53 @@ fn railway(stop_count: Size) -> Graph {
   Graph.new(stop_count, track + direct)
 }
 
+// How the towns are joined. A trip has very many edges in a chain, and few in a tangle.
+type Layout = chain | branches | grid | tangle
+
+fn roads(layout: Layout, edit rng: random.Rng) -> List<Edge> {
+  match layout {
+    :chain => tree(1, edit rng)
+    :branches => tree(5, edit rng)
+    :grid => shapes.generate(:grid, town_count).edges
+    :tangle => tree(town_count, edit rng)
+  }
+}
+
+// Joins each town to one of the `reach` towns before it.
+fn tree(reach: Int, edit rng: random.Rng) -> List<Edge> {
+  List.filled_by(town_count - 1, town => Edge {
+    from: town + 1,
+    to: town - rng.below(min(reach, town + 1)),
+    length: 1 + rng.below(1000),
+  })
+}
+
+// Draws a few depots, and gives each of them a direct link to about half of the towns.
+fn direct_links(edit rng: random.Rng) -> List<Edge> {
+  var links = List<Edge>()
+  for _ in 0..=rng.below(3) {
+    depot = rng.below(town_count)
+    for town in 0..town_count {
+      if rng.below(2) == 0 { continue }
+      links.push(Edge { from: depot, to: town, length: 1_000_000_000 + rng.below(1000) })
+    }
+  }
+
+  links
+}
+
+fn check_depots(layout: Layout, edit rng: random.Rng) {
+  local = roads(layout, edit rng)
+  graph = Graph.new(town_count, local + direct_links(edit rng))
+  kept = List.filled_by(local.size, index => index)
+  ensure_quick("auditing {layout}", () => { _ = spanner.audit(graph, kept) })
+}
+
 fn main() {
-  graph = railway(100_000)
+  graph = railway(town_count)
   track = List.filled_by(graph.node_count - 1, index => index)
   ensure_quick("auditing a railway", () => { _ = spanner.audit(graph, track) })
+
+  var rng = random.new(1)
+  for layout in Layout.all { check_depots(layout, edit rng) }
 }
