@@ -7,12 +7,16 @@ import ./detours { Subgraph, is_detour }
 import ./graphs { Graph }
 import ./promises { bridges, covers, is_spanner, stays_connected }
 import ./routers { Route }
+import ./routes { is_distance }
 import ./stretches { Stretch }
 
 part proofs/audits
 
 // The trip between the ends of an omitted edge. It used to take `length`, and now takes the detour.
 pub data Trip { edge: Size, length: Int, detour: Route } where length >= 0
+
+// A trip whose detour has been measured, but not listed.
+type Growth { edge: Size, length: Int, detour_length: i128 }
 
 pub type Audit =
   // No distance has grown.
@@ -73,34 +77,39 @@ pub fn audit(graph: Graph, kept: [Int]) -> Audit fails NoSuchEdge {
     if not 0 <= index < graph.edges.size { fail NoSuchEdge { index } }
   }
 
-  var subgraph = Subgraph.new(graph, kept), worst: Trip? = none
+  var subgraph = Subgraph.new(graph, kept), worst: Growth? = none
   for done, index in subgraph.omitted {
     invariant every i in 0..done { is_no_worse(graph, kept, subgraph.omitted[i], worst) }
 
     edge = graph.edges[index]
-    detour = subgraph.router.shortest_route(edge.from, edge.to) else return :disconnected(index)
-    proof detour_is_measured(graph, kept, index, detour, worst)
-    if detour.length <= edge.length { continue }
-    trip = Trip { edge: index, length: edge.length, detour }
-    if worst is some(known) and not grows_more(trip, known) { continue }
-    proof worse_trip_takes_over(graph, kept, worst, trip)
-    worst = trip
+    detour_length = subgraph.router.distance(edge.from, edge.to) else return :disconnected(index)
+    growth = Growth { edge: index, length: edge.length, detour_length }
+    proof detour_is_measured(graph, kept, growth, worst)
+    if detour_length <= edge.length { continue }
+    if worst is some(known) and not grows_more(growth, known) { continue }
+    proof worse_trip_takes_over(graph, kept, worst, growth)
+    worst = growth
   }
 
   proof worst_edge_is_worst_trip(graph, kept, worst)
-  trip = worst else return :unchanged
+  growth = worst else return :unchanged
+
+  // Only this detour is listed, since listing them all can take far longer than the searches do.
+  edge = graph.edges[growth.edge]
+  detour = subgraph.router.shortest_route(edge.from, edge.to) else never
+  trip = Trip { edge: growth.edge, length: growth.length, detour }
   if trip.length == 0 { :unbounded(trip) } else { :stretched(trip) }
 }
 
 // Compares two trips that have both grown. Multiplying out their fractions could overflow even an
 // i128, so this compares the whole parts, and then what's left over.
-fn grows_more(a: Trip, b: Trip) -> Bool {
-  proved require 0 <= a.length < a.detour.length and 0 <= b.length < b.detour.length
-  claim result == (a.detour.length * b.length > b.detour.length * a.length)
+fn grows_more(a: Growth, b: Growth) -> Bool {
+  proved require 0 <= a.length < a.detour_length and 0 <= b.length < b.detour_length
+  claim result == (a.detour_length * b.length > b.detour_length * a.length)
 
   if a.length == 0 or b.length == 0 { return b.length != 0 }
-  whole_a = a.detour.length / a.length
-  whole_b = b.detour.length / b.length
+  whole_a = a.detour_length / a.length
+  whole_b = b.detour_length / b.length
   if whole_a != whole_b { return whole_a > whole_b }
-  (a.detour.length % a.length) * b.length > (b.detour.length % b.length) * a.length
+  (a.detour_length % a.length) * b.length > (b.detour_length % b.length) * a.length
 }

@@ -6,7 +6,7 @@
 
 import ./graphs { Graph }
 import ./networks { Network }
-import ./routes { connects, has_no_repeat, leads, length_of, reaches, stops }
+import ./routes { connects, has_no_repeat, is_distance, leads, length_of, reaches, stops }
 import ./searches { Meeting, Search, is_best }
 
 // The edges of a trip in the order that they're traveled, and their total length.
@@ -66,6 +66,18 @@ pub fn Router.is_within(edit self, from: Size, to: Size, limit: i128) -> Bool {
   claim result == reaches(@network.graph, @network.edges, from, to, limit)
 
   @meet(from, to, limit) is some(meeting) and meeting.length <= limit
+}
+
+// The length of a shortest route between two nodes, or none if they aren't connected. This can take
+// far less time than listing that route's edges.
+pub fn Router.distance(edit self, from: Size, to: Size) -> i128? {
+  proved require @has_node(from) and @has_node(to)
+  claim (result is not none) == connects(@network.graph, @network.edges, from, to)
+  claim if result is some(length) {
+    is_distance(@network.graph, @network.edges, from, to, length)
+  }
+
+  @meet(from, to, none)?.length
 }
 
 // A shortest route between two nodes, or none if they aren't connected.

@@ -21,12 +21,14 @@ fn check_question(edit router: Router, graph: Graph, from: Size, to: Size) {
   usable = copy router.network.edges
   distance = model.distances(graph, usable, from)[to] else {
     expect not router.is_within(from, to, i128.max_value())
+    expect router.distance(from, to) is none
     expect router.shortest_route(from, to) is none
     return
   }
 
   expect not router.is_within(from, to, distance - 1)
   expect router.is_within(from, to, distance)
+  expect router.distance(from, to) == distance
   route = router.shortest_route(from, to) else panic("the model found a route")
   expect route.length == distance
   model.check_route(graph, usable, route.edges, from, to, distance)

@@ -61,6 +61,11 @@ pub spec fn reaches(graph: Graph, usable: [Int], from: Int, to: Int, limit: Int)
   }
 }
 
+// Whether this is the length of the shortest route between two nodes.
+pub spec fn is_distance(graph: Graph, usable: [Int], from: Int, to: Int, length: Int) -> Bool {
+  reaches(graph, usable, from, to, length) and not reaches(graph, usable, from, to, length - 1)
+}
+
 pub spec fn connects(graph: Graph, usable: [Int], from: Int, to: Int) -> Bool {
   any walk: Walk { leads(graph, usable, walk.edges, from, to) }
 }

@@ -2,11 +2,22 @@
 
 part of audits
 
+// Whether this is an edge's real length, and that of its shortest detour.
+spec fn Growth.is_measured(self, graph: Graph, kept: [Int]) -> Bool {
+  graph.edges.get(@edge) is some(edge)
+    and @length == edge.length
+    and is_distance(graph, kept, edge.from, edge.to, @detour_length)
+}
+
+spec fn Growth.has_grown(self, graph: Graph, kept: [Int]) -> Bool {
+  @is_measured(graph, kept) and @detour_length > @length
+}
+
 // Whether an edge's ends are still connected, by a way that has grown no more than `worst` has.
-spec fn is_no_worse(graph: Graph, kept: [Int], index: Int, worst: Trip?) -> Bool {
+spec fn is_no_worse(graph: Graph, kept: [Int], index: Int, worst: Growth?) -> Bool {
   trip = worst else return covers(graph, kept, index, 1, 1)
   if trip.length <= 0 { return bridges(graph, kept, index) }
-  covers(graph, kept, index, trip.detour.length, trip.length)
+  covers(graph, kept, index, trip.detour_length, trip.length)
 }
 
 // An edge is covered by just those factors that allow its shortest detour.
@@ -24,22 +35,22 @@ proof fn detour_decides(
     == (detour.length * denominator <= graph.edges[index].length * numerator)
 }
 
-proof fn detour_is_measured(graph: Graph, kept: [Int], index: Int, detour: Route, worst: Trip?) {
-  require is_detour(graph, kept, index, detour)
+proof fn detour_is_measured(graph: Graph, kept: [Int], trip: Growth, worst: Growth?) {
+  require trip.is_measured(graph, kept)
   require if worst is some(known) { known.has_grown(graph, kept) }
 
-  spec length = graph.edges[index].length
-  claim if detour.length <= length { is_no_worse(graph, kept, index, worst) }
-  claim if worst is some(known) and detour.length * known.length <= known.detour.length * length {
-    is_no_worse(graph, kept, index, worst)
+  claim if trip.detour_length <= trip.length { is_no_worse(graph, kept, trip.edge, worst) }
+  claim if worst is some(known)
+      and trip.detour_length * known.length <= known.detour_length * trip.length {
+    is_no_worse(graph, kept, trip.edge, worst)
   }
 }
 
-proof fn worse_trip_takes_over(graph: Graph, kept: [Int], worst: Trip?, trip: Trip) {
+proof fn worse_trip_takes_over(graph: Graph, kept: [Int], worst: Growth?, trip: Growth) {
   require trip.has_grown(graph, kept)
   require if worst is some(known) {
     known.has_grown(graph, kept)
-      and trip.detour.length * known.length > known.detour.length * trip.length
+      and trip.detour_length * known.length > known.detour_length * trip.length
   }
 
   claim is_no_worse(graph, kept, trip.edge, trip)
@@ -48,7 +59,7 @@ proof fn worse_trip_takes_over(graph: Graph, kept: [Int], worst: Trip?, trip: Tr
   }
 }
 
-proof fn worst_edge_is_worst_trip(graph: Graph, kept: [Int], worst: Trip?) {
+proof fn worst_edge_is_worst_trip(graph: Graph, kept: [Int], worst: Growth?) {
   require if worst is some(trip) { trip.has_grown(graph, kept) }
   require every index in 0..graph.edges.size {
     kept.has(index) or is_no_worse(graph, kept, index, worst)
@@ -59,7 +70,7 @@ proof fn worst_edge_is_worst_trip(graph: Graph, kept: [Int], worst: Trip?) {
     if trip.length == 0 {
       stays_connected(graph, kept)
     } else {
-      is_spanner(graph, kept, trip.detour.length, trip.length)
+      is_spanner(graph, kept, trip.detour_length, trip.length)
     }
   }
 
@@ -73,7 +84,7 @@ proof fn worst_edge_is_worst_trip(graph: Graph, kept: [Int], worst: Trip?) {
     if trip.length == 0 {
       promises.bridged_edges_stay_connected(graph, kept)
     } else {
-      promises.covered_edges_make_a_spanner(graph, kept, trip.detour.length, trip.length)
+      promises.covered_edges_make_a_spanner(graph, kept, trip.detour_length, trip.length)
     }
   } else {
     // No edge has grown, so no trip has.
