@@ -32,6 +32,8 @@ fn railway(stop_count: Size) -> Graph {
   Graph.new(stop_count, track + direct)
 }
 
+fn reversed(edge: Edge) -> Edge { Edge { ..edge, from: edge.to, to: edge.from } }
+
 // How the towns are joined. A trip has very many edges in a chain, and few in a tangle.
 type Layout = chain | branches | grid | tangle
 
@@ -78,6 +80,10 @@ fn main() {
   graph = railway(town_count)
   track = List.filled_by(graph.node_count - 1, index => index)
   ensure_quick("auditing a railway", () => { _ = spanner.audit(graph, track) })
+  inbound = Graph.new(graph.node_count, graph.edges.map(edge => reversed(edge)))
+  ensure_quick("auditing a railway that's written backward", () => {
+    _ = spanner.audit(inbound, track)
+  })
 
   var rng = random.new(1)
   for layout in Layout.all { check_depots(layout, edit rng) }
