@@ -55,14 +55,16 @@ fn tree(reach: Int, edit rng: random.Rng) -> List<Edge> {
   })
 }
 
-// Draws a few depots, and gives each of them a direct link to about half of the towns.
+// Draws a few depots, and gives each of them a direct link to about half of the towns. A link
+// may be written from either end.
 fn direct_links(edit rng: random.Rng) -> List<Edge> {
   var links = List<Edge>()
   for _ in 0..=rng.below(3) {
     depot = rng.below(town_count)
     for town in 0..town_count {
       if rng.below(2) == 0 { continue }
-      links.push(Edge { from: depot, to: town, length: 1_000_000_000 + rng.below(1000) })
+      link = Edge { from: depot, to: town, length: 1_000_000_000 + rng.below(1000) }
+      links.push(if rng.below(2) == 0 { link } else { reversed(link) })
     }
   }
 
