@@ -41,6 +41,13 @@ test "a detour runs from the edge's first node to its second" {
   expect spanner.omissions == [Omission { edge: 0, detour: Route { edges: [2, 1], length: 7 } }]
 }
 
+test "a detour runs that way even if the search for it starts from the second node" {
+  // Node 0 has the most omitted edges.
+  graph = graph_of(4, [(0, 1, 1), (1, 2, 1), (2, 3, 1), (0, 2, 2), (3, 0, 3)])
+  expect thin(graph, Stretch.new(1)).omissions.map(omission => omission.detour)
+    == [Route { edges: [0, 1], length: 2 }, Route { edges: [2, 1, 0], length: 3 }]
+}
+
 test "a loop's detour is to stay put" {
   spanner = thin(graph_of(1, [(0, 0, 4)]), Stretch.new(1))
   expect spanner.omissions == [Omission { edge: 0, detour: Route { edges: [], length: 0 } }]

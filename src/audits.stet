@@ -82,7 +82,10 @@ pub fn audit(graph: Graph, kept: [Int]) -> Audit fails NoSuchEdge {
     invariant every i in 0..done { is_no_worse(graph, kept, subgraph.omitted[i], worst) }
 
     edge = graph.edges[index]
-    detour_length = subgraph.router.distance(edge.from, edge.to) else return :disconnected(index)
+    start = subgraph.starts[index]
+    proof routes.distance_is_mutual(graph, kept, edge.from, edge.to)
+    detour_length =
+      subgraph.router.distance(start, edge.other_end(start)) else return :disconnected(index)
     growth = Growth { edge: index, length: edge.length, detour_length }
     proof detour_is_measured(graph, kept, growth, worst)
     if detour_length <= edge.length { continue }

@@ -3,6 +3,7 @@
 import ./graphs { Graph }
 import ./promises { bridges }
 import ./routers { Route, Router }
+import ./routes
 
 // An edge that was left out, and a shortest route from its `from` to its `to` over the kept edges.
 pub data Omission { edge: Size, detour: Route }
@@ -26,17 +27,18 @@ pub spec fn explains(graph: Graph, kept: [Int], omissions: [Omission]) -> Bool {
     }
 }
 
-// A router over some of a graph's edges, and the edges that it lacks.
-pub data Subgraph { router: Router, omitted: List<Size> }
+// A router over some of a graph's edges, the edges that it lacks, and for each of the graph's edges
+// the end to search from.
+pub data Subgraph { router: Router, omitted: List<Size>, starts: List<Size> }
 
-// Edges that start at the same node are together in `omitted`, so the router can share a search
-// among them.
+// Edges with the same start are together in `omitted`, so the router can share a search among them.
 pub fn Subgraph.new(graph: Graph, kept: [Int]) -> Subgraph {
   proved require every index in kept { 0 <= index < graph.edges.size }
   claim result.router.network.graph == graph and result.router.network.edges == kept
   claim every index in result.omitted { index < graph.edges.size and not kept.has(index) }
   claim every index in 0..graph.edges.size { kept.has(index) or result.omitted.has(index) }
   claim result.omitted.all_distinct(index => index)
+  claim has_an_end_of_each_edge(graph, result.starts)
 
   var router = Router.new(graph), is_kept = List.filled(graph.edges.size, false)
   for done, index in kept {
@@ -47,8 +49,30 @@ pub fn Subgraph.new(graph: Graph, kept: [Int]) -> Subgraph {
   }
 
   var omitted = graph.edge_indexes().filter(index => not is_kept[index])
-  omitted.sort_by_int(index => graph.edges[index].from)
-  Subgraph { router, omitted }
+  starts = busier_ends(graph, omitted)
+  omitted.sort_by_int(index => starts[index])
+  Subgraph { router, omitted, starts }
+}
+
+spec fn has_an_end_of_each_edge(graph: Graph, nodes: [Size]) -> Bool {
+  nodes.size == graph.edges.size
+    and every index, edge in graph.edges { nodes[index] == edge.from or nodes[index] == edge.to }
+}
+
+// For each of the graph's edges, the end that has more of the omitted ones.
+fn busier_ends(graph: Graph, omitted: [Size]) -> List<Size> {
+  proved require every index in omitted { index < graph.edges.size }
+  claim has_an_end_of_each_edge(graph, result)
+
+  var counts = List.filled(graph.node_count, 0)
+  for done, index in omitted {
+    invariant every count in counts { count <= 2 * done }
+
+    counts[graph.edges[index].from] += 1
+    counts[graph.edges[index].to] += 1
+  }
+
+  graph.edges.map(edge => if counts[edge.from] >= counts[edge.to] { edge.from } else { edge.to })
 }
 
 // The edges that a spanner leaves out, in the order that they were given.
@@ -66,7 +90,11 @@ pub fn omissions(graph: Graph, kept: [Size]) -> List<Omission> {
 
     prove bridges(graph, kept, index)  // So the search below always finds a route.
     edge = graph.edges[index]
-    detour = subgraph.router.shortest_route(edge.from, edge.to) else never
+    start = subgraph.starts[index]
+    proof routes.connection_is_mutual(graph, kept, edge.from, edge.to)
+    route = subgraph.router.shortest_route(start, edge.other_end(start)) else never
+    proof routers.shortest_route_reverses(graph, kept, route, start, edge.other_end(start))
+    detour = if start == edge.from { route } else { routers.reversed(route) }
     found.push(Omission { edge: index, detour })
   }
 

@@ -21,6 +21,26 @@ pub spec fn Route.is_shortest(self, graph: Graph, usable: [Int], from: Int, to: 
     and not reaches(graph, usable, from, to, @length - 1)
 }
 
+pub fn reversed(route: Route) -> Route {
+  Route { edges: route.edges.reversed(), length: route.length }
+}
+
+pub proof fn shortest_route_reverses(
+  graph: Graph,
+  usable: [Int],
+  route: Route,
+  from: Int,
+  to: Int,
+) {
+  require route.is_shortest(graph, usable, from, to)
+  claim reversed(route).is_shortest(graph, usable, to, from)
+
+  routes.route_reverses(graph, usable, route.edges, from, to)
+  if reaches(graph, usable, to, from, route.length - 1) {
+    routes.reach_is_mutual(graph, usable, to, from, route.length - 1)
+  }
+}
+
 pub type Router {
   pub readonly network: Network,
   forward: Search,

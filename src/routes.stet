@@ -108,7 +108,7 @@ proof fn routes_join(
   }
 }
 
-proof fn route_reverses(graph: Graph, usable: [Int], route: [Int], from: Int, to: Int) {
+pub proof fn route_reverses(graph: Graph, usable: [Int], route: [Int], from: Int, to: Int) {
   require leads(graph, usable, route, from, to)
   decreases route.size
   claim leads(graph, usable, route.reversed(), to, from)
@@ -243,6 +243,21 @@ pub proof fn connection_is_mutual(graph: Graph, usable: [Int], from: Int, to: In
   } by {
     reach_is_mutual(graph, usable, from, to, length_of(graph, walk.edges))
   }
+}
+
+pub proof fn distance_is_mutual(graph: Graph, usable: [Int], a: Int, b: Int) {
+  claim connects(graph, usable, a, b) == connects(graph, usable, b, a)
+  claim every length: Int {
+    is_distance(graph, usable, a, b, length) == is_distance(graph, usable, b, a, length)
+  } by {
+    if reaches(graph, usable, a, b, length) { reach_is_mutual(graph, usable, a, b, length) }
+    if reaches(graph, usable, b, a, length) { reach_is_mutual(graph, usable, b, a, length) }
+    if reaches(graph, usable, a, b, length - 1) { reach_is_mutual(graph, usable, a, b, length - 1) }
+    if reaches(graph, usable, b, a, length - 1) { reach_is_mutual(graph, usable, b, a, length - 1) }
+  }
+
+  if connects(graph, usable, a, b) { connection_is_mutual(graph, usable, a, b) }
+  if connects(graph, usable, b, a) { connection_is_mutual(graph, usable, b, a) }
 }
 
 pub proof fn connections_join(graph: Graph, usable: [Int], a: Int, b: Int, c: Int) {
