@@ -2,7 +2,7 @@
 // limit if so, and many times the limit if each of those edges costs a walk across the graph.
 
 import random
-import spanner { Edge, Graph }
+import spanner { Edge, Graph, Stretch }
 import tasks
 import ../bench/shapes
 
@@ -82,6 +82,7 @@ fn main() {
   graph = railway(town_count)
   track = List.filled_by(graph.node_count - 1, index => index)
   ensure_quick("auditing a railway", () => { _ = spanner.audit(graph, track) })
+  ensure_quick("selecting from a railway", () => { _ = spanner.select(graph, Stretch.new(2)) })
   inbound = Graph.new(graph.node_count, graph.edges.map(edge => reversed(edge)))
   ensure_quick("auditing a railway that's written backward", () => {
     _ = spanner.audit(inbound, track)
