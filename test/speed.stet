@@ -55,14 +55,14 @@ fn tree(reach: Int, edit rng: random.Rng) -> List<Edge> {
   })
 }
 
-// Draws a few depots, and gives each of them a direct link to about half of the towns. A link
-// may be written from either end.
+// Draws some depots, with direct links to most of the towns or to just a few thousand. A link may
+// be written from either end.
 fn direct_links(edit rng: random.Rng) -> List<Edge> {
   var links = List<Edge>()
-  for _ in 0..=rng.below(3) {
+  for rarity in [1 + rng.below(3), 10 + rng.below(30)] {
     depot = rng.below(town_count)
     for town in 0..town_count {
-      if rng.below(2) == 0 { continue }
+      if rng.below(rarity) != 0 { continue }
       link = Edge { from: depot, to: town, length: 1_000_000_000 + rng.below(1000) }
       links.push(if rng.below(2) == 0 { link } else { reversed(link) })
     }
@@ -76,6 +76,13 @@ fn check_depots(layout: Layout, edit rng: random.Rng) {
   graph = Graph.new(town_count, local + direct_links(edit rng))
   kept = List.filled_by(local.size, index => index)
   ensure_quick("auditing {layout}", () => { _ = spanner.audit(graph, kept) })
+  stretch = Stretch.new(3, 2)
+  ensure_quick("selecting from {layout}", () => { _ = spanner.select(graph, stretch) })
+
+  // Elsewhere, the detours have too many edges to list.
+  if layout is :tangle {
+    ensure_quick("thinning {layout}", () => { _ = spanner.thin(graph, stretch) })
+  }
 }
 
 fn main() {
