@@ -70,6 +70,7 @@ pub fn select(graph: Graph, stretch: Stretch) -> List<Size> {
 
   edges_at = edges_by_node(graph)
   var router = Router.new(graph), has_detour = List.filled(graph.edges.size, false)
+  var search_counts = List.filled(graph.node_count, 0)
   order = ranked_edges(graph)
   for turn, index in order {
     invariant router.network.graph == graph
@@ -87,22 +88,34 @@ pub fn select(graph: Graph, stretch: Stretch) -> List<Size> {
       if graph.edges[order[i]].is_required { router.network.edges.has(order[i]) }
     }
 
+    invariant every count in search_counts { 0 <= count <= turn }
+
     spec accepted = router.network.edges
     prove accepted_before(graph, accepted, index) == accepted
 
     if has_detour[index] { continue }
     edge = graph.edges[index]
 
-    // Looking ahead costs time for each edge at `near`, so that shouldn't be a hub.
+    // Looking ahead costs time for each edge at a node, so `near` is the end that has fewer.
     near = if edges_at[edge.from].size <= edges_at[edge.to].size { edge.from } else { edge.to }
+    far = edge.other_end(near)
     limit = stretch.limit(edge.length)
     proof either_end_will_do(graph, accepted, stretch, index, near)
-    if edge.is_required or not router.is_within(near, edge.other_end(near), limit) {
+    if edge.is_required or not router.is_within(near, far, limit) {
       router.add(index)
       proof accepting_spoils_nothing(graph, accepted, stretch, index)
       proof earlier_turns_stand(graph, accepted, stretch, index)
     } else {
-      look_ahead(edit router, stretch, near, edges_at[near], edit has_detour)
+      look_ahead(edit router, stretch, near, edges_at[near], effort_per_edge, edit has_detour)
+
+      // `far` may be a hub, where one search could settle a great many edges. Looking ahead from it
+      // is costly, so each look waits for twice as many searches as the last, and goes twice as
+      // far.
+      search_counts[far] += 1
+      if search_counts[far].is_power_of_two() {
+        effort = effort_per_edge * search_counts[far]
+        look_ahead(edit router, stretch, far, edges_at[far], effort, edit has_detour)
+      }
     }
   }
 
@@ -117,6 +130,7 @@ fn look_ahead(
   stretch: Stretch,
   node: Size,
   indexes: [Size],
+  effort_each: Int,
   edit has_detour: List<Bool>,
 ) {
   spec graph = (old router).network.graph
@@ -127,7 +141,7 @@ fn look_ahead(
   proved require are_marks_right(graph, accepted, stretch, has_detour)
   claim are_marks_right(graph, accepted, stretch, has_detour)
 
-  router.explore(node, effort_per_edge * indexes.size)
+  router.explore(node, effort_each.saturating_mul(indexes.size))
   for index in indexes {
     if has_detour[index] { continue }
     edge = router.network.graph.edges[index]
