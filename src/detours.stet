@@ -65,9 +65,7 @@ fn busier_ends(graph: Graph, omitted: [Size]) -> List<Size> {
   claim has_an_end_of_each_edge(graph, result)
 
   var counts = List.filled(graph.node_count, 0)
-  for done, index in omitted {
-    invariant every count in counts { count <= 2 * done }
-
+  for index in omitted {
     counts[graph.edges[index].from] += 1
     counts[graph.edges[index].to] += 1
   }

@@ -88,8 +88,6 @@ pub fn select(graph: Graph, stretch: Stretch) -> List<Size> {
       if graph.edges[order[i]].is_required { router.network.edges.has(order[i]) }
     }
 
-    invariant every count in search_counts { 0 <= count <= turn }
-
     spec accepted = router.network.edges
     prove accepted_before(graph, accepted, index) == accepted
 

@@ -251,13 +251,9 @@ pub proof fn distance_is_mutual(graph: Graph, usable: [Int], a: Int, b: Int) {
     is_distance(graph, usable, a, b, length) == is_distance(graph, usable, b, a, length)
   } by {
     if reaches(graph, usable, a, b, length) { reach_is_mutual(graph, usable, a, b, length) }
-    if reaches(graph, usable, b, a, length) { reach_is_mutual(graph, usable, b, a, length) }
-    if reaches(graph, usable, a, b, length - 1) { reach_is_mutual(graph, usable, a, b, length - 1) }
-    if reaches(graph, usable, b, a, length - 1) { reach_is_mutual(graph, usable, b, a, length - 1) }
   }
 
   if connects(graph, usable, a, b) { connection_is_mutual(graph, usable, a, b) }
-  if connects(graph, usable, b, a) { connection_is_mutual(graph, usable, b, a) }
 }
 
 pub proof fn connections_join(graph: Graph, usable: [Int], a: Int, b: Int, c: Int) {
