@@ -10,6 +10,18 @@ test "loops, parallel edges and lengths of 0 are allowed" {
 
 expect Graph.new(0, []).node_count == 0
 
+// What a program would say of a graph that it read from a file.
+fn report(node_count: Int, edges: [Edge]) -> Text {
+  graph = Graph.new(node_count, edges) catch error { return "{error}" }
+  "read {graph.node_count} nodes"
+}
+
+test "a caller can catch a bad node count, and go on" {
+  expect report(-1, []) == "a graph can't have -1 nodes"
+  expect report(Int.max_value(), []) == "a graph can't have 9223372036854775807 nodes"
+  expect report(2, [Edge { from: 0, to: 1, length: 1 }]) == "read 2 nodes"
+}
+
 test "an edge can't end outside the graph" {
   node = each(Int.min_value(), -1, 2, Int.max_value())
   bad = each(Edge { from: node, to: 0, length: 1 }, Edge { from: 0, to: node, length: 1 })
