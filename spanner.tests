@@ -35,6 +35,12 @@ test "an edge of length 0 can only be replaced by others of length 0" {
 
 expect select(graph_of(each(0, 3), []), Stretch.new(2)).is_empty()
 
+test "a graph with no nodes can be thinned and audited" {
+  graph = Graph.new(0, [])
+  expect thin(graph, Stretch.new(3, 2)) == Spanner { kept: [], omissions: [] }
+  expect audit(graph, []) is :unchanged
+}
+
 test "a detour runs from the edge's first node to its second" {
   spanner = thin(graph_of(3, triangle), Stretch.new(2))
   expect spanner.kept == [2, 1]

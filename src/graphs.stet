@@ -12,15 +12,18 @@ pub fn Edge.other_end(self, end: Int) -> Int {
 pub type Graph { pub readonly node_count: Size, pub readonly edges: List<Edge> }
   claim every edge in @edges { fits(edge, @node_count) }
 
+spec fn is_node_count(count: Int) -> Bool { 0 <= count <= 1 << 56 }
+
 spec fn fits(edge: Edge, node_count: Int) -> Bool {
   0 <= edge.from < node_count and 0 <= edge.to < node_count and edge.length >= 0
 }
 
-pub type GraphError = no_such_node(BadEnd) | negative_length(Size)
+pub type GraphError = no_such_node(BadEnd) | negative_length(Size) | bad_node_count(Int)
 
 pub data BadEnd { edge: Size, node: Int }
 
-// Whether this names the first edge that doesn't fit, and something that's really wrong with it.
+// Whether this names a count that's really bad, or the first edge that doesn't fit and something
+// that's really wrong with it.
 spec fn GraphError.is_true_of(self, node_count: Int, edges: [Edge]) -> Bool {
   match self {
     :no_such_node(end) => {
@@ -29,6 +32,7 @@ spec fn GraphError.is_true_of(self, node_count: Int, edges: [Edge]) -> Bool {
         and not 0 <= end.node < node_count
     }
     :negative_length(index) => is_first_misfit(edges, node_count, index) and edges[index].length < 0
+    :bad_node_count(count) => count == node_count and not is_node_count(count)
   }
 }
 
@@ -41,29 +45,36 @@ GraphError is Shown {
     match self {
       :no_such_node(end) => "edge {end.edge} ends at node {end.node}, which isn't in the graph"
       :negative_length(edge) => "edge {edge} has a negative length"
+      :bad_node_count(count) => "a graph can't have {count} nodes"
     }
   }
 }
 
-// Fails for the first edge that has a negative length, or an end outside `0..node_count`. Loops,
-// parallel edges, lengths of 0 and separate components are all allowed.
-pub fn Graph.new(node_count: Size, take edges: List<Edge>) -> Graph fails GraphError {
-  claim succeeds == every edge in old edges { fits(edge, node_count) }
+// Fails for a count that isn't from 0 to 2^56, or else for the first edge that has a negative
+// length, or an end outside `0..node_count`. Loops, parallel edges, lengths of 0 and separate
+// components are all allowed.
+pub fn Graph.new(node_count: Int, take edges: List<Edge>) -> Graph fails GraphError {
+  claim succeeds
+    == (is_node_count(node_count) and every edge in old edges { fits(edge, node_count) })
   claim if succeeds {
     result.node_count == node_count and result.edges == old edges
   }
 
   claim if fails error { error.is_true_of(node_count, old edges) }
 
+  // A bad count is reported in preference to any bad edge.
+  claim if not is_node_count(node_count) { fails :bad_node_count(_) }
+
+  count = Size.of(node_count) else fail :bad_node_count(node_count)
   for index, edge in edges {
     for node in [edge.from, edge.to] {
-      if not 0 <= node < node_count { fail :no_such_node(BadEnd { edge: index, node }) }
+      if not 0 <= node < count { fail :no_such_node(BadEnd { edge: index, node }) }
     }
 
     if edge.length < 0 { fail :negative_length(index) }
   }
 
-  Graph { node_count, edges }
+  Graph { node_count: count, edges }
 }
 
 pub fn Graph.edge_indexes(self) -> List<Size> {

@@ -22,6 +22,25 @@ test "a caller can catch a bad node count, and go on" {
   expect report(2, [Edge { from: 0, to: 1, length: 1 }]) == "read 2 nodes"
 }
 
+test "a count can be as large as 2^56, and no larger" {
+  expect Graph.new(72_057_594_037_927_936, []).node_count == 72_057_594_037_927_936
+  expect report(72_057_594_037_927_937, []) == "a graph can't have 72057594037927937 nodes"
+}
+
+test "a failure holds the count as it was given" {
+  count = each(Int.min_value(), Int.max_value())
+  expect Graph.new(count, []) fails error and error == :bad_node_count(count)
+}
+
+test "a bad count is reported in preference to a bad edge" {
+  expect report(-3, [Edge { from: 0, to: 1, length: -5 }]) == "a graph can't have -3 nodes"
+}
+
+test "with a count of 0, it's the edge that's at fault" {
+  expect report(0, [Edge { from: 0, to: 0, length: 1 }])
+    == "edge 0 ends at node 0, which isn't in the graph"
+}
+
 test "an edge can't end outside the graph" {
   node = each(Int.min_value(), -1, 2, Int.max_value())
   bad = each(Edge { from: node, to: 0, length: 1 }, Edge { from: 0, to: node, length: 1 })
