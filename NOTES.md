@@ -12,9 +12,16 @@ None.
 6. An audit neither hides nor exaggerates the worst stretch, and tells me if nodes were cut apart.
 7. No graph or stretch that I give makes a call panic or run forever, so long as it fits in memory.
 8. Making a graph fails exactly when its count, an end or a length is bad, and the failure names something that's really wrong.
+9. In a resilient spanner, with nothing lost or after any one loss, no trip exceeds the stretch times its distance in the full graph after that loss, and nodes connected there stay connected. A loss takes one unprotected edge out of both the full graph and the kept edges.
+10. Resilient selecting goes in the order of rule 4, and omits an optional edge if and only if those accepted before it offer an acceptable detour with nothing lost, and also after each possible loss.
+11. Every backup is a real route that avoids its lost edge.
+12. A resilient audit neither hides nor exaggerates the worst that one loss can do.
+
+Rules 1 to 3, 5 and 7 cover the resilient calls too.
 
 ## Other rules
 - If several trips tie for the worst stretch, or several detours for the shortest, one of them is reported. The same input always gives the same one.
+- If several losses tie for the worst, a resilient audit names one of them, and always the same one for the same input. It names none if the subgraph is as bad with nothing lost.
 - An audit is only about distances, so it doesn't object if a required edge is missing.
 - Decided by the owner: required edges are accepted before any optional edge, whatever their length.
 - Decided by the owner: the detour that's reported is the shortest in the finished spanner, so it may use edges that were accepted after the omission.
