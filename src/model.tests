@@ -58,6 +58,8 @@ pub fn small_stretch(excess: SmallExcess) -> Stretch { Stretch.new(4 + excess, 4
 
 pub fn all_edges(graph: Graph) -> List<Size> { List.filled_by(graph.edges.size, index => index) }
 
+pub fn without(edges: [Size], lost: Size?) -> List<Size> { edges.filter(index => index != lost) }
+
 // The distance from one node to each of the others over some of the edges, by Bellman and Ford's
 // method.
 pub fn distances(graph: Graph, usable: [Size], from: Int) -> List<i128?> {

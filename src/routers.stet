@@ -1,10 +1,12 @@
-// Finds shortest routes in a network that grows between questions.
+// Finds shortest routes in a network that grows between questions. A question may name a lost edge,
+// which its answer does without.
 //
 // It searches from both ends, and the side that has done less work goes next. So a hub or a large
 // component at one end costs little. The forward search is kept for the next question from the same
-// node, so that many such questions cost about as much as one full search.
+// node with the same loss, so that many such questions cost about as much as one full search.
 
 import ./graphs { Graph }
+import ./losses { survivors }
 import ./networks { Network }
 import ./routes { connects, has_no_repeat, is_distance, leads, length_of, reaches, stops }
 import ./searches { Meeting, Search, is_best }
@@ -60,6 +62,8 @@ pub type Router {
 
 pub spec fn Router.has_node(self, node: Int) -> Bool { 0 <= node < @network.graph.node_count }
 
+pub spec fn Router.usable(self, lost: Size?) -> [Int] { survivors(@network.edges, lost) }
+
 pub fn Router.new(graph: Graph) -> Router {
   claim result.network.graph == graph and result.network.edges.is_empty()
 
@@ -81,36 +85,40 @@ pub fn Router.add(edit self, edge: Size) {
 }
 
 // Whether some route between two nodes is no longer than the limit.
-pub fn Router.is_within(edit self, from: Size, to: Size, limit: i128) -> Bool {
+pub fn Router.is_within(edit self, from: Size, to: Size, limit: i128, lost: Size? = none) -> Bool {
   proved require @has_node(from) and @has_node(to)
-  claim result == reaches(@network.graph, @network.edges, from, to, limit)
+  claim result == reaches(@network.graph, @usable(lost), from, to, limit)
 
-  @meet(from, to, limit) is some(meeting) and meeting.length <= limit
+  @meet(from, to, limit, lost) is some(meeting) and meeting.length <= limit
 }
 
 // The length of a shortest route between two nodes, or none if they aren't connected. This can take
 // far less time than listing that route's edges.
-pub fn Router.distance(edit self, from: Size, to: Size) -> i128? {
+pub fn Router.distance(edit self, from: Size, to: Size, lost: Size? = none) -> i128? {
   proved require @has_node(from) and @has_node(to)
-  claim (result is not none) == connects(@network.graph, @network.edges, from, to)
-  claim if result is some(length) {
-    is_distance(@network.graph, @network.edges, from, to, length)
-  }
+  claim (result is not none) == connects(@network.graph, @usable(lost), from, to)
+  claim if result is some(length) { is_distance(@network.graph, @usable(lost), from, to, length) }
 
-  @meet(from, to, none)?.length
+  @meet(from, to, none, lost)?.length
 }
 
 // A shortest route between two nodes, or none if they aren't connected.
-pub fn Router.shortest_route(edit self, from: Size, to: Size) -> Route? {
+pub fn Router.shortest_route(edit self, from: Size, to: Size, lost: Size? = none) -> Route? {
   proved require @has_node(from) and @has_node(to)
-  claim (result is not none) == connects(@network.graph, @network.edges, from, to)
-  claim if result is some(route) { route.is_shortest(@network.graph, @network.edges, from, to) }
+  claim (result is not none) == connects(@network.graph, @usable(lost), from, to)
+  claim if result is some(route) { route.is_shortest(@network.graph, @usable(lost), from, to) }
 
-  meeting = try @meet(from, to, none)
+  meeting = try @meet(from, to, none, lost)
   back = @forward.way_back(@network, meeting.node)
   onward = @backward.way_back(@network, meeting.node)
   proof routes.two_ways_make_a_route(
-    @network.graph, @network.edges, back, onward, from, meeting.node, to,
+    @network.graph,
+    @usable(lost),
+    back,
+    onward,
+    from,
+    meeting.node,
+    to,
   )
   Route { edges: back.reversed() + onward, length: meeting.length }
 }
@@ -119,7 +127,7 @@ pub fn Router.shortest_route(edit self, from: Size, to: Size) -> Route? {
 pub fn Router.explore(edit self, from: Size, effort: Int) {
   proved require @has_node(from)
 
-  @search_from(from)
+  @search_from(from, none)
   var left = effort, ignored: Meeting? = none
   while @forward.radius() is not none {
     decreases left
@@ -137,33 +145,35 @@ pub fn Router.known_length(self, from: Size, to: Size) -> i128? {
   proved require @has_node(to)
   claim if result is some(length) { reaches(@network.graph, @network.edges, from, to, length) }
 
-  if @is_searching_from(from) { @forward.distance(to) } else { none }
+  if @is_searching_from(from, none) { @forward.distance(to) } else { none }
 }
 
-fn Router.is_searching_from(self, from: Size) -> Bool { @is_current and @forward.origin == from }
+fn Router.is_searching_from(self, from: Size, lost: Size?) -> Bool {
+  @is_current and @forward.origin == from and @forward.lost == lost
+}
 
-fn Router.search_from(edit self, from: Size) {
+fn Router.search_from(edit self, from: Size, lost: Size?) {
   proved require @has_node(from)
-  claim @is_searching_from(from)
+  claim @is_searching_from(from, lost)
 
-  if @is_searching_from(from) { return }
-  @forward.start(from)
+  if @is_searching_from(from, lost) { return }
+  @forward.start(from, lost)
   @is_current = true
   @lead = 0
 }
 
 // Searches until no route that's still unknown could be both within the limit and better than the
 // best meeting.
-fn Router.meet(edit self, from: Size, to: Size, limit: i128?) -> Meeting? {
+fn Router.meet(edit self, from: Size, to: Size, limit: i128?, lost: Size?) -> Meeting? {
   proved require @has_node(from) and @has_node(to)
-  claim @is_searching_from(from) and @backward.origin == to and @backward.is_sound(@network)
-  claim is_best(result, @forward, @backward)
+  claim @is_searching_from(from, lost) and @backward.origin == to and @backward.is_sound(@network)
+  claim @backward.lost == lost and is_best(result, @forward, @backward)
   claim if result is some(meeting) {
-    reaches(@network.graph, @network.edges, from, to, meeting.length)
+    reaches(@network.graph, @usable(lost), from, to, meeting.length)
   }
 
   claim every walk: routes.Walk {
-    if leads(@network.graph, @network.edges, walk.edges, from, to) {
+    if leads(@network.graph, @usable(lost), walk.edges, from, to) {
       (result is some(meeting) and meeting.length <= length_of(@network.graph, walk.edges))
         or (limit is some(longest) and longest < length_of(@network.graph, walk.edges))
     }
@@ -171,8 +181,8 @@ fn Router.meet(edit self, from: Size, to: Size, limit: i128?) -> Meeting? {
     searches.unknown_route_is_long(@forward, @backward, @network, result, walk.edges)
   }
 
-  @search_from(from)
-  @backward.start(to)
+  @search_from(from, lost)
+  @backward.start(to, lost)
   proof searches.fresh_is_sound(@backward, @network)
   var best = @forward.distance(to).map(length => Meeting { node: to, length })
 

@@ -17,19 +17,19 @@ test "a new edge is used by the next question from the same node" {
   expect router.shortest_route(0, 2) == Route { edges: [2], length: 6 }
 }
 
-fn check_question(edit router: Router, graph: Graph, from: Size, to: Size) {
-  usable = copy router.network.edges
+fn check_question(edit router: Router, graph: Graph, from: Size, to: Size, lost: Size? = none) {
+  usable = model.without(router.network.edges, lost)
   distance = model.distances(graph, usable, from)[to] else {
-    expect not router.is_within(from, to, i128.max_value())
-    expect router.distance(from, to) is none
-    expect router.shortest_route(from, to) is none
+    expect not router.is_within(from, to, i128.max_value(), lost)
+    expect router.distance(from, to, lost) is none
+    expect router.shortest_route(from, to, lost) is none
     return
   }
 
-  expect not router.is_within(from, to, distance - 1)
-  expect router.is_within(from, to, distance)
-  expect router.distance(from, to) == distance
-  route = router.shortest_route(from, to) else panic("the model found a route")
+  expect not router.is_within(from, to, distance - 1, lost)
+  expect router.is_within(from, to, distance, lost)
+  expect router.distance(from, to, lost) == distance
+  route = router.shortest_route(from, to, lost) else panic("the model found a route")
   expect route.length == distance
   model.check_route(graph, usable, route.edges, from, to, distance)
 }
@@ -51,6 +51,17 @@ test "answers match the model's for every pair of nodes" {
   for index in 0..graph.edges.size { router.add(index) }
   for from in 0..graph.node_count {
     for to in 0..graph.node_count { check_question(edit router, graph, from, to) }
+  }
+}
+
+test "a lost edge is avoided, but only by the questions that name it" {
+  graph = model.medium_graph(each(0..20))
+  var router = Router.new(graph)
+  for index in 0..graph.edges.size { router.add(index) }
+  for lost in 0..graph.edges.size {
+    edge = graph.edges[lost]
+    for to in 0..graph.node_count { check_question(edit router, graph, edge.from, to, lost) }
+    check_question(edit router, graph, edge.from, edge.to)
   }
 }
 

@@ -1,5 +1,6 @@
 // Dijkstra's algorithm, one node at a time, so that two searches can take turns.
 
+import ./losses { survivors }
 import ./networks { Link, Network }
 import ./routes {
   edge_length, has_no_repeat, joins, leads, length_of, previous_node, reaches, stops,
@@ -27,6 +28,8 @@ type Entry { distance: Distance, node: Size }
 
 pub type Search {
   pub readonly origin: Size,
+  // An edge that the search does without.
+  pub readonly lost: Size?,
   // Only labels of the current round count, so starting again doesn't have to clear them.
   round: Size,
   labels: List<Label>,
@@ -51,15 +54,17 @@ pub fn Search.new(node_count: Size) -> Search {
   claim result.node_count() == node_count
 
   labels = List.filled(node_count, Label { round: 0, via: 0, distance: 0 })
-  Search { origin: 0, round: 1, labels, queue: Heap() }
+  Search { origin: 0, lost: none, round: 1, labels, queue: Heap() }
 }
 
-pub fn Search.start(edit self, origin: Size) {
+pub fn Search.start(edit self, origin: Size, lost: Size? = none) {
   proved require origin < @node_count()
   claim @origin == origin and @node_count() == (old self).node_count() and @is_fresh()
+  claim @lost == lost
 
   if @round == Size.largest() { self = Search.new(@labels.size) }
   @origin = origin
+  @lost = lost
   @round += 1
   @labels[origin] = Label { round: @round, via: 0, distance: 0 }
   @frontier = proof_only(0)
@@ -89,7 +94,7 @@ pub fn Search.next_cost(self, network: Network) -> Size {
 // Expands the nearest node in the queue, and keeps `best` as the best meeting with `other`.
 pub fn Search.step(edit self, network: Network, other: Search, edit best: Meeting?) {
   proved require @is_sound(network) and other.node_count() == @node_count()
-  claim @is_sound(network) and @origin == old @origin
+  claim @is_sound(network) and @origin == old @origin and @lost == old @lost
   claim @steps_left(network) + Int((old self).radius() is not none)
     <= (old self).steps_left(network)
   claim if other.is_sound(network) and is_best(old best, old self, other) {
@@ -100,7 +105,7 @@ pub fn Search.step(edit self, network: Network, other: Search, edit best: Meetin
   @frontier = proof_only(entry.distance)
   if entry.distance != @labels[entry.node].distance { return }
   for done, link in network.links[entry.node] {
-    invariant @origin == old @origin and @has_real_ways(network)
+    invariant @origin == old @origin and @lost == old @lost and @has_real_ways(network)
     invariant @is_reached(entry.node) and @so_far(entry.node) == entry.distance == @frontier
     invariant every node in 0..@node_count() { node == entry.node or @is_tended(network, node) }
     invariant every i in 0..done { @is_relaxed(entry.node, network.links[entry.node][i]) }
@@ -110,6 +115,7 @@ pub fn Search.step(edit self, network: Network, other: Search, edit best: Meetin
 
     distance = entry.distance + link.length
     if @distance(link.to) is some(known) and known <= distance { continue }
+    if link.edge == @lost { continue }
     @improve(network, entry.node, link)
     if other.distance(link.to) is some(rest) {
       if best is some(meeting) and meeting.length <= distance + rest { continue }
@@ -123,7 +129,10 @@ fn Search.improve(edit self, network: Network, from: Size, link: Link) {
   proved require @has_real_ways(network) and @is_reached(from) and network.links[from].has(link)
   proved require @so_far(from) == @frontier and not @is_relaxed(from, link)
   claim @frontier == old @frontier and @steps_left(network) <= (old self).steps_left(network)
-  claim @has_real_ways(network) and @origin == old @origin and link.to != from
+  claim @has_real_ways(network)
+    and @origin == old @origin
+    and @lost == old @lost
+    and link.to != from
   claim @is_reached(link.to) and @so_far(link.to) == (old self).so_far(from) + link.length
   claim every node in 0..@node_count() {
     node == link.to
@@ -138,10 +147,10 @@ fn Search.improve(edit self, network: Network, from: Size, link: Link) {
 
   proof way_is_short(self, network, from)
   distance = @labels[from].distance + link.length
-  proof routes.one_edge_leads(network.graph, network.edges, link.edge, from, link.to)
+  proof routes.one_edge_leads(network.graph, @usable(network), link.edge, from, link.to)
   proof routes.reach_adds_up(
     network.graph,
-    network.edges,
+    @usable(network),
     @origin,
     from,
     link.to,
@@ -157,7 +166,7 @@ fn Search.improve(edit self, network: Network, from: Size, link: Link) {
 // The edges that lead from a node that has been reached back to the origin.
 pub fn Search.way_back(self, network: Network, node: Size) -> List<Size> {
   proved require @is_sound(network) and @is_reached(node)
-  claim leads(network.graph, network.edges, result, node, @origin)
+  claim leads(network.graph, @usable(network), result, node, @origin)
   claim length_of(network.graph, result) <= @so_far(node)
   claim stops(network.graph, result, @origin) == [node] + @trail(node)
   claim has_no_repeat(stops(network.graph, result, @origin))
@@ -167,7 +176,7 @@ pub fn Search.way_back(self, network: Network, node: Size) -> List<Size> {
 
   // A way visits no node twice, so it has fewer edges than there are nodes.
   for taken in 0..@labels.size {
-    invariant @is_reached(at) and leads(network.graph, network.edges, edges, node, at)
+    invariant @is_reached(at) and leads(network.graph, @usable(network), edges, node, at)
     invariant length_of(network.graph, edges) + @so_far(at) <= @so_far(node)
     invariant stops(network.graph, edges, at) + @trail(at) == [node] + @trail(node)
     invariant taken + @trail(at).size == @trail(node).size

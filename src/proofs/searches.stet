@@ -4,6 +4,8 @@ part of searches
 
 pub spec fn Search.node_count(self) -> Int { @labels.size }
 
+pub spec fn Search.usable(self, network: Network) -> [Int] { survivors(network.edges, @lost) }
+
 pub spec fn Search.is_reached(self, node: Int) -> Bool {
   0 <= node < @labels.size and @labels[node].round == @round
 }
@@ -32,13 +34,13 @@ pub spec fn Search.is_fresh(self) -> Bool {
     and every node in 0..@labels.size { @is_reached(node) == (node == @origin) }
 }
 
-// A node's last edge is in the network, and comes from a node that's nearer by at least its length.
+// A node's last edge is usable, and comes from a node that's nearer by at least its length.
 spec fn Search.has_way_in(self, network: Network, node: Int) -> Bool {
   require 0 <= node < @labels.size
 
   via = @labels[node].via
   previous = previous_node(network.graph, via, node)
-  network.edges.has(via)
+  @usable(network).has(via)
     and joins(network.graph, via, previous, node)
     and @is_reached(previous)
     and @so_far(previous) + edge_length(network.graph, via) <= @so_far(node)
@@ -69,7 +71,7 @@ spec fn Search.has_real_ways(self, network: Network) -> Bool {
     })
     and (every node in 0..@labels.size {
       if @is_reached(node) {
-        reaches(network.graph, network.edges, @origin, node, @so_far(node))
+        reaches(network.graph, @usable(network), @origin, node, @so_far(node))
       }
     })
     and every node in 0..@labels.size {
@@ -77,9 +79,9 @@ spec fn Search.has_real_ways(self, network: Network) -> Bool {
     }
 }
 
-// Following this link wouldn't improve the distance of the node that it leads to.
+// This link is lost, or following it wouldn't improve the distance of the node that it leads to.
 spec fn Search.is_relaxed(self, from: Int, link: Link) -> Bool {
-  @is_reached(link.to) and @so_far(link.to) <= @so_far(from) + link.length
+  link.edge == @lost or (@is_reached(link.to) and @so_far(link.to) <= @so_far(from) + link.length)
 }
 
 // If the node has been reached, then it's waiting to be expanded, or expanding it would do nothing.
@@ -177,7 +179,7 @@ proof fn edge_is_relaxed(
   to: Int,
 ) {
   require search.is_sound(network), search.has_expanded_within(radius)
-  require network.edges.has(index), joins(network.graph, index, from, to)
+  require search.usable(network).has(index), joins(network.graph, index, from, to)
   claim if search.capped(from, radius) < radius {
     search.is_reached(to)
       and search.so_far(to) <= search.so_far(from) + edge_length(network.graph, index)
@@ -211,7 +213,7 @@ proof fn route_is_long(
     }
   }
 
-  require leads(network.graph, network.edges, route, a.origin, to)
+  require a.lost == b.lost, leads(network.graph, a.usable(network), route, a.origin, to)
   decreases route.size
   claim least_length(a, b, ahead, behind, to) <= length_of(network.graph, route)
 
@@ -236,7 +238,7 @@ pub proof fn unknown_route_is_long(
   route: [Int],
 ) {
   require a.is_sound(network), b.is_sound(network), is_best(best, a, b)
-  require leads(network.graph, network.edges, route, a.origin, b.origin)
+  require a.lost == b.lost, leads(network.graph, a.usable(network), route, a.origin, b.origin)
   claim (best is some(meeting) and meeting.length <= length_of(network.graph, route))
     or (a.radius() is some(ahead)
       and b.radius() is some(behind)
@@ -257,14 +259,20 @@ pub proof fn unknown_route_is_long(
 }
 
 pub proof fn meeting_is_real(a: Search, b: Search, network: Network, meeting: Meeting) {
-  require a.is_sound(network), b.is_sound(network), is_best(meeting, a, b)
-  claim reaches(network.graph, network.edges, a.origin, b.origin, meeting.length)
+  require a.is_sound(network), b.is_sound(network), is_best(meeting, a, b), a.lost == b.lost
+  claim reaches(network.graph, a.usable(network), a.origin, b.origin, meeting.length)
 
   there = a.so_far(meeting.node)
   onward = b.so_far(meeting.node)
-  routes.reach_is_mutual(network.graph, network.edges, b.origin, meeting.node, onward)
+  routes.reach_is_mutual(network.graph, a.usable(network), b.origin, meeting.node, onward)
   routes.reach_adds_up(
-    network.graph, network.edges, a.origin, meeting.node, b.origin, there, onward,
+    network.graph,
+    a.usable(network),
+    a.origin,
+    meeting.node,
+    b.origin,
+    there,
+    onward,
   )
 }
 
