@@ -1,7 +1,7 @@
 # Notes
 
 ## Open questions
-None.
+- Would you rather mark protection on the `Edge`, like `is_required`? The resilient calls take a list of indexes instead, as in `protected: [4]`, because existing programs have to build unchanged. A new field on `Edge` or `Graph`, even with a default, stops the build of any program that takes one apart, as in `Edge { from, to, length, is_required } = edge`.
 
 ## What must always hold
 1. No trip grows by more than the factor that I allowed, with no rounding or overflow in the comparison.

@@ -11,6 +11,7 @@ import ./src/audits
 import ./src/detours
 import ./src/graphs
 import ./src/greedy
+import ./src/losses
 import ./src/promises { is_spanner, stays_connected }
 import ./src/routers
 import ./src/stretches
@@ -25,7 +26,7 @@ pub type Route = routers.Route
 pub type Omission = detours.Omission
 pub type Audit = audits.Audit
 pub type Trip = audits.Trip
-pub type NoSuchEdge = audits.NoSuchEdge
+pub type NoSuchEdge = graphs.NoSuchEdge
 
 // Each of the graph's edges is in exactly one of these lists. `kept` is in the order that `select`
 // gives, and `omissions` is in the graph's order.
@@ -73,7 +74,7 @@ pub fn select(graph: Graph, stretch: Stretch) -> List<Size> {
   claim terminates
   claim is_greedy_spanner(graph, result, stretch)
 
-  kept = greedy.select(graph, stretch)
+  kept = greedy.select(graph, stretch, can_lose: [])
 
   // Every edge has an acceptable way round, and a trip is just a series of edges.
   proof promises.covered_edges_make_a_spanner(graph, kept, stretch.numerator, stretch.denominator)
@@ -103,4 +104,11 @@ pub fn audit(graph: Graph, kept: [Int]) -> Audit fails NoSuchEdge {
   }
 
   audits.audit(graph, kept)
+}
+
+// Like `select`, but the stretch is also met after the loss of any one edge. `protected` has the
+// indexes of the edges that are never lost, in any order.
+pub fn select_resilient(graph: Graph, stretch: Stretch, protected: [Int] = []) -> List<Size>
+    fails NoSuchEdge {
+  greedy.select(graph, stretch, losses.unprotected(graph, protected))
 }

@@ -4,7 +4,7 @@
 // That leaves only the omitted edges to look at, and not every pair of nodes.
 
 import ./detours { Subgraph, is_detour }
-import ./graphs { Graph }
+import ./graphs { Graph, NoSuchEdge }
 import ./promises { bridges, covers, is_spanner, stays_connected }
 import ./routers { Route }
 import ./routes { is_distance }
@@ -27,12 +27,6 @@ pub type Audit =
   | unbounded(Trip)
   // No route joins the ends of this edge any more.
   | disconnected(Size)
-
-pub data NoSuchEdge { index: Int }
-
-NoSuchEdge is Shown {
-  fn text(self) -> Text { "the graph has no edge {@index}" }
-}
 
 // Whether this is an edge's real length and its shortest detour, and the detour is longer.
 spec fn Trip.has_grown(self, graph: Graph, kept: [Int]) -> Bool {
@@ -73,10 +67,7 @@ pub fn audit(graph: Graph, kept: [Int]) -> Audit fails NoSuchEdge {
 
   claim if succeeds { result.is_true_of(graph, kept) }
 
-  for index in kept {
-    if not 0 <= index < graph.edges.size { fail NoSuchEdge { index } }
-  }
-
+  graphs.check_indexes(graph, kept)
   var subgraph = Subgraph.new(graph, kept), worst: Growth? = none
   for done, index in subgraph.omitted {
     invariant every i in 0..done { is_no_worse(graph, kept, subgraph.omitted[i], worst) }

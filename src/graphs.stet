@@ -82,3 +82,16 @@ pub fn Graph.edge_indexes(self) -> List<Size> {
 
   List.filled_by(@edges.size, index => index)
 }
+
+pub data NoSuchEdge { index: Int }
+
+NoSuchEdge is Shown {
+  fn text(self) -> Text { "the graph has no edge {@index}" }
+}
+
+// Fails for the first index that isn't an edge's.
+pub fn check_indexes(graph: Graph, indexes: [Int]) fails NoSuchEdge {
+  for index in indexes {
+    if not 0 <= index < graph.edges.size { fail NoSuchEdge { index } }
+  }
+}

@@ -2,6 +2,7 @@
 
 import ./graphs { Edge, Graph }
 import ./promises { covers }
+import ./risks { Risk, batch_size, risks_to }
 import ./routers { Router }
 import ./routes { reaches }
 import ./stretches { Stretch }
@@ -58,8 +59,9 @@ pub spec fn has_no_early_omission(graph: Graph, kept: [Int], stretch: Stretch) -
   every index in 0..graph.edges.size { is_justified(graph, kept, stretch, index) }
 }
 
-// Returns the indexes of the edges to keep, in the order that they were accepted.
-pub fn select(graph: Graph, stretch: Stretch) -> List<Size> {
+// Returns the indexes of the edges to keep, in the order that they were accepted. An edge is only
+// left out if it has an acceptable detour after each loss that `can_lose` allows, too.
+pub fn select(graph: Graph, stretch: Stretch, can_lose: [Bool]) -> List<Size> {
   claim is_in_order(graph, result) and has_no_needless_edge(graph, result, stretch)
   claim has_no_early_omission(graph, result, stretch)
   claim every index, edge in graph.edges {
@@ -97,14 +99,23 @@ pub fn select(graph: Graph, stretch: Stretch) -> List<Size> {
     // Looking ahead costs time for each edge at a node, so `near` is the end that has fewer.
     near = if edges_at[edge.from].size <= edges_at[edge.to].size { edge.from } else { edge.to }
     far = edge.other_end(near)
-    limit = stretch.limit(edge.length)
-    proof either_end_will_do(graph, accepted, stretch, index, near)
-    if edge.is_required or not router.is_within(near, far, limit) {
+    if edge.is_required or not is_spare(edit router, stretch, can_lose, index, near) {
       router.add(index)
       proof accepting_spoils_nothing(graph, accepted, stretch, index)
       proof earlier_turns_stand(graph, accepted, stretch, index)
     } else {
-      look_ahead(edit router, stretch, near, edges_at[near], effort_per_edge, edit has_detour)
+      // With losses to try, a look costs too much to take after every search.
+      if can_lose.is_empty() {
+        look_ahead(
+          edit router,
+          stretch,
+          can_lose,
+          near,
+          edges_at[near],
+          effort_per_edge,
+          edit has_detour,
+        )
+      }
 
       // `far` may be a hub, where one search could settle a great many edges. Looking ahead from it
       // is costly, so each look waits for twice as many searches as the last, and goes twice as
@@ -112,12 +123,40 @@ pub fn select(graph: Graph, stretch: Stretch) -> List<Size> {
       search_counts[far] += 1
       if search_counts[far].is_power_of_two() {
         effort = effort_per_edge * search_counts[far]
-        look_ahead(edit router, stretch, far, edges_at[far], effort, edit has_detour)
+        look_ahead(edit router, stretch, can_lose, far, edges_at[far], effort, edit has_detour)
       }
     }
   }
 
   router.network.edges
+}
+
+// Whether an edge has an acceptable detour with nothing lost, and after each possible loss. The
+// searches go from `start`, which is one of its ends.
+fn is_spare(
+  edit router: Router,
+  stretch: Stretch,
+  can_lose: [Bool],
+  index: Size,
+  start: Size,
+) -> Bool {
+  if not has_way_round(edit router, stretch, index, start, none) { return false }
+  for risk in risks_to(edit router, can_lose, index, start) {
+    if not has_way_round(edit router, stretch, index, start, risk.lost) { return false }
+  }
+
+  true
+}
+
+fn has_way_round(
+  edit router: Router,
+  stretch: Stretch,
+  index: Size,
+  start: Size,
+  lost: Size?,
+) -> Bool {
+  edge = router.network.graph.edges[index]
+  router.is_within(start, edge.other_end(start), stretch.limit(edge.length), lost)
 }
 
 // Marks those of a node's edges that already have an acceptable detour. Accepted edges are never
@@ -126,6 +165,7 @@ pub fn select(graph: Graph, stretch: Stretch) -> List<Size> {
 fn look_ahead(
   edit router: Router,
   stretch: Stretch,
+  can_lose: [Bool],
   node: Size,
   indexes: [Size],
   effort_each: Int,
@@ -140,12 +180,24 @@ fn look_ahead(
   claim are_marks_right(graph, accepted, stretch, has_detour)
 
   router.explore(node, effort_each.saturating_mul(indexes.size))
+  var open = List<Risk>()
   for index in indexes {
     if has_detour[index] { continue }
     edge = router.network.graph.edges[index]
     length = router.known_length(node, edge.other_end(node)) else continue
     proof either_end_will_do(graph, accepted, stretch, index, node)
-    has_detour[index] = length <= stretch.limit(edge.length)
+    if length > stretch.limit(edge.length) { continue }
+    has_detour[index] = true
+    open.append(risks_to(edit router, can_lose, index, node))
+    if open.size >= batch_size { break }
+  }
+
+  // A mark only stands if the edge comes through each of its risks.
+  open.sort_by_int(risk => risk.lost)
+  for risk in open {
+    if has_detour[risk.edge] {
+      has_detour[risk.edge] = has_way_round(edit router, stretch, risk.edge, node, risk.lost)
+    }
   }
 }
 

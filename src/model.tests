@@ -17,6 +17,12 @@ pub fn graph_of(node_count: Size, edges: [(Int, Int, Int)], required: [Int] = []
 // The longest side comes first. Going round it takes 7/5 as long.
 pub const triangle = [(0, 2, 5), (1, 2, 4), (0, 1, 3)]
 
+// Three edges between the same two nodes.
+pub const triplets = [(0, 1, 10), (0, 1, 12), (0, 1, 14)]
+
+// The last edge has one detour that's as short as it is, and another that's longer by half.
+pub const kite = [(0, 1, 2), (1, 3, 2), (0, 2, 3), (2, 3, 3), (0, 3, 4)]
+
 // With few nodes and few lengths, generated graphs are full of ties, loops and parallel edges.
 pub const small_node_count = 7
 
@@ -49,6 +55,13 @@ pub fn medium_graph(seed: Int) -> Graph {
   })
 
   Graph.new(node_count, edges)
+}
+
+// Draws about this many tenths of a graph's edges.
+pub fn some_edges(graph: Graph, tenths: Int, seed: Int) -> List<Size> {
+  var edges = all_edges(graph), rng = random.new(seed)
+  rng.shuffle(edit edges)
+  edges.first_items(edges.size * tenths / 10)
 }
 
 pub type SmallExcess = Int where 0 <= it <= 12
@@ -110,6 +123,16 @@ pub fn is_acceptable(stretch: Stretch, before: i128, after: i128) -> Bool {
   is_at_most(after, before, stretch.numerator, stretch.denominator)
 }
 
+// No loss, and then each possible one.
+pub fn losses(graph: Graph, protected: [Int]) -> List<Size?> {
+  var found: List<Size?> = [none]
+  for index in all_edges(graph) {
+    if not protected.has(index) { found.push(index) }
+  }
+
+  found
+}
+
 // The edges that the specification says to keep, in the order that it accepts them.
 pub fn select(graph: Graph, stretch: Stretch) -> List<Size> {
   var kept = all_edges(graph).filter(index => graph.edges[index].is_required)
@@ -119,6 +142,23 @@ pub fn select(graph: Graph, stretch: Stretch) -> List<Size> {
     detour = distances(graph, kept, edge.from)[edge.to]
     if detour is some(length) and is_acceptable(stretch, edge.length, length) { continue }
     kept.push(index)
+  }
+
+  kept
+}
+
+// The same for resilient selecting, which here tries every loss for every edge.
+pub fn select_resilient(graph: Graph, stretch: Stretch, protected: [Int]) -> List<Size> {
+  var kept = all_edges(graph).filter(index => graph.edges[index].is_required)
+  optional = all_edges(graph).filter(index => not graph.edges[index].is_required)
+  for index in optional.sorted_by(index => (graph.edges[index].length, index)) {
+    edge = graph.edges[index]
+    is_spare = losses(graph, protected).all(lost => {
+      distances(graph, without(kept, lost), edge.from)[edge.to] is some(length)
+        and is_acceptable(stretch, edge.length, length)
+    })
+
+    if not is_spare { kept.push(index) }
   }
 
   kept
