@@ -13,6 +13,7 @@ import ./src/graphs
 import ./src/greedy
 import ./src/losses
 import ./src/promises { is_spanner, stays_connected }
+import ./src/resilient_audits
 import ./src/routers
 import ./src/stretches
 
@@ -27,6 +28,7 @@ pub type Omission = detours.Omission
 pub type Audit = audits.Audit
 pub type Trip = audits.Trip
 pub type NoSuchEdge = graphs.NoSuchEdge
+pub type ResilientAudit = resilient_audits.ResilientAudit
 
 // Each of the graph's edges is in exactly one of these lists. `kept` is in the order that `select`
 // gives, and `omissions` is in the graph's order.
@@ -111,4 +113,11 @@ pub fn audit(graph: Graph, kept: [Int]) -> Audit fails NoSuchEdge {
 pub fn select_resilient(graph: Graph, stretch: Stretch, protected: [Int] = []) -> List<Size>
     fails NoSuchEdge {
   greedy.select(graph, stretch, losses.unprotected(graph, protected))
+}
+
+// Like `audit`, but finds the worst verdict over no loss and the loss of each edge that isn't
+// protected.
+pub fn audit_resilient(graph: Graph, kept: [Int], protected: [Int] = []) -> ResilientAudit
+    fails NoSuchEdge {
+  resilient_audits.audit(graph, kept, losses.unprotected(graph, protected))
 }

@@ -6,7 +6,7 @@
 import ./detours { Subgraph, is_detour }
 import ./graphs { Graph, NoSuchEdge }
 import ./promises { bridges, covers, is_spanner, stays_connected }
-import ./routers { Route }
+import ./routers { Route, Router }
 import ./routes { is_distance }
 import ./stretches { Stretch }
 
@@ -15,8 +15,8 @@ part proofs/audits
 // The trip between the ends of an omitted edge. It used to take `length`, and now takes the detour.
 pub data Trip { edge: Size, length: Int, detour: Route } where length >= 0
 
-// A trip whose detour has been measured, but not listed.
-type Growth { edge: Size, length: Int, detour_length: i128 }
+// A trip whose detour has been measured, but not listed, and the loss that it was measured after.
+pub data Growth { edge: Size, length: Int, detour_length: i128, lost: Size? = none }
 
 pub type Audit =
   // No distance has grown.
@@ -79,20 +79,30 @@ pub fn audit(graph: Graph, kept: [Int]) -> Audit fails NoSuchEdge {
       subgraph.router.distance(start, edge.other_end(start)) else return :disconnected(index)
     growth = Growth { edge: index, length: edge.length, detour_length }
     proof detour_is_measured(graph, kept, growth, worst)
-    if detour_length <= edge.length { continue }
-    if worst is some(known) and not grows_more(growth, known) { continue }
+    if not is_new_worst(growth, worst) { continue }
     proof worse_trip_takes_over(graph, kept, worst, growth)
     worst = growth
   }
 
   proof worst_edge_is_worst_trip(graph, kept, worst)
   growth = worst else return :unchanged
+  verdict_on(edit subgraph.router, growth)
+}
 
-  // Only this detour is listed, since listing them all can take far longer than the searches do.
-  edge = graph.edges[growth.edge]
-  detour = subgraph.router.shortest_route(edge.from, edge.to) else never
+// Only the worst trip's detour is listed, since listing them all can take far longer than the
+// searches do.
+pub fn verdict_on(edit router: Router, growth: Growth) -> Audit {
+  edge = router.network.graph.edges[growth.edge]
+  detour = router.shortest_route(edge.from, edge.to, growth.lost) else never
   trip = Trip { edge: growth.edge, length: growth.length, detour }
   if trip.length == 0 { :unbounded(trip) } else { :stretched(trip) }
+}
+
+// Whether a trip has grown, and by strictly more than the worst so far.
+pub fn is_new_worst(growth: Growth, worst: Growth?) -> Bool {
+  if growth.detour_length <= growth.length { return false }
+  known = worst else return true
+  grows_more(growth, known)
 }
 
 // Compares two trips that have both grown. Multiplying out their fractions could overflow even an

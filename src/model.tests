@@ -163,3 +163,26 @@ pub fn select_resilient(graph: Graph, stretch: Stretch, protected: [Int]) -> Lis
 
   kept
 }
+
+// What a subgraph does to the pair of nodes that fares worst. A growth is a fraction, whose
+// denominator may be 0.
+pub type Harm = cut | grown((i128, i128))
+
+pub fn is_no_worse(a: Harm, b: Harm) -> Bool {
+  :grown(limit) = b else return true
+  a is :grown(growth) and is_at_most(growth.0, growth.1, limit.0, limit.1)
+}
+
+pub fn harm(graph: Graph, kept: [Size], lost: Size?) -> Harm {
+  var worst: Harm = :grown((1, 1))
+  for from in 0..graph.node_count {
+    after = distances(graph, without(kept, lost), from)
+    for to, distance in distances(graph, without(all_edges(graph), lost), from) {
+      was = distance else continue
+      now = after[to] else return :cut
+      if now > was and not is_no_worse(:grown((now, was)), worst) { worst = :grown((now, was)) }
+    }
+  }
+
+  worst
+}

@@ -1,4 +1,4 @@
-import spanner { Graph, Stretch, select, select_resilient }
+import spanner { Graph, Stretch, audit_resilient, select, select_resilient }
 import ../src/model { SmallEdge, SmallExcess, graph_of, kite, triplets }
 
 test "a triangle needs all of its sides to survive a loss" {
@@ -34,6 +34,7 @@ test "an edge that the graph doesn't have can't be protected" {
 fn check_thinning(graph: Graph, stretch: Stretch, protected: [Int]) {
   kept = select_resilient(graph, stretch, protected)
   expect kept == model.select_resilient(graph, stretch, protected)
+  expect audit_resilient(graph, kept, protected).is_within(stretch)
 
   // Whatever the rule for choosing edges, no loss may cut a trip or make it grow too much.
   for lost in model.losses(graph, protected) {
