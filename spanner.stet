@@ -8,6 +8,7 @@ must terminate
 must be proved
 
 import ./src/audits
+import ./src/backups
 import ./src/detours
 import ./src/graphs
 import ./src/greedy
@@ -28,11 +29,16 @@ pub type Omission = detours.Omission
 pub type Audit = audits.Audit
 pub type Trip = audits.Trip
 pub type NoSuchEdge = graphs.NoSuchEdge
+pub type Backup = backups.Backup
+pub type ResilientOmission = backups.ResilientOmission
 pub type ResilientAudit = resilient_audits.ResilientAudit
 
 // Each of the graph's edges is in exactly one of these lists. `kept` is in the order that `select`
 // gives, and `omissions` is in the graph's order.
 pub data Spanner { kept: List<Size>, omissions: List<Omission> }
+
+// The same for a spanner that survives a loss.
+pub data ResilientSpanner { kept: List<Size>, omissions: List<ResilientOmission> }
 
 // What's promised of the edges that are kept.
 pub spec fn is_greedy_spanner(graph: Graph, kept: [Int], stretch: Stretch) -> Bool {
@@ -106,6 +112,15 @@ pub fn audit(graph: Graph, kept: [Int]) -> Audit fails NoSuchEdge {
   }
 
   audits.audit(graph, kept)
+}
+
+// Keeps the edges that `select_resilient` does, and finds the detour and the backups of each one
+// that's left out. A detour of n edges has up to n backups, so they can take a lot of memory.
+pub fn thin_resilient(graph: Graph, stretch: Stretch, protected: [Int] = []) -> ResilientSpanner
+    fails NoSuchEdge {
+  kept = select_resilient(graph, stretch, protected)
+  can_lose = losses.unprotected(graph, protected)
+  ResilientSpanner { kept, omissions: backups.omissions(graph, kept, can_lose) }
 }
 
 // Like `select`, but the stretch is also met after the loss of any one edge. `protected` has the

@@ -86,16 +86,18 @@ pub fn omissions(graph: Graph, kept: [Size]) -> List<Omission> {
         and is_detour(graph, kept, omission.edge, omission.detour)
     }
 
-    prove bridges(graph, kept, index)  // So the search below always finds a route.
-    edge = graph.edges[index]
-    start = subgraph.starts[index]
-    proof routes.connection_is_mutual(graph, kept, edge.from, edge.to)
-    route = subgraph.router.shortest_route(start, edge.other_end(start)) else never
-    proof routers.shortest_route_reverses(graph, kept, route, start, edge.other_end(start))
-    detour = if start == edge.from { route } else { routers.reversed(route) }
-    found.push(Omission { edge: index, detour })
+    route = detour(edit subgraph.router, index, subgraph.starts[index], lost: none)
+    found.push(Omission { edge: index, detour: route })
   }
 
   found.sort_by_int(omission => omission.edge)
   found
+}
+
+// A shortest route from an edge's `from` to its `to`, which must still be connected after the loss.
+// The search goes from `start`, which is either of those.
+pub fn detour(edit router: Router, index: Size, start: Size, lost: Size?) -> Route {
+  edge = router.network.graph.edges[index]
+  route = router.shortest_route(start, edge.other_end(start), lost) else never
+  if start == edge.from { route } else { routers.reversed(route) }
 }

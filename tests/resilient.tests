@@ -1,4 +1,7 @@
-import spanner { Graph, Stretch, audit_resilient, select, select_resilient }
+import spanner {
+  Backup, Graph, ResilientOmission, Route, Stretch, audit_resilient, select, select_resilient,
+  thin_resilient,
+}
 import ../src/model { SmallEdge, SmallExcess, graph_of, kite, triplets }
 
 test "a triangle needs all of its sides to survive a loss" {
@@ -29,12 +32,83 @@ test "an edge that the graph doesn't have can't be protected" {
   index = each(Int.min_value(), -1, 3, Int.max_value())
   expect select_resilient(graph_of(2, triplets), Stretch.new(2), protected: [0, index]) fails error
     and "{error}" == "the graph has no edge {index}"
+  expect thin_resilient(graph_of(2, triplets), Stretch.new(2), protected: [index]) fails refusal
+    and refusal.index == index
+}
+
+fn backup(lost: Size, edges: [Size], length: i128) -> Backup {
+  Backup { lost, route: Route { edges, length } }
+}
+
+fn omitted(edge: Size, detour: [Size], length: i128, backups: [Backup]) -> ResilientOmission {
+  ResilientOmission { edge, detour: Route { edges: detour, length }, backups }
+}
+
+test "a parallel edge can be a backup, whether or not the omitted one is protected" {
+  thinned = thin_resilient(graph_of(2, triplets), Stretch.new(3, 2), List.filled(each(0, 1), 2))
+  expect thinned.kept == [0, 1]
+  expect thinned.omissions == [omitted(2, [0], 10, [backup(0, [1], 12)])]
+}
+
+test "a protected edge on a detour needs no backup" {
+  thinned = thin_resilient(graph_of(2, triplets), Stretch.new(3, 2), protected: [0])
+  expect thinned.omissions == [omitted(1, [0], 10, []), omitted(2, [0], 10, [])]
+}
+
+test "a required edge can be a backup" {
+  thinned = thin_resilient(graph_of(2, triplets, required: [2]), Stretch.new(3, 2))
+  expect thinned.omissions == [omitted(1, [0], 10, [backup(0, [2], 14)])]
+}
+
+test "one route can back up several edges" {
+  expect thin_resilient(graph_of(4, kite), Stretch.new(3, 2)).omissions
+    == [omitted(4, [0, 1], 4, [backup(0, [2, 3], 6), backup(1, [2, 3], 6)])]
+}
+
+test "backups can share edges, and follow the detour's order and direction" {
+  edges = [(0, 1, 1), (0, 1, 3), (1, 2, 1), (1, 2, 3), (2, 3, 1), (2, 3, 3), (3, 0, 5)]
+  thinned = thin_resilient(graph_of(4, edges), Stretch.new(1))
+  backups = [backup(4, [5, 2, 0], 5), backup(2, [4, 3, 0], 5), backup(0, [4, 2, 1], 5)]
+  expect thinned.kept == [0, 2, 4, 1, 3, 5]
+  expect thinned.omissions == [omitted(6, [4, 2, 0], 3, backups)]
+}
+
+test "the largest lengths neither overflow nor round" {
+  most = Int.max_value()
+  graph = graph_of(4, [(0, 1, most), (1, 2, most), (2, 3, most), (3, 0, most), (0, 2, most)])
+  thinned = thin_resilient(graph, Stretch.new(2))
+  twice: i128 = 18_446_744_073_709_551_614
+  expect thinned.kept == [0, 1, 2, 3]
+  expect thinned.omissions is [omission]
+    and omission.detour.length == twice
+    and omission.backups.map(other => other.route.length) == [twice, twice]
+
+  expect thin_resilient(graph, Stretch.new(most, 4_611_686_018_427_387_904)).kept == [0, 1, 2, 3, 4]
+}
+
+fn check_shortest(graph: Graph, usable: [Size], index: Size, route: Route) {
+  edge = graph.edges[index]
+  expect model.distances(graph, usable, edge.from)[edge.to] == route.length
+  model.check_route(graph, usable, route.edges, edge.from, edge.to, route.length)
 }
 
 fn check_thinning(graph: Graph, stretch: Stretch, protected: [Int]) {
+  thinned = thin_resilient(graph, stretch, protected)
   kept = select_resilient(graph, stretch, protected)
+  expect kept == thinned.kept
   expect kept == model.select_resilient(graph, stretch, protected)
   expect audit_resilient(graph, kept, protected).is_within(stretch)
+  expect thinned.omissions.map(omission => omission.edge)
+    == model.all_edges(graph).filter(index => not kept.has(index))
+
+  for omission in thinned.omissions {
+    check_shortest(graph, kept, omission.edge, omission.detour)
+    expect omission.backups.map(other => other.lost)
+      == omission.detour.edges.filter(index => not protected.has(index))
+    for other in omission.backups {
+      check_shortest(graph, model.without(kept, other.lost), omission.edge, other.route)
+    }
+  }
 
   // Whatever the rule for choosing edges, no loss may cut a trip or make it grow too much.
   for lost in model.losses(graph, protected) {
