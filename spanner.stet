@@ -17,6 +17,7 @@ import ./src/promises { is_spanner, stays_connected }
 import ./src/resilient_audits
 import ./src/routers
 import ./src/stretches
+import ./src/weak
 
 pub type Edge = graphs.Edge
 pub type Graph = graphs.Graph
@@ -37,8 +38,13 @@ pub type ResilientAudit = resilient_audits.ResilientAudit
 // gives, and `omissions` is in the graph's order.
 pub data Spanner { kept: List<Size>, omissions: List<Omission> }
 
-// The same for a spanner that survives a loss.
-pub data ResilientSpanner { kept: List<Size>, omissions: List<ResilientOmission> }
+// The same for a spanner that survives a loss. `weak_edges` has the unprotected edges whose loss
+// separates their ends even in the full graph, in the graph's order. No plan can back those up.
+pub data ResilientSpanner {
+  kept: List<Size>,
+  omissions: List<ResilientOmission>,
+  weak_edges: List<Size>,
+}
 
 // What's promised of the edges that are kept.
 pub spec fn is_greedy_spanner(graph: Graph, kept: [Int], stretch: Stretch) -> Bool {
@@ -120,7 +126,11 @@ pub fn thin_resilient(graph: Graph, stretch: Stretch, protected: [Int] = []) -> 
     fails NoSuchEdge {
   kept = select_resilient(graph, stretch, protected)
   can_lose = losses.unprotected(graph, protected)
-  ResilientSpanner { kept, omissions: backups.omissions(graph, kept, can_lose) }
+  ResilientSpanner {
+    kept,
+    omissions: backups.omissions(graph, kept, can_lose),
+    weak_edges: weak.weak_edges(graph, kept, can_lose),
+  }
 }
 
 // Like `select`, but the stretch is also met after the loss of any one edge. `protected` has the

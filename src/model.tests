@@ -186,3 +186,11 @@ pub fn harm(graph: Graph, kept: [Size], lost: Size?) -> Harm {
 
   worst
 }
+
+pub fn weak_edges(graph: Graph, protected: [Int]) -> List<Size> {
+  all_edges(graph).filter(index => {
+    edge = graph.edges[index]
+    not protected.has(index)
+      and distances(graph, without(all_edges(graph), index), edge.from)[edge.to] is none
+  })
+}

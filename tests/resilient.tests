@@ -1,6 +1,6 @@
 import spanner {
-  Backup, Graph, ResilientOmission, Route, Stretch, audit_resilient, select, select_resilient,
-  thin_resilient,
+  Backup, Graph, ResilientOmission, ResilientSpanner, Route, Stretch, audit_resilient, select,
+  select_resilient, thin_resilient,
 }
 import ../src/model { SmallEdge, SmallExcess, graph_of, kite, triplets }
 
@@ -8,6 +8,8 @@ test "a triangle needs all of its sides to survive a loss" {
   graph = graph_of(3, [(0, 1, 3), (1, 2, 4), (0, 2, 5)])
   expect select(graph, Stretch.new(3, 2)) == [0, 1]
   expect select_resilient(graph, Stretch.new(3, 2)) == [0, 1, 2]
+  expect thin_resilient(graph, Stretch.new(3, 2))
+    == ResilientSpanner { kept: [0, 1, 2], omissions: [], weak_edges: [] }
 }
 
 test "parallel edges are lost separately" {
@@ -86,6 +88,23 @@ test "the largest lengths neither overflow nor round" {
   expect thin_resilient(graph, Stretch.new(most, 4_611_686_018_427_387_904)).kept == [0, 1, 2, 3, 4]
 }
 
+test "a required edge can be weak, but a protected one or a loop can't" {
+  edges = [(0, 1, 3), (1, 2, 4), (0, 2, 5), (2, 3, 9), (3, 4, 1), (4, 4, 2)]
+  graph = graph_of(6, edges, required: [3])
+  thinned = thin_resilient(graph, Stretch.new(2), protected: [4])
+  expect thinned.kept == [3, 4, 0, 1, 2] and thinned.weak_edges == [3]
+  expect thinned.omissions == [omitted(5, [], 0, [])]
+  found = audit_resilient(graph, thinned.kept, protected: [4])
+  expect found.verdict is :unchanged and found.lost is none
+
+  expect thin_resilient(graph_of(6, edges, required: [5]), Stretch.new(2)).weak_edges == [3, 4]
+}
+
+test "a graph with no nodes has nothing to report" {
+  expect thin_resilient(graph_of(0, []), Stretch.new(2))
+    == ResilientSpanner { kept: [], omissions: [], weak_edges: [] }
+}
+
 fn check_shortest(graph: Graph, usable: [Size], index: Size, route: Route) {
   edge = graph.edges[index]
   expect model.distances(graph, usable, edge.from)[edge.to] == route.length
@@ -96,6 +115,7 @@ fn check_thinning(graph: Graph, stretch: Stretch, protected: [Int]) {
   thinned = thin_resilient(graph, stretch, protected)
   kept = select_resilient(graph, stretch, protected)
   expect kept == thinned.kept
+  expect thinned.weak_edges == model.weak_edges(graph, protected)
   expect kept == model.select_resilient(graph, stretch, protected)
   expect audit_resilient(graph, kept, protected).is_within(stretch)
   expect thinned.omissions.map(omission => omission.edge)
