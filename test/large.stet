@@ -1,10 +1,10 @@
 // Thins graphs that are too large for the model. It checks each detour on its own terms, and a
 // sample of the decisions against a plain search. Then it spoils each spanner, for audits to
-// notice.
+// notice. It does the same with resilient spanners, and their backups.
 
 import big
 import random
-import spanner { Audit, Edge, Graph, Route, Spanner, Stretch }
+import spanner { Audit, Edge, Graph, ResilientSpanner, Route, Spanner, Stretch }
 import ../bench/shapes { Shape }
 import ./plain { Roads }
 
@@ -84,7 +84,7 @@ fn check_omissions(graph: Graph, stretch: Stretch, thinned: Spanner, is_kept: [B
 }
 
 // Goes through the edges in their turns, and makes some of the decisions again.
-fn check_decisions(graph: Graph, stretch: Stretch, kept: [Size], is_kept: [Bool]) {
+fn check_decisions(graph: Graph, kept: [Size], is_kept: [Bool], is_spare: fn(Roads, Edge) -> Bool) {
   required = indexes_of(graph).filter(index => graph.edges[index].is_required)
   optional = indexes_of(graph).filter(index => not graph.edges[index].is_required)
   turns = optional.sorted_by(index => (graph.edges[index].length, index))
@@ -96,13 +96,13 @@ fn check_decisions(graph: Graph, stretch: Stretch, kept: [Size], is_kept: [Bool]
     edge = graph.edges[index]
     if is_kept[index] {
       if is_sampled(accepted_count, accepted.size) {
-        ensure(not is_acceptable(stretch, edge, roads.distance_across(edge)), "an edge is needless")
+        ensure(not is_spare(roads, edge), "an edge is needless")
       }
 
-      roads.add(edge)
+      roads.add(index, edge)
       accepted_count += 1
     } else if is_sampled(turn - accepted_count, turns.size - accepted.size) {
-      ensure(is_acceptable(stretch, edge, roads.distance_across(edge)), "an omission came too soon")
+      ensure(is_spare(roads, edge), "an omission came too soon")
     }
   }
 }
@@ -182,9 +182,111 @@ fn check(shape: Shape, node_count: Size, twist: Twist, stretch: Stretch) {
   thinned = spanner.thin(graph, stretch)
   is_kept = marks(graph, thinned.kept)
   check_omissions(graph, stretch, thinned, is_kept)
-  check_decisions(graph, stretch, thinned.kept, is_kept)
+  check_decisions(graph, thinned.kept, is_kept, (roads, edge) => {
+    is_acceptable(stretch, edge, roads.distance_across(edge))
+  })
+
   check_worst_stretch(graph, stretch, thinned)
   check_spoiled_subgraphs(graph, stretch, thinned.kept)
+}
+
+fn check_backups(graph: Graph, stretch: Stretch, thinned: ResilientSpanner, is_protected: [Bool]) {
+  is_kept = marks(graph, thinned.kept)
+  roads = Roads.new(graph, thinned.kept)
+  for count, omission in thinned.omissions {
+    edge = graph.edges[omission.edge]
+    exposed = omission.detour.edges.filter(index => not is_protected[index])
+    ensure(
+      omission.backups.map(backup => backup.lost) == exposed,
+      "the backups are for the wrong losses",
+    )
+    for backup in omission.backups {
+      check_detour(graph, is_kept, edge, backup.route)
+      ensure(not backup.route.edges.has(backup.lost), "a backup uses its lost edge")
+      ensure(is_acceptable(stretch, edge, backup.route.length), "a backup is too long")
+      if is_sampled(count, thinned.omissions.size) {
+        ensure(
+          roads.distance_across(edge, backup.lost) == backup.route.length,
+          "a backup isn't the shortest",
+        )
+      }
+    }
+  }
+}
+
+// The audit's stretch has to be exactly that of the worst detour or backup.
+fn check_worst_loss(graph: Graph, stretch: Stretch, thinned: ResilientSpanner, protected: [Size]) {
+  var worst: (i128, Int) = (1, 1)
+  for omission in thinned.omissions {
+    longest = omission.backups.map(backup => backup.route.length).max() else omission.detour.length
+    length = graph.edges[omission.edge].length
+    if product(longest, worst.1).compare(product(worst.0, length)) > 0 { worst = (longest, length) }
+  }
+
+  found = spanner.audit_resilient(graph, thinned.kept, protected)
+  ensure(
+    found.verdict is :stretched(trip)
+      and product(trip.detour.length, worst.1).compare(product(worst.0, trip.length)) == 0,
+    "the audit's stretch isn't the worst",
+  )
+
+  spoiled = spanner.audit_resilient(graph, thinned.kept[..thinned.kept.size - 1], protected)
+  ensure(not spoiled.is_within(stretch), "the audit misses a needed edge")
+}
+
+// One edge in seven is protected.
+fn check_resilient(shape: Shape, node_count: Size, twist: Twist, stretch: Stretch) {
+  Log.line("checking {shape}, {twist}, resiliently")
+  graph = twisted(shapes.generate(shape, node_count), twist)
+  protected = indexes_of(graph).filter(index => index % 7 == 0)
+  is_protected = marks(graph, protected)
+  thinned = spanner.thin_resilient(graph, stretch, protected)
+  is_kept = marks(graph, thinned.kept)
+  omissions = thinned.omissions.map(omission => spanner.Omission {
+    edge: omission.edge,
+    detour: omission.detour,
+  })
+
+  check_omissions(graph, stretch, Spanner { kept: thinned.kept, omissions }, is_kept)
+  check_backups(graph, stretch, thinned, is_protected)
+  check_worst_loss(graph, stretch, thinned, protected)
+  check_decisions(graph, thinned.kept, is_kept, (roads, edge) => {
+    is_acceptable(stretch, edge, roads.distance_across(edge))
+      and thinned.kept.all(
+        lost => is_protected[lost]
+          or is_acceptable(stretch, edge, roads.distance_across(edge, lost))
+      )
+  })
+}
+
+// A depot's links to the stops of a double track have more detour edges than the package looks at
+// in one batch. Only the last stop's second track is long, so only its link is needed.
+fn check_double_track() {
+  last = 2000
+  var edges = List<Edge>()
+  for stop in 1..=last {
+    edges.push(Edge { from: stop - 1, to: stop, length: 1, is_required: true })
+    edges.push(Edge {
+      from: stop - 1,
+      to: stop,
+      length: if stop == last { 2 * last } else { 2 },
+      is_required: true,
+    })
+  }
+
+  tracks = List<Size>.filled_by(edges.size, index => index)
+  for stop in 1..=last { edges.push(Edge { from: 0, to: stop, length: stop }) }
+  graph = Graph.new(last + 1, edges)
+  needed = graph.edges.size - 1
+  ensure(
+    spanner.select_resilient(graph, Stretch.new(2)) == tracks + [needed],
+    "the wrong links are kept",
+  )
+  found = spanner.audit_resilient(graph, tracks)
+  ensure(
+    found.verdict is :stretched(trip) and trip.edge == needed and found.lost == tracks.size - 2,
+    "the audit misses the last stop",
+  )
 }
 
 fn main() {
@@ -206,4 +308,12 @@ fn main() {
   check(:dense, 300, :huge, Stretch.new(2))
   check(:grid, 100_000, :huge, Stretch.new(3))
   check(:sparse, 5000, :huge, Stretch.new(4))
+
+  for twist in [Twist.as_given, :mixed(200)] {
+    check_resilient(:plane, 120, twist, Stretch.new(3, 2))
+  }
+
+  check_resilient(:grid, 900, :mixed(16), Stretch.new(3))
+  check_resilient(:sparse, 400, :huge, Stretch.new(4))
+  check_double_track()
 }

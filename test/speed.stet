@@ -1,5 +1,6 @@
 // Checks that one search serves all of a depot's edges. Each call here takes a small part of its
 // limit if so, and many times the limit if each of those edges costs a walk across the graph.
+// It also checks that the resilient calls take seconds on the graphs that README.md lists.
 
 import random
 import spanner { Edge, Graph, Stretch }
@@ -9,16 +10,20 @@ import ../bench/shapes
 const cpu_limit = 3s
 const town_count = 100_000
 
-data TooSlow { what: Text }
+data TooSlow { what: Text, limit: Duration }
 
 TooSlow is Shown {
-  fn text(self) -> Text { "{@what} took more than {cpu_limit}" }
+  fn text(self) -> Text { "{@what} took more than {@limit}" }
 }
 
 fn ensure_quick<E: Copy>(what: Str, work: concurrent fn() fails E) {
+  ensure_within(cpu_limit, what, work)
+}
+
+fn ensure_within<E: Copy>(limit: Duration, what: Str, work: concurrent fn() fails E) {
   started = Clock.monotonic()
-  tasks.isolated(limits: tasks.Limits { cpu: :total(cpu_limit) }, work) catch tasks.StopReport(_) {
-    fail TooSlow { what }
+  tasks.isolated(limits: tasks.Limits { cpu: :total(limit) }, work) catch tasks.StopReport(_) {
+    fail TooSlow { what, limit }
   }
 
   Log.line("{what}: {(Clock.monotonic() - started).ms()} ms")
@@ -85,6 +90,18 @@ fn check_depots(layout: Layout, edit rng: random.Rng) {
   }
 }
 
+fn check_resilient(name: Str, graph: Graph, stretch: Stretch, limit: Duration) {
+  // Thinning starts by selecting, so this limits both.
+  ensure_within(limit, "thinning {name} resiliently", () => {
+    _ = spanner.thin_resilient(graph, stretch)
+  })
+
+  kept = spanner.select_resilient(graph, stretch)
+  ensure_within(limit, "auditing {name} resiliently", () => {
+    _ = spanner.audit_resilient(graph, kept)
+  })
+}
+
 fn main() {
   graph = railway(town_count)
   track = List.filled_by(graph.node_count - 1, index => index)
@@ -97,4 +114,15 @@ fn main() {
 
   var rng = random.new(1)
   for layout in Layout.all { check_depots(layout, edit rng) }
+
+  check_resilient("a plane", shapes.generate(:plane, 400), Stretch.new(3, 2), 45s)
+  check_resilient("a grid", shapes.generate(:grid, 40_000), Stretch.new(3), 10s)
+
+  // Every edge of a chain is weak.
+  check_resilient(
+    "a chain",
+    Graph.new(town_count, roads(:chain, edit rng)),
+    Stretch.new(2),
+    cpu_limit,
+  )
 }
