@@ -10,10 +10,10 @@ must be proved
 import ./src/audits
 import ./src/backups
 import ./src/detours
-import ./src/graphs
+import ./src/graphs { are_edges }
 import ./src/greedy
-import ./src/losses
-import ./src/promises { is_spanner, stays_connected }
+import ./src/losses { all_but, is_possible }
+import ./src/promises { is_resilient, is_spanner, stays_connected }
 import ./src/resilient_audits
 import ./src/routers
 import ./src/stretches
@@ -46,20 +46,32 @@ pub data ResilientSpanner {
   weak_edges: List<Size>,
 }
 
-// What's promised of the edges that are kept.
+// What's promised of the edges that are kept by the ordinary calls, where nothing can be lost.
 pub spec fn is_greedy_spanner(graph: Graph, kept: [Int], stretch: Stretch) -> Bool {
+  is_resilient_spanner(graph, kept, stretch, [])
+}
+
+// What's promised of the edges that are kept, with nothing lost and after each possible loss.
+pub spec fn is_resilient_spanner(
+  graph: Graph,
+  kept: [Int],
+  stretch: Stretch,
+  can_lose: [Bool],
+) -> Bool {
   // No trip grows by more than the stretch, and connected nodes stay connected.
-  is_spanner(graph, kept, stretch.numerator, stretch.denominator)
-    and stays_connected(graph, kept)
+  is_resilient(graph, kept, stretch, can_lose)
+    and (every lost: Size? {
+      if is_possible(can_lose, lost) { stays_connected(graph, kept, lost) }
+    })
     // Required edges always remain.
     and (every index, edge in graph.edges {
       if edge.is_required { kept.has(index) }
     })
     // An optional edge is kept only if those accepted before it offered no acceptable detour.
     and greedy.is_in_order(graph, kept)
-    and greedy.has_no_needless_edge(graph, kept, stretch)
+    and greedy.has_no_needless_edge(graph, kept, stretch, can_lose)
     // And it's left out only if they did offer one.
-    and greedy.has_no_early_omission(graph, kept, stretch)
+    and greedy.has_no_early_omission(graph, kept, stretch, can_lose)
 }
 
 // Thins a graph, and finds the shortest detour for each edge that's left out. On a large graph the
@@ -77,7 +89,7 @@ pub fn thin(graph: Graph, stretch: Stretch) -> Spanner {
   }
 
   kept = select(graph, stretch)
-  proof promises.spanner_covers_its_edges(graph, kept, stretch.numerator, stretch.denominator)
+  proof promises.spanner_covers_its_edges(graph, kept, stretch.numerator, stretch.denominator, none)
   Spanner { kept, omissions: detours.omissions(graph, kept) }
 }
 
@@ -89,10 +101,7 @@ pub fn select(graph: Graph, stretch: Stretch) -> List<Size> {
   claim is_greedy_spanner(graph, result, stretch)
 
   kept = greedy.select(graph, stretch, can_lose: [])
-
-  // Every edge has an acceptable way round, and a trip is just a series of edges.
-  proof promises.covered_edges_make_a_spanner(graph, kept, stretch.numerator, stretch.denominator)
-  proof promises.bridged_edges_stay_connected(graph, kept)
+  proof greedy.acceptable_ways_make_a_spanner(graph, kept, stretch, [])
   kept
 }
 
@@ -111,7 +120,8 @@ pub fn audit(graph: Graph, kept: [Int]) -> Audit fails NoSuchEdge {
   // A subgraph passes for just those stretches that every trip stays within.
   claim if succeeds {
     every stretch: Stretch {
-      result.is_within(stretch) == is_spanner(graph, kept, stretch.numerator, stretch.denominator)
+      result.is_within(stretch)
+        == is_spanner(graph, kept, stretch.numerator, stretch.denominator, none)
     }
   } by {
     audits.verdict_decides(graph, kept, result, stretch)
@@ -137,7 +147,18 @@ pub fn thin_resilient(graph: Graph, stretch: Stretch, protected: [Int] = []) -> 
 // indexes of the edges that are never lost, in any order.
 pub fn select_resilient(graph: Graph, stretch: Stretch, protected: [Int] = []) -> List<Size>
     fails NoSuchEdge {
-  greedy.select(graph, stretch, losses.unprotected(graph, protected))
+  claim never panics
+  claim terminates
+  claim succeeds == are_edges(graph, protected)
+  claim if fails error { error.is_true_of(graph, protected) }
+  claim if succeeds {
+    is_resilient_spanner(graph, result, stretch, all_but(graph, protected))
+  }
+
+  can_lose = losses.unprotected(graph, protected)
+  kept = greedy.select(graph, stretch, can_lose)
+  proof greedy.acceptable_ways_make_a_spanner(graph, kept, stretch, can_lose)
+  kept
 }
 
 // Like `audit`, but finds the worst verdict over no loss and the loss of each edge that isn't

@@ -38,14 +38,14 @@ spec fn Trip.has_grown(self, graph: Graph, kept: [Int]) -> Bool {
 // What each verdict promises.
 pub spec fn Audit.is_true_of(self, graph: Graph, kept: [Int]) -> Bool {
   match self {
-    :unchanged => is_spanner(graph, kept, 1, 1)
+    :unchanged => is_spanner(graph, kept, 1, 1, none)
     :stretched(trip) => {
       trip.has_grown(graph, kept)
         and trip.length > 0
-        and is_spanner(graph, kept, trip.detour.length, trip.length)
+        and is_spanner(graph, kept, trip.detour.length, trip.length, none)
     }
     :unbounded(trip) =>
-      trip.has_grown(graph, kept) and trip.length == 0 and stays_connected(graph, kept)
+      trip.has_grown(graph, kept) and trip.length == 0 and stays_connected(graph, kept, none)
     :disconnected(index) => index < graph.edges.size and not bridges(graph, kept, index)
   }
 }

@@ -1,9 +1,10 @@
 // Finds the way round each edge that a subgraph leaves out.
 
 import ./graphs { Graph }
+import ./losses { survivors }
 import ./promises { bridges }
 import ./routers { Route, Router }
-import ./routes
+import ./routes { is_end }
 
 // An edge that was left out, and a shortest route from its `from` to its `to` over the kept edges.
 pub data Omission { edge: Size, detour: Route }
@@ -97,7 +98,15 @@ pub fn omissions(graph: Graph, kept: [Size]) -> List<Omission> {
 // A shortest route from an edge's `from` to its `to`, which must still be connected after the loss.
 // The search goes from `start`, which is either of those.
 pub fn detour(edit router: Router, index: Size, start: Size, lost: Size?) -> Route {
+  spec graph = (old router).network.graph
+  spec usable = survivors((old router).network.edges, lost)
+
+  proved require is_end(graph, index, start) and bridges(graph, usable, index)
+  claim is_detour(graph, usable, index, result)
+
   edge = router.network.graph.edges[index]
+  proof routes.connection_is_mutual(graph, usable, edge.from, edge.to)
   route = router.shortest_route(start, edge.other_end(start), lost) else never
+  proof routers.shortest_route_reverses(graph, usable, route, start, edge.other_end(start))
   if start == edge.from { route } else { routers.reversed(route) }
 }

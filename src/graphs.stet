@@ -89,8 +89,20 @@ NoSuchEdge is Shown {
   fn text(self) -> Text { "the graph has no edge {@index}" }
 }
 
+pub spec fn are_edges(graph: Graph, indexes: [Int]) -> Bool {
+  every index in indexes { 0 <= index < graph.edges.size }
+}
+
+// Whether this names one of the indexes, and it's really bad.
+pub spec fn NoSuchEdge.is_true_of(self, graph: Graph, indexes: [Int]) -> Bool {
+  indexes.has(@index) and not 0 <= @index < graph.edges.size
+}
+
 // Fails for the first index that isn't an edge's.
 pub fn check_indexes(graph: Graph, indexes: [Int]) fails NoSuchEdge {
+  claim succeeds == are_edges(graph, indexes)
+  claim if fails error { error.is_true_of(graph, indexes) }
+
   for index in indexes {
     if not 0 <= index < graph.edges.size { fail NoSuchEdge { index } }
   }

@@ -1,10 +1,11 @@
 // Chooses the edges of a spanner.
 
 import ./graphs { Edge, Graph }
+import ./losses { is_lost, is_possible, survivors }
 import ./promises { covers }
-import ./risks { Risk, batch_size, risks_to }
+import ./risks { Risk, batch_size, has_all_risks, risks_to }
 import ./routers { Router }
-import ./routes { reaches }
+import ./routes { is_end, reaches }
 import ./stretches { Stretch }
 
 part proofs/greedy
@@ -12,9 +13,24 @@ part proofs/greedy
 // How much searching it's worth to settle one edge early. This only affects speed.
 const effort_per_edge = 16
 
-// Whether the kept edges offer an acceptable way between this edge's ends.
-pub spec fn has_acceptable_way(graph: Graph, kept: [Int], stretch: Stretch, index: Int) -> Bool {
-  covers(graph, kept, index, stretch.numerator, stretch.denominator)
+// Whether the kept edges offer an acceptable way between this edge's ends, with nothing lost and
+// after each possible loss of another edge.
+pub spec fn has_acceptable_way(
+  graph: Graph,
+  kept: [Int],
+  stretch: Stretch,
+  can_lose: [Bool],
+  index: Int,
+) -> Bool {
+  every lost: Size? {
+    if is_possible(can_lose, lost) and not is_lost(index, lost) {
+      withstands(graph, kept, stretch, index, lost)
+    }
+  }
+}
+
+spec fn withstands(graph: Graph, kept: [Int], stretch: Stretch, index: Int, lost: Size?) -> Bool {
+  covers(graph, survivors(kept, lost), index, stretch.numerator, stretch.denominator)
 }
 
 // Whether required edges come first and the rest go from shortest to longest, with none twice, and
@@ -37,10 +53,16 @@ spec fn comes_first(graph: Graph, a: Int, b: Int) -> Bool {
 }
 
 // Whether each optional edge lacked an acceptable detour over the edges before it.
-pub spec fn has_no_needless_edge(graph: Graph, kept: [Int], stretch: Stretch) -> Bool {
+pub spec fn has_no_needless_edge(
+  graph: Graph,
+  kept: [Int],
+  stretch: Stretch,
+  can_lose: [Bool],
+) -> Bool {
   every turn, index in kept {
     graph.edges.get(index) is some(edge)
-      and (edge.is_required or not has_acceptable_way(graph, kept[..turn], stretch, index))
+      and (edge.is_required
+        or not has_acceptable_way(graph, kept[..turn], stretch, can_lose, index))
   }
 }
 
@@ -51,24 +73,39 @@ spec fn accepted_before(graph: Graph, kept: [Int], index: Int) -> [Int] {
 
 // Whether an edge was kept, or else already had an acceptable detour at its turn. A detour over
 // edges that were accepted later doesn't count.
-spec fn is_justified(graph: Graph, kept: [Int], stretch: Stretch, index: Int) -> Bool {
-  kept.has(index) or has_acceptable_way(graph, accepted_before(graph, kept, index), stretch, index)
+spec fn is_justified(
+  graph: Graph,
+  kept: [Int],
+  stretch: Stretch,
+  can_lose: [Bool],
+  index: Int,
+) -> Bool {
+  kept.has(index)
+    or has_acceptable_way(graph, accepted_before(graph, kept, index), stretch, can_lose, index)
 }
 
-pub spec fn has_no_early_omission(graph: Graph, kept: [Int], stretch: Stretch) -> Bool {
-  every index in 0..graph.edges.size { is_justified(graph, kept, stretch, index) }
+pub spec fn has_no_early_omission(
+  graph: Graph,
+  kept: [Int],
+  stretch: Stretch,
+  can_lose: [Bool],
+) -> Bool {
+  every index in 0..graph.edges.size { is_justified(graph, kept, stretch, can_lose, index) }
 }
 
 // Returns the indexes of the edges to keep, in the order that they were accepted. An edge is only
 // left out if it has an acceptable detour after each loss that `can_lose` allows, too.
 pub fn select(graph: Graph, stretch: Stretch, can_lose: [Bool]) -> List<Size> {
-  claim is_in_order(graph, result) and has_no_needless_edge(graph, result, stretch)
-  claim has_no_early_omission(graph, result, stretch)
+  proved require can_lose.is_empty() or can_lose.size == graph.edges.size
+  claim is_in_order(graph, result) and has_no_needless_edge(graph, result, stretch, can_lose)
+  claim has_no_early_omission(graph, result, stretch, can_lose)
   claim every index, edge in graph.edges {
     if edge.is_required { result.has(index) }
   }
 
-  claim every index in 0..graph.edges.size { has_acceptable_way(graph, result, stretch, index) }
+  claim every index in 0..graph.edges.size {
+    has_acceptable_way(graph, result, stretch, can_lose, index)
+  }
 
   edges_at = edges_by_node(graph)
   var router = Router.new(graph), has_detour = List.filled(graph.edges.size, false)
@@ -76,16 +113,19 @@ pub fn select(graph: Graph, stretch: Stretch, can_lose: [Bool]) -> List<Size> {
   order = ranked_edges(graph)
   for turn, index in order {
     invariant router.network.graph == graph
-      and are_marks_right(graph, router.network.edges, stretch, has_detour)
+      and are_marks_right(graph, router.network.edges, stretch, can_lose, has_detour)
     invariant every kept in router.network.edges {
       every i in turn..order.size { comes_first(graph, kept, order[i]) }
     }
 
     invariant every i in 0..turn {
-      has_acceptable_way(graph, router.network.edges, stretch, order[i])
+      has_acceptable_way(graph, router.network.edges, stretch, can_lose, order[i])
     }
 
-    invariant every i in 0..turn { is_justified(graph, router.network.edges, stretch, order[i]) }
+    invariant every i in 0..turn {
+      is_justified(graph, router.network.edges, stretch, can_lose, order[i])
+    }
+
     invariant every i in 0..turn {
       if graph.edges[order[i]].is_required { router.network.edges.has(order[i]) }
     }
@@ -101,8 +141,8 @@ pub fn select(graph: Graph, stretch: Stretch, can_lose: [Bool]) -> List<Size> {
     far = edge.other_end(near)
     if edge.is_required or not is_spare(edit router, stretch, can_lose, index, near) {
       router.add(index)
-      proof accepting_spoils_nothing(graph, accepted, stretch, index)
-      proof earlier_turns_stand(graph, accepted, stretch, index)
+      proof accepting_spoils_nothing(graph, accepted, stretch, can_lose, index)
+      proof earlier_turns_stand(graph, accepted, stretch, can_lose, index)
     } else {
       // With losses to try, a look costs too much to take after every search.
       if can_lose.is_empty() {
@@ -140,11 +180,22 @@ fn is_spare(
   index: Size,
   start: Size,
 ) -> Bool {
+  spec graph = (old router).network.graph
+  spec accepted = (old router).network.edges
+
+  proved require can_lose.is_empty() or can_lose.size == graph.edges.size
+  proved require is_end(graph, index, start) and not accepted.has(index)
+  claim result == has_acceptable_way(graph, accepted, stretch, can_lose, index)
+
   if not has_way_round(edit router, stretch, index, start, none) { return false }
-  for risk in risks_to(edit router, can_lose, index, start) {
+  open = risks_to(edit router, can_lose, index, start)
+  for done, risk in open {
+    invariant every i in 0..done { withstands(graph, accepted, stretch, index, open[i].lost) }
+
     if not has_way_round(edit router, stretch, index, start, risk.lost) { return false }
   }
 
+  proof risks_decide(graph, accepted, stretch, can_lose, index, open)
   true
 }
 
@@ -155,7 +206,14 @@ fn has_way_round(
   start: Size,
   lost: Size?,
 ) -> Bool {
+  spec graph = (old router).network.graph
+  spec accepted = (old router).network.edges
+
+  proved require is_end(graph, index, start)
+  claim result == withstands(graph, accepted, stretch, index, lost)
+
   edge = router.network.graph.edges[index]
+  proof either_end_will_do(graph, survivors(accepted, lost), stretch, index, start)
   router.is_within(start, edge.other_end(start), stretch.limit(edge.length), lost)
 }
 
@@ -175,13 +233,17 @@ fn look_ahead(
   spec accepted = (old router).network.edges
 
   proved require router.has_node(node)
+  proved require can_lose.is_empty() or can_lose.size == graph.edges.size
   proved require every index in indexes { is_optional_at(graph, node, index) }
-  proved require are_marks_right(graph, accepted, stretch, has_detour)
-  claim are_marks_right(graph, accepted, stretch, has_detour)
+  proved require are_marks_right(graph, accepted, stretch, can_lose, has_detour)
+  claim are_marks_right(graph, accepted, stretch, can_lose, has_detour)
 
   router.explore(node, effort_each.saturating_mul(indexes.size))
   var open = List<Risk>()
   for index in indexes {
+    invariant are_marks_pending(graph, accepted, stretch, can_lose, has_detour, open)
+    invariant every risk in open { is_end(graph, risk.edge, node) }
+
     if has_detour[index] { continue }
     edge = router.network.graph.edges[index]
     length = router.known_length(node, edge.other_end(node)) else continue
@@ -194,11 +256,20 @@ fn look_ahead(
 
   // A mark only stands if the edge comes through each of its risks.
   open.sort_by_int(risk => risk.lost)
-  for risk in open {
+  for done, risk in open {
+    invariant are_marks_pending(graph, accepted, stretch, can_lose, has_detour, open)
+    invariant every i in 0..done {
+      if has_detour[open[i].edge] {
+        withstands(graph, accepted, stretch, open[i].edge, open[i].lost)
+      }
+    }
+
     if has_detour[risk.edge] {
       has_detour[risk.edge] = has_way_round(edit router, stretch, risk.edge, node, risk.lost)
     }
   }
+
+  proof pending_marks_stand(graph, accepted, stretch, can_lose, has_detour, open)
 }
 
 // The optional edges at each node.

@@ -2,14 +2,24 @@
 // compiled.
 
 import ./graphs { Graph }
+import ./losses { is_lost, is_possible, survivors }
 import ./routes { Walk, connects, edge_length, leads, length_of, previous_node, reaches }
-import ./stretches { scaled }
+import ./stretches { Stretch, scaled }
 
-pub spec fn all_edges(graph: Graph) -> [Int] { range_list(0, graph.edges.size) }
+// The full graph after a loss.
+pub spec fn all_edges(graph: Graph, lost: Size?) -> [Int] {
+  survivors(range_list(0, graph.edges.size), lost)
+}
 
 // For every trip in the graph, the kept edges offer one that's at most `numerator / denominator`
-// times as long.
-pub spec fn is_spanner(graph: Graph, kept: [Int], numerator: Int, denominator: Int) -> Bool {
+// times as long. Neither may use the edge that's lost.
+pub spec fn is_spanner(
+  graph: Graph,
+  kept: [Int],
+  numerator: Int,
+  denominator: Int,
+  lost: Size?,
+) -> Bool {
   opaque
 
   require denominator >= 1
@@ -17,10 +27,10 @@ pub spec fn is_spanner(graph: Graph, kept: [Int], numerator: Int, denominator: I
   every from: Int {
     every to: Int {
       every trip: Walk {
-        if leads(graph, all_edges(graph), trip.edges, from, to) {
+        if leads(graph, all_edges(graph, lost), trip.edges, from, to) {
           reaches(
             graph,
-            kept,
+            survivors(kept, lost),
             from,
             to,
             scaled(length_of(graph, trip.edges), numerator, denominator),
@@ -31,13 +41,24 @@ pub spec fn is_spanner(graph: Graph, kept: [Int], numerator: Int, denominator: I
   }
 }
 
-// Any two nodes that the graph connects, the kept edges do too.
-pub spec fn stays_connected(graph: Graph, kept: [Int]) -> Bool {
+// Any two nodes that the graph connects, the kept edges do too, after the same loss.
+pub spec fn stays_connected(graph: Graph, kept: [Int], lost: Size?) -> Bool {
   opaque
 
   every from: Int {
     every to: Int {
-      if connects(graph, all_edges(graph), from, to) { connects(graph, kept, from, to) }
+      if connects(graph, all_edges(graph, lost), from, to) {
+        connects(graph, survivors(kept, lost), from, to)
+      }
+    }
+  }
+}
+
+// The stretch is met with nothing lost, and after each possible loss.
+pub spec fn is_resilient(graph: Graph, kept: [Int], stretch: Stretch, can_lose: [Bool]) -> Bool {
+  every lost: Size? {
+    if is_possible(can_lose, lost) {
+      is_spanner(graph, kept, stretch.numerator, stretch.denominator, lost)
     }
   }
 }
@@ -84,10 +105,14 @@ proof fn trip_is_covered(
   trip: [Int],
   from: Int,
   to: Int,
+  lost: Size?,
 ) {
   require denominator >= 1
-  require every index in 0..graph.edges.size { covers(graph, kept, index, numerator, denominator) }
-  require leads(graph, all_edges(graph), trip, from, to)
+  require every index in 0..graph.edges.size {
+    is_lost(index, lost) or covers(graph, kept, index, numerator, denominator)
+  }
+
+  require leads(graph, all_edges(graph, lost), trip, from, to)
   decreases trip.size
   claim reaches(graph, kept, from, to, scaled(length_of(graph, trip), numerator, denominator))
 
@@ -100,7 +125,7 @@ proof fn trip_is_covered(
   previous = previous_node(graph, last, to)
   rest_limit = scaled(length_of(graph, rest), numerator, denominator)
   last_limit = scaled(edge_length(graph, last), numerator, denominator)
-  trip_is_covered(graph, kept, numerator, denominator, rest, from, previous)
+  trip_is_covered(graph, kept, numerator, denominator, rest, from, previous, lost)
   if graph.edges[last].to != to {
     routes.reach_is_mutual(graph, kept, to, previous, last_limit)
   }
@@ -116,18 +141,22 @@ pub proof fn covered_edges_make_a_spanner(
   kept: [Int],
   numerator: Int,
   denominator: Int,
+  lost: Size?,
 ) {
   require denominator >= 1
-  require every index in 0..graph.edges.size { covers(graph, kept, index, numerator, denominator) }
-  claim is_spanner(graph, kept, numerator, denominator)
+  require every index in 0..graph.edges.size {
+    is_lost(index, lost) or covers(graph, survivors(kept, lost), index, numerator, denominator)
+  }
+
+  claim is_spanner(graph, kept, numerator, denominator, lost)
 
   prove every from: Int {
     every to: Int {
       every trip: Walk {
-        if leads(graph, all_edges(graph), trip.edges, from, to) {
+        if leads(graph, all_edges(graph, lost), trip.edges, from, to) {
           reaches(
             graph,
-            kept,
+            survivors(kept, lost),
             from,
             to,
             scaled(length_of(graph, trip.edges), numerator, denominator),
@@ -136,27 +165,44 @@ pub proof fn covered_edges_make_a_spanner(
       }
     }
   } by {
-    trip_is_covered(graph, kept, numerator, denominator, trip.edges, from, to)
+    trip_is_covered(
+      graph,
+      survivors(kept, lost),
+      numerator,
+      denominator,
+      trip.edges,
+      from,
+      to,
+      lost,
+    )
   }
 }
 
-pub proof fn spanner_covers_its_edges(graph: Graph, kept: [Int], numerator: Int, denominator: Int) {
+pub proof fn spanner_covers_its_edges(
+  graph: Graph,
+  kept: [Int],
+  numerator: Int,
+  denominator: Int,
+  lost: Size?,
+) {
   require denominator >= 1
-  require is_spanner(graph, kept, numerator, denominator)
+  require is_spanner(graph, kept, numerator, denominator, lost)
   claim every index in 0..graph.edges.size {
-    covers(graph, kept, index, numerator, denominator)
+    if not is_lost(index, lost) {
+      covers(graph, survivors(kept, lost), index, numerator, denominator)
+    }
   } by {
     edge = graph.edges[index]
     trip = Walk { edges: [index] }
-    routes.one_edge_leads(graph, all_edges(graph), index, edge.from, edge.to)
-    prove leads(graph, all_edges(graph), trip.edges, edge.from, edge.to)
+    routes.one_edge_leads(graph, all_edges(graph, lost), index, edge.from, edge.to)
+    prove leads(graph, all_edges(graph, lost), trip.edges, edge.from, edge.to)
     prove length_of(graph, trip.edges) == edge.length
   }
 }
 
-proof fn trip_is_bridged(graph: Graph, kept: [Int], trip: [Int], from: Int, to: Int) {
-  require every index in 0..graph.edges.size { bridges(graph, kept, index) }
-  require leads(graph, all_edges(graph), trip, from, to)
+proof fn trip_is_bridged(graph: Graph, kept: [Int], trip: [Int], from: Int, to: Int, lost: Size?) {
+  require every index in 0..graph.edges.size { is_lost(index, lost) or bridges(graph, kept, index) }
+  require leads(graph, all_edges(graph, lost), trip, from, to)
   decreases trip.size
   claim connects(graph, kept, from, to)
 
@@ -166,22 +212,27 @@ proof fn trip_is_bridged(graph: Graph, kept: [Int], trip: [Int], from: Int, to: 
   }
 
   previous = previous_node(graph, last, to)
-  trip_is_bridged(graph, kept, trip[..trip.size - 1], from, previous)
+  trip_is_bridged(graph, kept, trip[..trip.size - 1], from, previous, lost)
   if graph.edges[last].to != to { routes.connection_is_mutual(graph, kept, to, previous) }
   routes.connections_join(graph, kept, from, previous, to)
 }
 
-pub proof fn bridged_edges_stay_connected(graph: Graph, kept: [Int]) {
-  require every index in 0..graph.edges.size { bridges(graph, kept, index) }
-  claim stays_connected(graph, kept)
+pub proof fn bridged_edges_stay_connected(graph: Graph, kept: [Int], lost: Size?) {
+  require every index in 0..graph.edges.size {
+    is_lost(index, lost) or bridges(graph, survivors(kept, lost), index)
+  }
+
+  claim stays_connected(graph, kept, lost)
 
   prove every from: Int {
     every to: Int {
       every trip: Walk {
-        if leads(graph, all_edges(graph), trip.edges, from, to) { connects(graph, kept, from, to) }
+        if leads(graph, all_edges(graph, lost), trip.edges, from, to) {
+          connects(graph, survivors(kept, lost), from, to)
+        }
       }
     }
   } by {
-    trip_is_bridged(graph, kept, trip.edges, from, to)
+    trip_is_bridged(graph, survivors(kept, lost), trip.edges, from, to, lost)
   }
 }

@@ -4,8 +4,11 @@
 // are on it need searches. Sorting risks by their lost edge lets those from one node share a
 // search.
 
-import ./losses { exposed }
-import ./routers { Router }
+import ./graphs { Graph }
+import ./losses { exposed, is_lost, is_possible, survivors }
+import ./promises { bridges }
+import ./routers { Route, Router }
+import ./routes { is_distance, is_end, reaches }
 
 // Losing `lost` may lengthen the detour of `edge`.
 pub data Risk { edge: Size, lost: Size }
@@ -13,10 +16,73 @@ pub data Risk { edge: Size, lost: Size }
 // About how many risks to hold at once. This only affects speed and memory.
 pub const batch_size = 1 << 20
 
+// Whether an edge's ends are no further apart after this loss.
+pub spec fn is_harmless(graph: Graph, kept: [Int], index: Int, lost: Size?) -> Bool {
+  graph.edges.get(index) is some(edge) and any length: i128 {
+    is_distance(graph, kept, edge.from, edge.to, length)
+      and reaches(graph, survivors(kept, lost), edge.from, edge.to, length)
+  }
+}
+
+// Whether these include every possible loss that would lengthen this edge's detour.
+pub spec fn has_all_risks(
+  graph: Graph,
+  kept: [Int],
+  can_lose: [Bool],
+  index: Int,
+  open: [Risk],
+) -> Bool {
+  every lost: Size? {
+    if lost is not none and is_possible(can_lose, lost) {
+      is_harmless(graph, kept, index, lost)
+        or any risk in open { risk.edge == index and is_lost(risk.lost, lost) }
+    }
+  }
+}
+
 // The risks to an edge's detour, found by a search from `start`, which is one of its ends.
 pub fn risks_to(edit router: Router, can_lose: [Bool], index: Size, start: Size) -> List<Risk> {
+  spec graph = (old router).network.graph
+  spec kept = (old router).network.edges
+
+  proved require can_lose.is_empty() or can_lose.size == graph.edges.size
+  proved require is_end(graph, index, start) and bridges(graph, kept, index)
+  claim has_all_risks(graph, kept, can_lose, index, result)
+  claim every risk in result {
+    risk.edge == index and kept.has(risk.lost) and is_possible(can_lose, risk.lost)
+  }
+
   if can_lose.is_empty() { return [] }
   end = router.network.graph.edges[index].other_end(start)
-  detour = router.shortest_route(start, end) else return []
+  proof routes.distance_is_mutual(graph, kept, start, end)
+  detour = router.shortest_route(start, end) else never
+  proof other_losses_are_harmless(graph, kept, index, start, detour)
   exposed(detour.edges, can_lose).map(lost => Risk { edge: index, lost })
+}
+
+proof fn other_losses_are_harmless(
+  graph: Graph,
+  kept: [Int],
+  index: Int,
+  start: Size,
+  detour: Route,
+) {
+  require is_end(graph, index, start)
+
+  spec end = graph.edges[index].other_end(start)
+
+  require detour.is_shortest(graph, kept, start, end)
+
+  claim every other in detour.edges { kept.has(other) }
+  claim every lost: Size? {
+    if lost is some(other) and not detour.edges.has(other) { is_harmless(graph, kept, index, lost) }
+  } by {
+    routes.route_is_usable(graph, kept, detour.edges, start, end)
+    routes.route_survives(graph, kept, survivors(kept, lost), detour.edges, start, end)
+    routes.reach_is_mutual(graph, survivors(kept, lost), start, end, detour.length)
+    prove is_distance(graph, kept, start, end, detour.length)
+    routes.distance_is_mutual(graph, kept, start, end)
+  }
+
+  routes.route_is_usable(graph, kept, detour.edges, start, end)
 }

@@ -13,6 +13,11 @@ pub spec fn joins(graph: Graph, index: Int, a: Int, b: Int) -> Bool {
   (edge.from == a and edge.to == b) or (edge.from == b and edge.to == a)
 }
 
+// Whether the graph has this edge, and this node is one of its ends.
+pub spec fn is_end(graph: Graph, index: Int, node: Int) -> Bool {
+  graph.edges.get(index) is some(edge) and (edge.from == node or edge.to == node)
+}
+
 // Whether a route leads from one node to another, over usable edges alone.
 pub spec fn leads(graph: Graph, usable: [Int], route: [Int], from: Int, to: Int) -> Bool {
   decreases route.size
@@ -150,6 +155,16 @@ pub proof fn two_ways_make_a_route(
   prove every stop in left { not right[1..].has(stop) }
 }
 
+pub proof fn route_is_usable(graph: Graph, usable: [Int], route: [Int], from: Int, to: Int) {
+  require leads(graph, usable, route, from, to)
+  decreases route.size
+  claim every index in route { usable.has(index) }
+
+  if route.last() is some(last) {
+    route_is_usable(graph, usable, route[..route.size - 1], from, previous_node(graph, last, to))
+  }
+}
+
 pub proof fn route_survives(
   graph: Graph,
   usable: [Int],
@@ -158,7 +173,7 @@ pub proof fn route_survives(
   from: Int,
   to: Int,
 ) {
-  require leads(graph, usable, route, from, to), every index in usable { more.has(index) }
+  require leads(graph, usable, route, from, to), every index in route { more.has(index) }
   decreases route.size
   claim leads(graph, more, route, from, to)
 
@@ -230,6 +245,7 @@ pub proof fn reach_survives(
       reaches(graph, more, from, to, limit)
     }
   } by {
+    route_is_usable(graph, usable, walk.edges, from, to)
     route_survives(graph, usable, more, walk.edges, from, to)
   }
 }

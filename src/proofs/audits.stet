@@ -65,12 +65,12 @@ proof fn worst_edge_is_worst_trip(graph: Graph, kept: [Int], worst: Growth?) {
     kept.has(index) or is_no_worse(graph, kept, index, worst)
   }
 
-  claim if worst is none { is_spanner(graph, kept, 1, 1) }
+  claim if worst is none { is_spanner(graph, kept, 1, 1, none) }
   claim if worst is some(trip) {
     if trip.length == 0 {
-      stays_connected(graph, kept)
+      stays_connected(graph, kept, none)
     } else {
-      is_spanner(graph, kept, trip.detour_length, trip.length)
+      is_spanner(graph, kept, trip.detour_length, trip.length, none)
     }
   }
 
@@ -82,23 +82,23 @@ proof fn worst_edge_is_worst_trip(graph: Graph, kept: [Int], worst: Growth?) {
 
   if worst is some(trip) {
     if trip.length == 0 {
-      promises.bridged_edges_stay_connected(graph, kept)
+      promises.bridged_edges_stay_connected(graph, kept, none)
     } else {
-      promises.covered_edges_make_a_spanner(graph, kept, trip.detour_length, trip.length)
+      promises.covered_edges_make_a_spanner(graph, kept, trip.detour_length, trip.length, none)
     }
   } else {
     // No edge has grown, so no trip has.
-    promises.covered_edges_make_a_spanner(graph, kept, 1, 1)
+    promises.covered_edges_make_a_spanner(graph, kept, 1, 1, none)
   }
 }
 
 proof fn larger_factor_is_met(graph: Graph, kept: [Int], a: Int, b: Int, c: Int, d: Int) {
-  require b >= 1, d >= 1, a * d <= c * b, is_spanner(graph, kept, a, b)
-  claim is_spanner(graph, kept, c, d)
+  require b >= 1, d >= 1, a * d <= c * b, is_spanner(graph, kept, a, b, none)
+  claim is_spanner(graph, kept, c, d, none)
 
-  promises.spanner_covers_its_edges(graph, kept, a, b)
+  promises.spanner_covers_its_edges(graph, kept, a, b, none)
 
-  promises.covered_edges_make_a_spanner(graph, kept, c, d)
+  promises.covered_edges_make_a_spanner(graph, kept, c, d, none)
 }
 
 pub proof fn verdict_decides(graph: Graph, kept: [Int], verdict: Audit, stretch: Stretch) {
@@ -106,10 +106,10 @@ pub proof fn verdict_decides(graph: Graph, kept: [Int], verdict: Audit, stretch:
 
   spec numerator = stretch.numerator
   spec denominator = stretch.denominator
-  claim verdict.is_within(stretch) == is_spanner(graph, kept, numerator, denominator)
+  claim verdict.is_within(stretch) == is_spanner(graph, kept, numerator, denominator, none)
 
-  if is_spanner(graph, kept, numerator, denominator) {
-    promises.spanner_covers_its_edges(graph, kept, numerator, denominator)
+  if is_spanner(graph, kept, numerator, denominator, none) {
+    promises.spanner_covers_its_edges(graph, kept, numerator, denominator, none)
   }
 
   match verdict {

@@ -9,10 +9,77 @@ spec fn is_optional_at(graph: Graph, node: Int, index: Int) -> Bool {
 }
 
 // Only optional edges that have an acceptable detour are marked.
-spec fn are_marks_right(graph: Graph, kept: [Int], stretch: Stretch, has_detour: [Bool]) -> Bool {
+spec fn are_marks_right(
+  graph: Graph,
+  kept: [Int],
+  stretch: Stretch,
+  can_lose: [Bool],
+  has_detour: [Bool],
+) -> Bool {
   has_detour.size == graph.edges.size and every index, is_marked in has_detour {
     if is_marked {
-      not graph.edges[index].is_required and has_acceptable_way(graph, kept, stretch, index)
+      not graph.edges[index].is_required
+        and has_acceptable_way(graph, kept, stretch, can_lose, index)
+    }
+  }
+}
+
+// The same, except that a mark may still depend on risks that are open.
+spec fn are_marks_pending(
+  graph: Graph,
+  kept: [Int],
+  stretch: Stretch,
+  can_lose: [Bool],
+  has_detour: [Bool],
+  open: [Risk],
+) -> Bool {
+  has_detour.size == graph.edges.size and every index, is_marked in has_detour {
+    if is_marked {
+      not graph.edges[index].is_required
+        and (has_acceptable_way(graph, kept, stretch, can_lose, index)
+          or (withstands(graph, kept, stretch, index, none)
+            and has_all_risks(graph, kept, can_lose, index, open)))
+    }
+  }
+}
+
+proof fn risks_decide(
+  graph: Graph,
+  kept: [Int],
+  stretch: Stretch,
+  can_lose: [Bool],
+  index: Int,
+  open: [Risk],
+) {
+  require withstands(graph, kept, stretch, index, none),
+    has_all_risks(graph, kept, can_lose, index, open)
+  require every risk in open {
+    if risk.edge == index { withstands(graph, kept, stretch, index, risk.lost) }
+  }
+
+  claim has_acceptable_way(graph, kept, stretch, can_lose, index)
+}
+
+proof fn pending_marks_stand(
+  graph: Graph,
+  kept: [Int],
+  stretch: Stretch,
+  can_lose: [Bool],
+  has_detour: [Bool],
+  open: [Risk],
+) {
+  require are_marks_pending(graph, kept, stretch, can_lose, has_detour, open)
+  require every risk in open {
+    if has_detour.get(risk.edge) == true { withstands(graph, kept, stretch, risk.edge, risk.lost) }
+  }
+
+  claim are_marks_right(graph, kept, stretch, can_lose, has_detour)
+
+  prove every index, is_marked in has_detour {
+    if is_marked { has_acceptable_way(graph, kept, stretch, can_lose, index) }
+  } by {
+    if not has_acceptable_way(graph, kept, stretch, can_lose, index) {
+      risks_decide(graph, kept, stretch, can_lose, index, open)
     }
   }
 }
@@ -23,7 +90,7 @@ proof fn either_end_will_do(graph: Graph, kept: [Int], stretch: Stretch, index: 
 
   spec edge = graph.edges[index]
   spec limit = stretches.scaled(edge.length, stretch.numerator, stretch.denominator)
-  claim has_acceptable_way(graph, kept, stretch, index)
+  claim covers(graph, kept, index, stretch.numerator, stretch.denominator)
     == reaches(graph, kept, end, edge.other_end(end), limit)
 
   if reaches(graph, kept, edge.from, edge.to, limit) {
@@ -31,32 +98,78 @@ proof fn either_end_will_do(graph: Graph, kept: [Int], stretch: Stretch, index: 
   }
 }
 
-proof fn accepting_spoils_nothing(graph: Graph, kept: [Int], stretch: Stretch, index: Int) {
+proof fn accepting_spoils_nothing(
+  graph: Graph,
+  kept: [Int],
+  stretch: Stretch,
+  can_lose: [Bool],
+  index: Int,
+) {
   require 0 <= index < graph.edges.size
-  claim has_acceptable_way(graph, kept + [index], stretch, index)
+  claim has_acceptable_way(graph, kept + [index], stretch, can_lose, index)
   claim every other in 0..graph.edges.size {
-    if has_acceptable_way(graph, kept, stretch, other) {
-      has_acceptable_way(graph, kept + [index], stretch, other)
+    if has_acceptable_way(graph, kept, stretch, can_lose, other) {
+      has_acceptable_way(graph, kept + [index], stretch, can_lose, other)
     }
   } by {
-    edge = graph.edges[other]
-    limit = stretches.scaled(edge.length, stretch.numerator, stretch.denominator)
-    routes.reach_survives(graph, kept, kept + [index], edge.from, edge.to, limit)
+    prove every lost: Size? {
+      if withstands(graph, kept, stretch, other, lost) {
+        withstands(graph, kept + [index], stretch, other, lost)
+      }
+    } by {
+      edge = graph.edges[other]
+      limit = stretches.scaled(edge.length, stretch.numerator, stretch.denominator)
+      more = survivors(kept + [index], lost)
+      routes.reach_survives(graph, survivors(kept, lost), more, edge.from, edge.to, limit)
+    }
   }
 
-  promises.kept_edge_is_covered(
-    graph,
-    kept + [index],
-    index,
-    stretch.numerator,
-    stretch.denominator,
-  )
+  prove every lost: Size? {
+    if not is_lost(index, lost) { withstands(graph, kept + [index], stretch, index, lost) }
+  } by {
+    more = survivors(kept + [index], lost)
+    promises.kept_edge_is_covered(graph, more, index, stretch.numerator, stretch.denominator)
+  }
 }
 
-proof fn earlier_turns_stand(graph: Graph, kept: [Int], stretch: Stretch, index: Int) {
+proof fn earlier_turns_stand(
+  graph: Graph,
+  kept: [Int],
+  stretch: Stretch,
+  can_lose: [Bool],
+  index: Int,
+) {
   claim every other in 0..graph.edges.size {
-    if comes_first(graph, other, index) and is_justified(graph, kept, stretch, other) {
-      is_justified(graph, kept + [index], stretch, other)
+    if comes_first(graph, other, index) and is_justified(graph, kept, stretch, can_lose, other) {
+      is_justified(graph, kept + [index], stretch, can_lose, other)
     }
+  }
+}
+
+// Every edge has an acceptable way round, and a trip is just a series of edges.
+pub proof fn acceptable_ways_make_a_spanner(
+  graph: Graph,
+  kept: [Int],
+  stretch: Stretch,
+  can_lose: [Bool],
+) {
+  require every index in 0..graph.edges.size {
+    has_acceptable_way(graph, kept, stretch, can_lose, index)
+  }
+
+  claim every lost: Size? {
+    if is_possible(can_lose, lost) {
+      promises.is_spanner(graph, kept, stretch.numerator, stretch.denominator, lost)
+        and promises.stays_connected(graph, kept, lost)
+    }
+  } by {
+    prove every index in 0..graph.edges.size {
+      is_lost(index, lost) or withstands(graph, kept, stretch, index, lost)
+    } by {
+      prove has_acceptable_way(graph, kept, stretch, can_lose, index)
+    }
+
+    promises.covered_edges_make_a_spanner(graph, kept, stretch.numerator, stretch.denominator, lost)
+    promises.bridged_edges_stay_connected(graph, kept, lost)
   }
 }
