@@ -165,5 +165,23 @@ pub fn select_resilient(graph: Graph, stretch: Stretch, protected: [Int] = []) -
 // protected.
 pub fn audit_resilient(graph: Graph, kept: [Int], protected: [Int] = []) -> ResilientAudit
     fails NoSuchEdge {
+  claim never panics
+  claim terminates
+  claim succeeds == (are_edges(graph, kept) and are_edges(graph, protected))
+  claim if fails error {
+    error.is_true_of(graph, kept) or error.is_true_of(graph, protected)
+  }
+
+  claim if succeeds { result.is_true_of(graph, kept, all_but(graph, protected)) }
+
+  // A subgraph passes for just those stretches that every trip stays within, whatever is lost.
+  claim if succeeds {
+    every stretch: Stretch {
+      result.is_within(stretch) == is_resilient(graph, kept, stretch, all_but(graph, protected))
+    }
+  } by {
+    resilient_audits.verdict_decides(graph, kept, all_but(graph, protected), result, stretch)
+  }
+
   resilient_audits.audit(graph, kept, losses.unprotected(graph, protected))
 }

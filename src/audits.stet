@@ -5,6 +5,7 @@
 
 import ./detours { Subgraph, is_detour }
 import ./graphs { Graph, NoSuchEdge }
+import ./losses { is_lost, survivors }
 import ./promises { bridges, covers, is_spanner, stays_connected }
 import ./routers { Route, Router }
 import ./routes { is_distance }
@@ -29,24 +30,41 @@ pub type Audit =
   | disconnected(Size)
 
 // Whether this is an edge's real length and its shortest detour, and the detour is longer.
-spec fn Trip.has_grown(self, graph: Graph, kept: [Int]) -> Bool {
-  is_detour(graph, kept, @edge, @detour)
+spec fn Trip.has_grown(self, graph: Graph, kept: [Int], lost: Size?) -> Bool {
+  is_detour(graph, survivors(kept, lost), @edge, @detour)
+    and not is_lost(@edge, lost)
     and @length == graph.edges[@edge].length
     and @detour.length > @length
 }
 
-// What each verdict promises.
+// What each verdict promises, with nothing lost.
 pub spec fn Audit.is_true_of(self, graph: Graph, kept: [Int]) -> Bool {
+  @is_real(graph, kept, none) and @hides_nothing(graph, kept, none)
+}
+
+// Whether the trip or the edge that's reported survives this loss, and is then as it's said to be.
+pub spec fn Audit.is_real(self, graph: Graph, kept: [Int], lost: Size?) -> Bool {
   match self {
-    :unchanged => is_spanner(graph, kept, 1, 1, none)
-    :stretched(trip) => {
-      trip.has_grown(graph, kept)
-        and trip.length > 0
-        and is_spanner(graph, kept, trip.detour.length, trip.length, none)
+    :unchanged => true
+    :stretched(trip) => trip.has_grown(graph, kept, lost) and trip.length > 0
+    :unbounded(trip) => trip.has_grown(graph, kept, lost) and trip.length == 0
+    :disconnected(index) => {
+      index < graph.edges.size
+        and not is_lost(index, lost)
+        and not bridges(graph, survivors(kept, lost), index)
     }
-    :unbounded(trip) =>
-      trip.has_grown(graph, kept) and trip.length == 0 and stays_connected(graph, kept, none)
-    :disconnected(index) => index < graph.edges.size and not bridges(graph, kept, index)
+  }
+}
+
+// Whether no trip fares worse than this verdict says, after this loss.
+pub spec fn Audit.hides_nothing(self, graph: Graph, kept: [Int], lost: Size?) -> Bool {
+  match self {
+    :unchanged => is_spanner(graph, kept, 1, 1, lost)
+    :stretched(trip) => {
+      trip.length > 0 and is_spanner(graph, kept, trip.detour.length, trip.length, lost)
+    }
+    :unbounded(_) => stays_connected(graph, kept, lost)
+    :disconnected(_) => true
   }
 }
 
@@ -70,7 +88,8 @@ pub fn audit(graph: Graph, kept: [Int]) -> Audit fails NoSuchEdge {
   graphs.check_indexes(graph, kept)
   var subgraph = Subgraph.new(graph, kept), worst: Growth? = none
   for done, index in subgraph.omitted {
-    invariant every i in 0..done { is_no_worse(graph, kept, subgraph.omitted[i], worst) }
+    invariant if worst is some(known) { known.has_grown(graph, kept) and known.lost is none }
+    invariant every i in 0..done { is_no_worse(graph, kept, subgraph.omitted[i], none, worst) }
 
     edge = graph.edges[index]
     start = subgraph.starts[index]
@@ -84,7 +103,7 @@ pub fn audit(graph: Graph, kept: [Int]) -> Audit fails NoSuchEdge {
     worst = growth
   }
 
-  proof worst_edge_is_worst_trip(graph, kept, worst)
+  proof worst_edge_is_worst_trip(graph, kept, worst, none)
   growth = worst else return :unchanged
   verdict_on(edit subgraph.router, growth)
 }
@@ -92,6 +111,12 @@ pub fn audit(graph: Graph, kept: [Int]) -> Audit fails NoSuchEdge {
 // Only the worst trip's detour is listed, since listing them all can take far longer than the
 // searches do.
 pub fn verdict_on(edit router: Router, growth: Growth) -> Audit {
+  spec graph = (old router).network.graph
+  spec kept = (old router).network.edges
+
+  proved require growth.has_grown(graph, kept)
+  claim result.is_real(graph, kept, growth.lost) and growth.matches(result)
+
   edge = router.network.graph.edges[growth.edge]
   detour = router.shortest_route(edge.from, edge.to, growth.lost) else never
   trip = Trip { edge: growth.edge, length: growth.length, detour }
@@ -100,6 +125,10 @@ pub fn verdict_on(edit router: Router, growth: Growth) -> Audit {
 
 // Whether a trip has grown, and by strictly more than the worst so far.
 pub fn is_new_worst(growth: Growth, worst: Growth?) -> Bool {
+  proved require growth.length >= 0
+  proved require if worst is some(known) { 0 <= known.length < known.detour_length }
+  claim result == growth.exceeds(worst)
+
   if growth.detour_length <= growth.length { return false }
   known = worst else return true
   grows_more(growth, known)

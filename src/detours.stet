@@ -55,7 +55,7 @@ pub fn Subgraph.new(graph: Graph, kept: [Int]) -> Subgraph {
   Subgraph { router, omitted, starts }
 }
 
-spec fn has_an_end_of_each_edge(graph: Graph, nodes: [Size]) -> Bool {
+pub spec fn has_an_end_of_each_edge(graph: Graph, nodes: [Size]) -> Bool {
   nodes.size == graph.edges.size
     and every index, edge in graph.edges { nodes[index] == edge.from or nodes[index] == edge.to }
 }

@@ -3,21 +3,53 @@
 part of audits
 
 // Whether this is an edge's real length, and that of its shortest detour.
-spec fn Growth.is_measured(self, graph: Graph, kept: [Int]) -> Bool {
+pub spec fn Growth.is_measured(self, graph: Graph, kept: [Int]) -> Bool {
   graph.edges.get(@edge) is some(edge)
     and @length == edge.length
-    and is_distance(graph, kept, edge.from, edge.to, @detour_length)
+    and not is_lost(@edge, @lost)
+    and is_distance(graph, survivors(kept, @lost), edge.from, edge.to, @detour_length)
 }
 
-spec fn Growth.has_grown(self, graph: Graph, kept: [Int]) -> Bool {
+pub spec fn Growth.has_grown(self, graph: Graph, kept: [Int]) -> Bool {
   @is_measured(graph, kept) and @detour_length > @length
 }
 
-// Whether an edge's ends are still connected, by a way that has grown no more than `worst` has.
-spec fn is_no_worse(graph: Graph, kept: [Int], index: Int, worst: Growth?) -> Bool {
-  trip = worst else return covers(graph, kept, index, 1, 1)
-  if trip.length <= 0 { return bridges(graph, kept, index) }
-  covers(graph, kept, index, trip.detour_length, trip.length)
+pub spec fn Growth.exceeds(self, worst: Growth?) -> Bool {
+  @detour_length > @length
+    and if worst is some(known) {
+      @detour_length * known.length > known.detour_length * @length
+    }
+}
+
+// Whether this verdict is of a trip that has grown by just as much.
+pub spec fn Growth.matches(self, verdict: Audit) -> Bool {
+  match verdict {
+    :stretched(trip) | :unbounded(trip) =>
+      trip.length == @length and trip.detour.length == @detour_length
+    :unchanged | :disconnected(_) => false
+  }
+}
+
+// Whether an edge's ends are still connected after a loss, by a way that has grown no more than
+// `worst` has.
+pub spec fn is_no_worse(
+  graph: Graph,
+  kept: [Int],
+  index: Int,
+  lost: Size?,
+  worst: Growth?,
+) -> Bool {
+  usable = survivors(kept, lost)
+  trip = worst else return covers(graph, usable, index, 1, 1)
+  if trip.length <= 0 { return bridges(graph, usable, index) }
+  covers(graph, usable, index, trip.detour_length, trip.length)
+}
+
+// The same, of every trip that the full graph still offers.
+pub spec fn is_no_trip_worse(graph: Graph, kept: [Int], lost: Size?, worst: Growth?) -> Bool {
+  trip = worst else return is_spanner(graph, kept, 1, 1, lost)
+  if trip.length <= 0 { return stays_connected(graph, kept, lost) }
+  is_spanner(graph, kept, trip.detour_length, trip.length, lost)
 }
 
 // An edge is covered by just those factors that allow its shortest detour.
@@ -35,91 +67,127 @@ proof fn detour_decides(
     == (detour.length * denominator <= graph.edges[index].length * numerator)
 }
 
-proof fn detour_is_measured(graph: Graph, kept: [Int], trip: Growth, worst: Growth?) {
+pub proof fn detour_is_measured(graph: Graph, kept: [Int], trip: Growth, worst: Growth?) {
   require trip.is_measured(graph, kept)
   require if worst is some(known) { known.has_grown(graph, kept) }
 
-  claim if trip.detour_length <= trip.length { is_no_worse(graph, kept, trip.edge, worst) }
-  claim if worst is some(known)
-      and trip.detour_length * known.length <= known.detour_length * trip.length {
-    is_no_worse(graph, kept, trip.edge, worst)
-  }
+  claim trip.exceeds(worst) or is_no_worse(graph, kept, trip.edge, trip.lost, worst)
 }
 
-proof fn worse_trip_takes_over(graph: Graph, kept: [Int], worst: Growth?, trip: Growth) {
-  require trip.has_grown(graph, kept)
-  require if worst is some(known) {
-    known.has_grown(graph, kept)
-      and trip.detour_length * known.length > known.detour_length * trip.length
-  }
+pub proof fn worse_trip_takes_over(graph: Graph, kept: [Int], worst: Growth?, trip: Growth) {
+  require trip.has_grown(graph, kept), trip.exceeds(worst)
+  require if worst is some(known) { known.has_grown(graph, kept) }
 
-  claim is_no_worse(graph, kept, trip.edge, trip)
-  claim every index in 0..graph.edges.size {
-    if is_no_worse(graph, kept, index, worst) { is_no_worse(graph, kept, index, trip) }
-  }
-}
-
-proof fn worst_edge_is_worst_trip(graph: Graph, kept: [Int], worst: Growth?) {
-  require if worst is some(trip) { trip.has_grown(graph, kept) }
-  require every index in 0..graph.edges.size {
-    kept.has(index) or is_no_worse(graph, kept, index, worst)
-  }
-
-  claim if worst is none { is_spanner(graph, kept, 1, 1, none) }
-  claim if worst is some(trip) {
-    if trip.length == 0 {
-      stays_connected(graph, kept, none)
-    } else {
-      is_spanner(graph, kept, trip.detour_length, trip.length, none)
+  claim is_no_worse(graph, kept, trip.edge, trip.lost, trip)
+  claim every lost: Size? {
+    every index in 0..graph.edges.size {
+      if is_no_worse(graph, kept, index, lost, worst) {
+        is_no_worse(graph, kept, index, lost, trip)
+      }
     }
   }
+}
+
+pub proof fn worst_edge_is_worst_trip(graph: Graph, kept: [Int], worst: Growth?, lost: Size?) {
+  require if worst is some(trip) { trip.has_grown(graph, kept) }
+  require every index in 0..graph.edges.size {
+    kept.has(index) or is_no_worse(graph, kept, index, lost, worst)
+  }
+
+  claim is_no_trip_worse(graph, kept, lost, worst)
 
   prove every index in 0..graph.edges.size {
-    if kept.has(index) { is_no_worse(graph, kept, index, worst) }
+    if kept.has(index) and not is_lost(index, lost) { is_no_worse(graph, kept, index, lost, worst) }
   } by {
-    promises.kept_edge_is_covered(graph, kept, index, 1, 1)
+    promises.kept_edge_is_covered(graph, survivors(kept, lost), index, 1, 1)
   }
 
   if worst is some(trip) {
     if trip.length == 0 {
-      promises.bridged_edges_stay_connected(graph, kept, none)
+      promises.bridged_edges_stay_connected(graph, kept, lost)
     } else {
-      promises.covered_edges_make_a_spanner(graph, kept, trip.detour_length, trip.length, none)
+      promises.covered_edges_make_a_spanner(graph, kept, trip.detour_length, trip.length, lost)
     }
   } else {
     // No edge has grown, so no trip has.
-    promises.covered_edges_make_a_spanner(graph, kept, 1, 1, none)
+    promises.covered_edges_make_a_spanner(graph, kept, 1, 1, lost)
   }
 }
 
-proof fn larger_factor_is_met(graph: Graph, kept: [Int], a: Int, b: Int, c: Int, d: Int) {
-  require b >= 1, d >= 1, a * d <= c * b, is_spanner(graph, kept, a, b, none)
-  claim is_spanner(graph, kept, c, d, none)
+proof fn larger_factor_is_met(
+  graph: Graph,
+  kept: [Int],
+  a: Int,
+  b: Int,
+  c: Int,
+  d: Int,
+  lost: Size?,
+) {
+  require b >= 1, d >= 1, a * d <= c * b, is_spanner(graph, kept, a, b, lost)
+  claim is_spanner(graph, kept, c, d, lost)
 
-  promises.spanner_covers_its_edges(graph, kept, a, b, none)
+  promises.spanner_covers_its_edges(graph, kept, a, b, lost)
 
-  promises.covered_edges_make_a_spanner(graph, kept, c, d, none)
+  promises.covered_edges_make_a_spanner(graph, kept, c, d, lost)
+}
+
+// A verdict that passes is right to, after any loss that it hides nothing of.
+pub proof fn pass_is_deserved(
+  graph: Graph,
+  kept: [Int],
+  verdict: Audit,
+  stretch: Stretch,
+  lost: Size?,
+) {
+  require verdict.hides_nothing(graph, kept, lost), verdict.is_within(stretch)
+
+  spec numerator = stretch.numerator
+  spec denominator = stretch.denominator
+  claim is_spanner(graph, kept, numerator, denominator, lost)
+
+  if verdict is :stretched(trip) {
+    larger_factor_is_met(graph, kept, trip.detour.length, trip.length, numerator, denominator, lost)
+  } else {
+    larger_factor_is_met(graph, kept, 1, 1, numerator, denominator, lost)
+  }
+}
+
+// A verdict that doesn't pass is right not to, after the loss that makes it real.
+pub proof fn refusal_is_deserved(
+  graph: Graph,
+  kept: [Int],
+  verdict: Audit,
+  stretch: Stretch,
+  lost: Size?,
+) {
+  require verdict.is_real(graph, kept, lost), not verdict.is_within(stretch)
+
+  spec numerator = stretch.numerator
+  spec denominator = stretch.denominator
+  claim not is_spanner(graph, kept, numerator, denominator, lost)
+
+  if is_spanner(graph, kept, numerator, denominator, lost) {
+    promises.spanner_covers_its_edges(graph, kept, numerator, denominator, lost)
+  }
+
+  usable = survivors(kept, lost)
+  match verdict {
+    :unchanged => {}
+    :stretched(trip) | :unbounded(trip) => {
+      detour_decides(graph, usable, trip.edge, trip.detour, numerator, denominator)
+    }
+    :disconnected(index) => prove not covers(graph, usable, index, numerator, denominator)
+  }
 }
 
 pub proof fn verdict_decides(graph: Graph, kept: [Int], verdict: Audit, stretch: Stretch) {
   require verdict.is_true_of(graph, kept)
+  claim verdict.is_within(stretch)
+    == is_spanner(graph, kept, stretch.numerator, stretch.denominator, none)
 
-  spec numerator = stretch.numerator
-  spec denominator = stretch.denominator
-  claim verdict.is_within(stretch) == is_spanner(graph, kept, numerator, denominator, none)
-
-  if is_spanner(graph, kept, numerator, denominator, none) {
-    promises.spanner_covers_its_edges(graph, kept, numerator, denominator, none)
-  }
-
-  match verdict {
-    :unchanged => larger_factor_is_met(graph, kept, 1, 1, numerator, denominator)
-    :stretched(trip) | :unbounded(trip) => {
-      detour_decides(graph, kept, trip.edge, trip.detour, numerator, denominator)
-      if trip.detour.length * denominator <= trip.length * numerator {
-        larger_factor_is_met(graph, kept, trip.detour.length, trip.length, numerator, denominator)
-      }
-    }
-    :disconnected(index) => prove not covers(graph, kept, index, numerator, denominator)
+  if verdict.is_within(stretch) {
+    pass_is_deserved(graph, kept, verdict, stretch, none)
+  } else {
+    refusal_is_deserved(graph, kept, verdict, stretch, none)
   }
 }

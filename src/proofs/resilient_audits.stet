@@ -1,0 +1,135 @@
+// Why the worst of the risks is the worst that any loss can do.
+
+part of resilient_audits
+
+spec fn is_real_risk(graph: Graph, kept: [Int], risk: Risk) -> Bool {
+  risk.edge < graph.edges.size and not kept.has(risk.edge) and kept.has(risk.lost)
+}
+
+// Whether the worst trip is as it was, or has given way to a worse one after a loss.
+spec fn has_worsened(graph: Graph, kept: [Int], was: Growth?, now: Growth?) -> Bool {
+  trip = now else return was is none
+  trip.has_grown(graph, kept)
+    and (if was is some(known) { known.has_grown(graph, kept) })
+    and (now == was or (trip.exceeds(was) and trip.lost is not none))
+}
+
+// Whether each possible loss either leaves this edge no worse off than `worst`, or is still open.
+spec fn is_accounted_for(
+  graph: Graph,
+  kept: [Int],
+  can_lose: [Bool],
+  index: Int,
+  worst: Growth?,
+  open: [Risk],
+) -> Bool {
+  every lost: Size? {
+    if is_possible(can_lose, lost) {
+      is_no_worse(graph, kept, index, lost, worst)
+        or any risk in open { risk.edge == index and is_lost(risk.lost, lost) }
+    }
+  }
+}
+
+proof fn intact_edges_are_no_worse(graph: Graph, kept: [Int], verdict: Audit, worst: Growth?) {
+  require verdict.is_true_of(graph, kept)
+  require if worst is some(trip) { trip.matches(verdict) } else { verdict is :unchanged }
+  claim every index in 0..graph.edges.size { is_no_worse(graph, kept, index, none, worst) } by {
+    edge = graph.edges[index]
+    routes.one_edge_leads(graph, promises.all_edges(graph, none), index, edge.from, edge.to)
+    prove bridges(graph, promises.all_edges(graph, none), index)
+  }
+
+  if verdict is :unchanged { promises.spanner_covers_its_edges(graph, kept, 1, 1, none) }
+  if verdict is :stretched(trip) {
+    promises.spanner_covers_its_edges(graph, kept, trip.detour.length, trip.length, none)
+  }
+}
+
+proof fn other_losses_are_no_worse(
+  graph: Graph,
+  kept: [Int],
+  can_lose: [Bool],
+  index: Int,
+  worst: Growth?,
+  open: [Risk],
+) {
+  require is_no_worse(graph, kept, index, none, worst),
+    has_all_risks(graph, kept, can_lose, index, open)
+  claim is_accounted_for(graph, kept, can_lose, index, worst, open)
+}
+
+proof fn worsening_spoils_nothing(graph: Graph, kept: [Int], was: Growth?, now: Growth?) {
+  require has_worsened(graph, kept, was, now)
+  claim every lost: Size? {
+    every index in 0..graph.edges.size {
+      if is_no_worse(graph, kept, index, lost, was) { is_no_worse(graph, kept, index, lost, now) }
+    }
+  }
+
+  if now != was and now is some(trip) { audits.worse_trip_takes_over(graph, kept, was, trip) }
+}
+
+proof fn worsening_adds_up(graph: Graph, kept: [Int], first: Growth?, was: Growth?, now: Growth?) {
+  require has_worsened(graph, kept, first, was), has_worsened(graph, kept, was, now)
+  claim has_worsened(graph, kept, first, now)
+}
+
+proof fn tried_risks_can_go(
+  graph: Graph,
+  kept: [Int],
+  can_lose: [Bool],
+  first: Growth?,
+  was: Growth?,
+  now: Growth?,
+  open: [Risk],
+) {
+  require has_worsened(graph, kept, first, was), has_worsened(graph, kept, was, now)
+  require every risk in open { is_no_worse(graph, kept, risk.edge, risk.lost, now) }
+  claim has_worsened(graph, kept, first, now)
+  claim every index in 0..graph.edges.size {
+    if is_accounted_for(graph, kept, can_lose, index, was, open) {
+      is_accounted_for(graph, kept, can_lose, index, now, [])
+    }
+  }
+
+  worsening_adds_up(graph, kept, first, was, now)
+  worsening_spoils_nothing(graph, kept, was, now)
+}
+
+proof fn no_loss_is_worse(graph: Graph, kept: [Int], can_lose: [Bool], worst: Growth?) {
+  require if worst is some(trip) { trip.has_grown(graph, kept) }
+  require every index in 0..graph.edges.size {
+    kept.has(index) or is_accounted_for(graph, kept, can_lose, index, worst, [])
+  }
+
+  claim every lost: Size? {
+    if is_possible(can_lose, lost) { audits.is_no_trip_worse(graph, kept, lost, worst) }
+  } by {
+    audits.worst_edge_is_worst_trip(graph, kept, worst, lost)
+  }
+}
+
+pub proof fn verdict_decides(
+  graph: Graph,
+  kept: [Int],
+  can_lose: [Bool],
+  found: ResilientAudit,
+  stretch: Stretch,
+) {
+  require found.is_true_of(graph, kept, can_lose)
+  claim found.is_within(stretch) == is_resilient(graph, kept, stretch, can_lose)
+
+  if not found.is_within(stretch) {
+    audits.refusal_is_deserved(graph, kept, found.verdict, stretch, found.lost)
+    return
+  }
+
+  prove every lost: Size? {
+    if is_possible(can_lose, lost) {
+      is_spanner(graph, kept, stretch.numerator, stretch.denominator, lost)
+    }
+  } by {
+    audits.pass_is_deserved(graph, kept, found.verdict, stretch, lost)
+  }
+}
