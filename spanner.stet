@@ -134,13 +134,25 @@ pub fn audit(graph: Graph, kept: [Int]) -> Audit fails NoSuchEdge {
 // that's left out. A detour of n edges has up to n backups, so they can take a lot of memory.
 pub fn thin_resilient(graph: Graph, stretch: Stretch, protected: [Int] = []) -> ResilientSpanner
     fails NoSuchEdge {
+  claim never panics
+  claim terminates
+  claim succeeds == are_edges(graph, protected)
+  claim if fails error { error.is_true_of(graph, protected) }
+  claim if succeeds {
+    is_resilient_spanner(graph, result.kept, stretch, all_but(graph, protected))
+  }
+
+  // Each edge that's left out has its shortest detour and backups, and they're within the stretch.
+  claim if succeeds {
+    backups.explains(graph, result.kept, all_but(graph, protected), result.omissions)
+      and every omission in result.omissions { backups.is_acceptable(graph, stretch, omission) }
+  }
+
   kept = select_resilient(graph, stretch, protected)
   can_lose = losses.unprotected(graph, protected)
-  ResilientSpanner {
-    kept,
-    omissions: backups.omissions(graph, kept, can_lose),
-    weak_edges: weak.weak_edges(graph, kept, can_lose),
-  }
+  omissions = backups.omissions(graph, kept, can_lose)
+  proof backups.routes_are_acceptable(graph, kept, stretch, can_lose, omissions)
+  ResilientSpanner { kept, omissions, weak_edges: weak.weak_edges(graph, kept, can_lose) }
 }
 
 // Like `select`, but the stretch is also met after the loss of any one edge. `protected` has the

@@ -1,9 +1,12 @@
 // Finds another way round each omitted edge, for each loss that would break its detour.
 
-import ./detours { Omission, Subgraph }
-import ./graphs { Graph }
-import ./losses { exposed }
+import ./detours { Omission, Subgraph, is_detour }
+import ./graphs { Graph, are_edges }
+import ./losses { exposed, is_possible, survivors }
+import ./promises { is_resilient, stays_connected }
 import ./routers { Route }
+import ./routes
+import ./stretches { Stretch }
 
 // A shortest route from an omitted edge's `from` to its `to`, over the kept edges other than
 // `lost`.
@@ -15,22 +18,113 @@ pub data ResilientOmission { edge: Size, detour: Route, backups: List<Backup> }
 // Where a backup is in a list of omissions.
 type Place { omission: Size, backup: Size }
 
+// Whether the omissions and their detours are as an ordinary spanner's would be, and each has the
+// right backups.
+pub spec fn explains(
+  graph: Graph,
+  kept: [Int],
+  can_lose: [Bool],
+  omissions: [ResilientOmission],
+) -> Bool {
+  detours.explains(graph, kept, omissions.map(omission => without_backups(omission)))
+    and every omission in omissions {
+      names_each_loss(omission, can_lose)
+        and every backup in omission.backups { is_backup(graph, kept, omission.edge, backup) }
+    }
+}
+
+spec fn without_backups(omission: ResilientOmission) -> Omission {
+  Omission { edge: omission.edge, detour: omission.detour }
+}
+
+spec fn names_each_loss(omission: ResilientOmission, can_lose: [Bool]) -> Bool {
+  wanted = omission.detour.edges.filter(index => index < can_lose.size and can_lose[index])
+  omission.backups.size == wanted.size
+    and every i, backup in omission.backups { backup.lost == wanted[i] }
+}
+
+// Whether this is the shortest way round an edge once a kept one is lost.
+spec fn is_backup(graph: Graph, kept: [Int], index: Int, backup: Backup) -> Bool {
+  kept.has(backup.lost) and is_detour(graph, survivors(kept, backup.lost), index, backup.route)
+}
+
+// Whether an omission's detour and all of its backups are within the stretch.
+pub spec fn is_acceptable(graph: Graph, stretch: Stretch, omission: ResilientOmission) -> Bool {
+  graph.edges.get(omission.edge) is some(edge)
+    and omission.detour.length * stretch.denominator <= edge.length * stretch.numerator
+    and every backup in omission.backups {
+      backup.route.length * stretch.denominator <= edge.length * stretch.numerator
+    }
+}
+
+spec fn is_in(found: [ResilientOmission], place: Place) -> Bool {
+  place.omission < found.size and place.backup < found[place.omission].backups.size
+}
+
+// Whether two omissions differ only in their backups' routes.
+spec fn is_alike(a: ResilientOmission, b: ResilientOmission) -> Bool {
+  a.edge == b.edge
+    and a.detour == b.detour
+    and a.backups.size == b.backups.size
+    and every i, backup in a.backups { backup.lost == b.backups[i].lost }
+}
+
 // The edges that a resilient spanner leaves out, in the order that they were given.
 pub fn omissions(graph: Graph, kept: [Size], can_lose: [Bool]) -> List<ResilientOmission> {
-  var found = detours.omissions(graph, kept).map(omission => with_blank_backups(omission, can_lose))
+  proved require are_edges(graph, kept) and can_lose.size == graph.edges.size
+  proved require every lost: Size? {
+    if is_possible(can_lose, lost) { stays_connected(graph, kept, lost) }
+  }
+
+  claim explains(graph, kept, can_lose, result)
+
+  proof promises.connected_edges_are_bridged(graph, kept, none)
+  plain = detours.omissions(graph, kept)
+  prove every omission in plain {
+    every index in omission.detour.edges { kept.has(index) }
+  } by {
+    edge = graph.edges[omission.edge]
+    routes.route_is_usable(graph, kept, omission.detour.edges, edge.from, edge.to)
+  }
+
+  var found = plain.map(omission => with_blank_backups(omission, can_lose))
+  spec blank = found
+  prove every omission in blank {
+    every backup in omission.backups {
+      kept.has(backup.lost) and is_possible(can_lose, backup.lost)
+    }
+  }
+
   var subgraph = Subgraph.new(graph, kept)
-  for place in search_order(found, subgraph.starts) {
+  places = search_order(found, subgraph.starts)
+  for done, place in places {
+    invariant found.size == blank.size
+      and every i, omission in found { is_alike(omission, blank[i]) }
+    invariant every filled in places[..done] {
+      is_backup(
+        graph,
+        kept,
+        found[filled.omission].edge,
+        found[filled.omission].backups[filled.backup],
+      )
+    }
+
     edit omission = found[place.omission]
     lost = omission.backups[place.backup].lost
+    proof promises.connected_edges_are_bridged(graph, kept, lost)
     route =
       detours.detour(edit subgraph.router, omission.edge, subgraph.starts[omission.edge], lost)
     omission.backups[place.backup].route = route
   }
 
+  prove found.map(omission => without_backups(omission)) == plain
   found
 }
 
 fn with_blank_backups(omission: Omission, can_lose: [Bool]) -> ResilientOmission {
+  proved require every index in omission.detour.edges { index < can_lose.size }
+  claim without_backups(result) == omission and names_each_loss(result, can_lose)
+
   backups = exposed(omission.detour.edges, can_lose)
     .map(lost => Backup { lost, route: Route { edges: [], length: 0 } })
   ResilientOmission { edge: omission.edge, detour: omission.detour, backups }
@@ -39,6 +133,12 @@ fn with_blank_backups(omission: Omission, can_lose: [Bool]) -> ResilientOmission
 // Every backup's place. Those with the same start and loss are together, so they can share a
 // search.
 fn search_order(found: [ResilientOmission], starts: [Size]) -> List<Place> {
+  proved require every omission in found { omission.edge < starts.size }
+  claim every place in result { is_in(found, place) }
+  claim every omission in 0..found.size {
+    every backup in 0..found[omission].backups.size { result.has(Place { omission, backup }) }
+  }
+
   var places = List<Place>()
   for omission in 0..found.size {
     for backup in 0..found[omission].backups.size { places.push(Place { omission, backup }) }
@@ -47,4 +147,29 @@ fn search_order(found: [ResilientOmission], starts: [Size]) -> List<Place> {
   places.sort_by_int(place => found[place.omission].backups[place.backup].lost)
   places.sort_by_int(place => starts[found[place.omission].edge])
   places
+}
+
+// A shortest route is no longer than the acceptable one that a resilient spanner has.
+pub proof fn routes_are_acceptable(
+  graph: Graph,
+  kept: [Int],
+  stretch: Stretch,
+  can_lose: [Bool],
+  found: [ResilientOmission],
+) {
+  require is_resilient(graph, kept, stretch, can_lose), explains(graph, kept, can_lose, found)
+  claim every i, omission in found { is_acceptable(graph, stretch, omission) } by {
+    prove found.map(other => without_backups(other))[i] == without_backups(omission)
+    prove not kept.has(omission.edge) and is_detour(graph, kept, omission.edge, omission.detour)
+    promises.spanner_covers_its_edges(graph, kept, stretch.numerator, stretch.denominator, none)
+    prove every backup in omission.backups {
+      backup.route.length * stretch.denominator
+        <= graph.edges[omission.edge].length * stretch.numerator
+    } by {
+      prove is_possible(can_lose, backup.lost)
+      promises.spanner_covers_its_edges(
+        graph, kept, stretch.numerator, stretch.denominator, backup.lost,
+      )
+    }
+  }
 }

@@ -236,3 +236,14 @@ pub proof fn bridged_edges_stay_connected(graph: Graph, kept: [Int], lost: Size?
     trip_is_bridged(graph, survivors(kept, lost), trip.edges, from, to, lost)
   }
 }
+
+pub proof fn connected_edges_are_bridged(graph: Graph, kept: [Int], lost: Size?) {
+  require stays_connected(graph, kept, lost)
+  claim every index in 0..graph.edges.size {
+    if not is_lost(index, lost) { bridges(graph, survivors(kept, lost), index) }
+  } by {
+    edge = graph.edges[index]
+    routes.one_edge_leads(graph, all_edges(graph, lost), index, edge.from, edge.to)
+    prove bridges(graph, all_edges(graph, lost), index)
+  }
+}

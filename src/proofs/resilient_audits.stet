@@ -34,12 +34,9 @@ spec fn is_accounted_for(
 proof fn intact_edges_are_no_worse(graph: Graph, kept: [Int], verdict: Audit, worst: Growth?) {
   require verdict.is_true_of(graph, kept)
   require if worst is some(trip) { trip.matches(verdict) } else { verdict is :unchanged }
-  claim every index in 0..graph.edges.size { is_no_worse(graph, kept, index, none, worst) } by {
-    edge = graph.edges[index]
-    routes.one_edge_leads(graph, promises.all_edges(graph, none), index, edge.from, edge.to)
-    prove bridges(graph, promises.all_edges(graph, none), index)
-  }
+  claim every index in 0..graph.edges.size { is_no_worse(graph, kept, index, none, worst) }
 
+  if verdict is :unbounded(_) { promises.connected_edges_are_bridged(graph, kept, none) }
   if verdict is :unchanged { promises.spanner_covers_its_edges(graph, kept, 1, 1, none) }
   if verdict is :stretched(trip) {
     promises.spanner_covers_its_edges(graph, kept, trip.detour.length, trip.length, none)
