@@ -11,6 +11,7 @@ pub fn thin_and_audit(
   numerator: Int,
   denominator: Int,
   kept: [Int],
+  protected: [Int],
 ) {
   claim never panics
   claim terminates
@@ -22,5 +23,10 @@ pub fn thin_and_audit(
   stretch = Stretch.new(numerator, denominator)
   _ = spanner.select(graph, stretch)
   _ = spanner.thin(graph, stretch)
-  _ = spanner.audit(graph, kept).is_within(stretch)
+
+  // Each failure is caught, so that bad indexes reach the calls after it too.
+  _ = spanner.audit(graph, kept).is_within(stretch) catch _ {}
+  _ = spanner.select_resilient(graph, stretch, protected) catch _ {}
+  _ = spanner.thin_resilient(graph, stretch, protected) catch _ {}
+  _ = spanner.audit_resilient(graph, kept, protected).is_within(stretch) catch _ {}
 }

@@ -148,6 +148,10 @@ pub fn thin_resilient(graph: Graph, stretch: Stretch, protected: [Int] = []) -> 
       and every omission in result.omissions { backups.is_acceptable(graph, stretch, omission) }
   }
 
+  claim if succeeds {
+    weak.are_the_weak_edges(graph, all_but(graph, protected), result.weak_edges)
+  }
+
   kept = select_resilient(graph, stretch, protected)
   can_lose = losses.unprotected(graph, protected)
   omissions = backups.omissions(graph, kept, can_lose)

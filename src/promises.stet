@@ -8,6 +8,8 @@ import ./stretches { Stretch, scaled }
 
 // The full graph after a loss.
 pub spec fn all_edges(graph: Graph, lost: Size?) -> [Int] {
+  claim every index in 0..graph.edges.size { result.has(index) or is_lost(index, lost) }
+
   survivors(range_list(0, graph.edges.size), lost)
 }
 
