@@ -8,6 +8,8 @@ import ./routers { Route }
 import ./routes
 import ./stretches { Stretch }
 
+part proofs/backups
+
 // A shortest route from an omitted edge's `from` to its `to`, over the kept edges other than
 // `lost`.
 pub data Backup { lost: Size, route: Route }
@@ -55,18 +57,6 @@ pub spec fn is_acceptable(graph: Graph, stretch: Stretch, omission: ResilientOmi
     and every backup in omission.backups {
       backup.route.length * stretch.denominator <= edge.length * stretch.numerator
     }
-}
-
-spec fn is_in(found: [ResilientOmission], place: Place) -> Bool {
-  place.omission < found.size and place.backup < found[place.omission].backups.size
-}
-
-// Whether two omissions differ only in their backups' routes.
-spec fn is_alike(a: ResilientOmission, b: ResilientOmission) -> Bool {
-  a.edge == b.edge
-    and a.detour == b.detour
-    and a.backups.size == b.backups.size
-    and every i, backup in a.backups { backup.lost == b.backups[i].lost }
 }
 
 // The edges that a resilient spanner leaves out, in the order that they were given.
@@ -144,32 +134,11 @@ fn search_order(found: [ResilientOmission], starts: [Size]) -> List<Place> {
     for backup in 0..found[omission].backups.size { places.push(Place { omission, backup }) }
   }
 
+  spec unsorted = places
   places.sort_by_int(place => found[place.omission].backups[place.backup].lost)
   places.sort_by_int(place => starts[found[place.omission].edge])
-  places
-}
 
-// A shortest route is no longer than the acceptable one that a resilient spanner has.
-pub proof fn routes_are_acceptable(
-  graph: Graph,
-  kept: [Int],
-  stretch: Stretch,
-  can_lose: [Bool],
-  found: [ResilientOmission],
-) {
-  require is_resilient(graph, kept, stretch, can_lose), explains(graph, kept, can_lose, found)
-  claim every i, omission in found { is_acceptable(graph, stretch, omission) } by {
-    prove found.map(other => without_backups(other))[i] == without_backups(omission)
-    prove not kept.has(omission.edge) and is_detour(graph, kept, omission.edge, omission.detour)
-    promises.spanner_covers_its_edges(graph, kept, stretch.numerator, stretch.denominator, none)
-    prove every backup in omission.backups {
-      backup.route.length * stretch.denominator
-        <= graph.edges[omission.edge].length * stretch.numerator
-    } by {
-      prove is_possible(can_lose, backup.lost)
-      promises.spanner_covers_its_edges(
-        graph, kept, stretch.numerator, stretch.denominator, backup.lost,
-      )
-    }
-  }
+  // Sorting loses no place.
+  prove every place in unsorted { places.has(place) }
+  places
 }
