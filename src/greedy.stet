@@ -131,7 +131,6 @@ pub fn select(graph: Graph, stretch: Stretch, can_lose: [Bool]) -> List<Size> {
     }
 
     spec accepted = router.network.edges
-    prove accepted_before(graph, accepted, index) == accepted
 
     if has_detour[index] { continue }
     edge = graph.edges[index]
@@ -189,9 +188,7 @@ fn is_spare(
 
   if not has_way_round(edit router, stretch, index, start, none) { return false }
   open = risks_to(edit router, can_lose, index, start)
-  for done, risk in open {
-    invariant every i in 0..done { withstands(graph, accepted, stretch, index, open[i].lost) }
-
+  for risk in open {
     if not has_way_round(edit router, stretch, index, start, risk.lost) { return false }
   }
 
@@ -256,13 +253,8 @@ fn look_ahead(
 
   // A mark only stands if the edge comes through each of its risks.
   open.sort_by_int(risk => risk.lost)
-  for done, risk in open {
+  for risk in open {
     invariant are_marks_pending(graph, accepted, stretch, can_lose, has_detour, open)
-    invariant every i in 0..done {
-      if has_detour[open[i].edge] {
-        withstands(graph, accepted, stretch, open[i].edge, open[i].lost)
-      }
-    }
 
     if has_detour[risk.edge] {
       has_detour[risk.edge] = has_way_round(edit router, stretch, risk.edge, node, risk.lost)

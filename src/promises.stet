@@ -246,6 +246,5 @@ pub proof fn connected_edges_are_bridged(graph: Graph, kept: [Int], lost: Size?)
   } by {
     edge = graph.edges[index]
     routes.one_edge_leads(graph, all_edges(graph, lost), index, edge.from, edge.to)
-    prove bridges(graph, all_edges(graph, lost), index)
   }
 }

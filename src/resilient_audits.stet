@@ -129,9 +129,8 @@ fn try_risks(edit router: Router, starts: [Size], open: [Risk], edit worst: Grow
     every risk in open { is_no_worse(graph, kept, risk.edge, risk.lost, worst) }
   }
 
-  for done, risk in open {
+  for risk in open {
     invariant has_worsened(graph, kept, old worst, worst)
-    invariant every i in 0..done { is_no_worse(graph, kept, open[i].edge, open[i].lost, worst) }
 
     edge = router.network.graph.edges[risk.edge]
     start = starts[risk.edge]
@@ -141,7 +140,6 @@ fn try_risks(edit router: Router, starts: [Size], open: [Risk], edit worst: Grow
     proof audits.detour_is_measured(graph, kept, growth, worst)
     if not is_new_worst(growth, worst) { continue }
     proof audits.worse_trip_takes_over(graph, kept, worst, growth)
-    proof worsening_adds_up(graph, kept, old worst, worst, growth)
     worst = growth
   }
 

@@ -77,11 +77,9 @@ proof fn other_losses_are_harmless(
   claim every lost: Size? {
     if lost is some(other) and not detour.edges.has(other) { is_harmless(graph, kept, index, lost) }
   } by {
-    routes.route_is_usable(graph, kept, detour.edges, start, end)
     routes.route_survives(graph, kept, survivors(kept, lost), detour.edges, start, end)
     routes.reach_is_mutual(graph, survivors(kept, lost), start, end, detour.length)
     prove is_distance(graph, kept, start, end, detour.length)
-    routes.distance_is_mutual(graph, kept, start, end)
   }
 
   routes.route_is_usable(graph, kept, detour.edges, start, end)

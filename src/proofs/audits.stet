@@ -174,6 +174,7 @@ pub proof fn refusal_is_deserved(
   match verdict {
     :unchanged => {}
     :stretched(trip) | :unbounded(trip) => {
+      // The trip's own edge has no way round that's within the stretch.
       detour_decides(graph, usable, trip.edge, trip.detour, numerator, denominator)
     }
     :disconnected(index) => prove not covers(graph, usable, index, numerator, denominator)

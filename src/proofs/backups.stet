@@ -25,13 +25,11 @@ pub proof fn routes_are_acceptable(
   require is_resilient(graph, kept, stretch, can_lose), explains(graph, kept, can_lose, found)
   claim every i, omission in found { is_acceptable(graph, stretch, omission) } by {
     prove found.map(other => without_backups(other))[i] == without_backups(omission)
-    prove not kept.has(omission.edge) and is_detour(graph, kept, omission.edge, omission.detour)
     promises.spanner_covers_its_edges(graph, kept, stretch.numerator, stretch.denominator, none)
     prove every backup in omission.backups {
       backup.route.length * stretch.denominator
         <= graph.edges[omission.edge].length * stretch.numerator
     } by {
-      prove is_possible(can_lose, backup.lost)
       promises.spanner_covers_its_edges(
         graph, kept, stretch.numerator, stretch.denominator, backup.lost,
       )

@@ -74,14 +74,6 @@ proof fn pending_marks_stand(
   }
 
   claim are_marks_right(graph, kept, stretch, can_lose, has_detour)
-
-  prove every index, is_marked in has_detour {
-    if is_marked { has_acceptable_way(graph, kept, stretch, can_lose, index) }
-  } by {
-    if not has_acceptable_way(graph, kept, stretch, can_lose, index) {
-      risks_decide(graph, kept, stretch, can_lose, index, open)
-    }
-  }
 }
 
 proof fn either_end_will_do(graph: Graph, kept: [Int], stretch: Stretch, index: Int, end: Int) {
@@ -163,13 +155,9 @@ pub proof fn acceptable_ways_make_a_spanner(
         and promises.stays_connected(graph, kept, lost)
     }
   } by {
-    prove every index in 0..graph.edges.size {
-      is_lost(index, lost) or withstands(graph, kept, stretch, index, lost)
-    } by {
-      prove has_acceptable_way(graph, kept, stretch, can_lose, index)
-    }
-
     promises.covered_edges_make_a_spanner(graph, kept, stretch.numerator, stretch.denominator, lost)
+
+    // Those ways round also keep every edge's ends connected.
     promises.bridged_edges_stay_connected(graph, kept, lost)
   }
 }

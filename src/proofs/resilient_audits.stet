@@ -63,13 +63,6 @@ proof fn worsening_spoils_nothing(graph: Graph, kept: [Int], was: Growth?, now: 
       if is_no_worse(graph, kept, index, lost, was) { is_no_worse(graph, kept, index, lost, now) }
     }
   }
-
-  if now != was and now is some(trip) { audits.worse_trip_takes_over(graph, kept, was, trip) }
-}
-
-proof fn worsening_adds_up(graph: Graph, kept: [Int], first: Growth?, was: Growth?, now: Growth?) {
-  require has_worsened(graph, kept, first, was), has_worsened(graph, kept, was, now)
-  claim has_worsened(graph, kept, first, now)
 }
 
 proof fn tried_risks_can_go(
@@ -89,9 +82,6 @@ proof fn tried_risks_can_go(
       is_accounted_for(graph, kept, can_lose, index, now, [])
     }
   }
-
-  worsening_adds_up(graph, kept, first, was, now)
-  worsening_spoils_nothing(graph, kept, was, now)
 }
 
 proof fn no_loss_is_worse(graph: Graph, kept: [Int], can_lose: [Bool], worst: Growth?) {

@@ -114,9 +114,6 @@ proof fn route_splits(
   if connects(graph, rest, from, previous) {
     routes.connections_join(graph, rest, from, previous, to)
   }
-
-  prove connects(graph, rest, previous, to)
-  connections_chain(graph, rest)
 }
 
 // An edge stops being a sole link exactly if it's on the cycle that the new edge closes.
@@ -160,6 +157,7 @@ proof fn cycle_decides(graph: Graph, edges: [Int], added: Size, cycle: Route?, i
       prove bridges(graph, edges, index)
       connections_chain(graph, edges)
     } else {
+      // It can follow the cycle instead.
       connections_chain(graph, rest)
     }
   }
@@ -183,8 +181,6 @@ proof fn cycle_decides_all(graph: Graph, edges: [Int], added: Size, cycle: Route
   } by {
     if edges.has(index) { cycle_decides(graph, edges, added, cycle, index) }
   }
-
-  prove survivors(edges + [added], added) == edges
 }
 
 proof fn sole_link_is_weak(graph: Graph, kept: [Int], index: Size) {
@@ -193,7 +189,5 @@ proof fn sole_link_is_weak(graph: Graph, kept: [Int], index: Size) {
   claim is_sole_link(graph, kept, index) == not bridges(graph, all_edges(graph, index), index)
 
   promises.connected_edges_are_bridged(graph, kept, none)
-  prove bridges(graph, kept, index)
-  if not kept.has(index) { connections_survive(graph, kept, all_edges(graph, index)) }
   connections_survive(graph, survivors(kept, index), all_edges(graph, index))
 }
