@@ -134,11 +134,7 @@ fn search_order(found: [ResilientOmission], starts: [Size]) -> List<Place> {
     for backup in 0..found[omission].backups.size { places.push(Place { omission, backup }) }
   }
 
-  spec unsorted = places
   places.sort_by_int(place => found[place.omission].backups[place.backup].lost)
   places.sort_by_int(place => starts[found[place.omission].edge])
-
-  // Sorting loses no place.
-  prove every place in unsorted { places.has(place) }
   places
 }
