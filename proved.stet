@@ -12,6 +12,7 @@ pub fn thin_and_audit(
   denominator: Int,
   kept: [Int],
   protected: [Int],
+  retired: [Int],
 ) {
   claim never panics
   claim terminates
@@ -29,4 +30,5 @@ pub fn thin_and_audit(
   _ = spanner.select_resilient(graph, stretch, protected) catch _ {}
   _ = spanner.thin_resilient(graph, stretch, protected) catch _ {}
   _ = spanner.audit_resilient(graph, kept, protected).is_within(stretch) catch _ {}
+  _ = spanner.select_retiring(graph, stretch, retired) catch _ {}
 }

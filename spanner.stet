@@ -30,6 +30,7 @@ pub type Omission = detours.Omission
 pub type Audit = audits.Audit
 pub type Trip = audits.Trip
 pub type NoSuchEdge = graphs.NoSuchEdge
+pub type CannotRetire = greedy.CannotRetire
 pub type Backup = backups.Backup
 pub type ResilientOmission = backups.ResilientOmission
 pub type ResilientAudit = resilient_audits.ResilientAudit
@@ -58,6 +59,17 @@ pub spec fn is_resilient_spanner(
   stretch: Stretch,
   can_lose: [Bool],
 ) -> Bool {
+  is_spanner_retiring(graph, kept, stretch, can_lose, [])
+}
+
+// The same when some edges are retired. Trips are still compared with those in the whole graph.
+pub spec fn is_spanner_retiring(
+  graph: Graph,
+  kept: [Int],
+  stretch: Stretch,
+  can_lose: [Bool],
+  retired: [Int],
+) -> Bool {
   // No trip grows by more than the stretch, and connected nodes stay connected.
   is_resilient(graph, kept, stretch, can_lose)
     and (every lost: Size? {
@@ -67,11 +79,13 @@ pub spec fn is_resilient_spanner(
     and (every index, edge in graph.edges {
       if edge.is_required { kept.has(index) }
     })
+    // Retired edges never do.
+    and (every index in retired { not kept.has(index) })
     // An optional edge is kept only if those accepted before it offered no acceptable detour.
     and greedy.is_in_order(graph, kept)
     and greedy.has_no_needless_edge(graph, kept, stretch, can_lose)
-    // And it's left out only if they did offer one.
-    and greedy.has_no_early_omission(graph, kept, stretch, can_lose)
+    // And unless it's retired, it's left out only if they did offer one.
+    and greedy.has_no_early_omission(graph, kept, stretch, can_lose, retired)
 }
 
 // Thins a graph, and finds the shortest detour for each edge that's left out. On a large graph the
@@ -100,7 +114,23 @@ pub fn select(graph: Graph, stretch: Stretch) -> List<Size> {
   claim terminates
   claim is_greedy_spanner(graph, result, stretch)
 
-  kept = greedy.select(graph, stretch, can_lose: [])
+  select_retiring(graph, stretch, retired: []) catch _ { never }
+}
+
+// Like `select`, but leaves out the `retired` edges, whose indexes may be in any order and may
+// repeat. The others take their turns as if those weren't there. It fails if a retired edge is
+// required, or if the finished plan has no acceptable detour for one.
+pub fn select_retiring(graph: Graph, stretch: Stretch, retired: [Int]) -> List<Size>
+    fails NoSuchEdge | CannotRetire {
+  claim never panics
+  claim terminates
+  claim (fails NoSuchEdge) == not are_edges(graph, retired)
+  claim if fails NoSuchEdge(error) { error.is_true_of(graph, retired) }
+  claim if fails CannotRetire(error) { error.is_true_of(graph, stretch, [], retired) }
+  claim if succeeds { is_spanner_retiring(graph, result, stretch, [], retired) }
+
+  graphs.check_indexes(graph, retired)
+  kept = greedy.select(graph, stretch, can_lose: [], retired: retired)
   proof greedy.acceptable_ways_make_a_spanner(graph, kept, stretch, [])
   kept
 }
@@ -172,7 +202,7 @@ pub fn select_resilient(graph: Graph, stretch: Stretch, protected: [Int] = []) -
   }
 
   can_lose = losses.unprotected(graph, protected)
-  kept = greedy.select(graph, stretch, can_lose)
+  kept = greedy.select(graph, stretch, can_lose, retired: []) catch _ { never }
   proof greedy.acceptable_ways_make_a_spanner(graph, kept, stretch, can_lose)
   kept
 }

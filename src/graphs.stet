@@ -107,3 +107,14 @@ pub fn check_indexes(graph: Graph, indexes: [Int]) fails NoSuchEdge {
     if not 0 <= index < graph.edges.size { fail NoSuchEdge { index } }
   }
 }
+
+// Whether each of the graph's edges is one of these.
+pub fn marks(graph: Graph, indexes: [Int]) -> List<Bool> {
+  proved require are_edges(graph, indexes)
+  claim result.size == graph.edges.size
+  claim every index, is_marked in result { is_marked == indexes.has(index) }
+
+  var is_marked = List.filled(graph.edges.size, false)
+  for index in indexes { is_marked[index] = true }
+  is_marked
+}

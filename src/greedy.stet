@@ -1,17 +1,53 @@
 // Chooses the edges of a spanner.
 
-import ./graphs { Edge, Graph }
+import ./graphs { Edge, Graph, are_edges }
 import ./losses { is_lost, is_possible, survivors }
 import ./promises { covers }
 import ./risks { Risk, batch_size, has_all_risks, risks_to }
 import ./routers { Router }
-import ./routes { is_end, reaches }
+import ./routes { Walk, is_end, reaches }
 import ./stretches { Stretch }
 
 part proofs/greedy
 
 // How much searching it's worth to settle one edge early. This only affects speed.
 const effort_per_edge = 16
+
+// Why a plan can't do without one of the edges that were to be retired.
+pub type CannotRetire =
+  | required(Size)
+  // The plan would have no acceptable detour for it, with nothing lost or after a possible loss.
+  | needed(Size)
+
+CannotRetire is Shown {
+  fn text(self) -> Text {
+    match self {
+      :required(edge) => "edge {edge} can't be retired, since it's required"
+      :needed(edge) => "edge {edge} can't be retired, since the plan needs it to meet the stretch"
+    }
+  }
+}
+
+// Whether this names a retired edge, and the reason is real.
+pub spec fn CannotRetire.is_true_of(
+  self,
+  graph: Graph,
+  stretch: Stretch,
+  can_lose: [Bool],
+  retired: [Int],
+) -> Bool {
+  match self {
+    :required(index) => {
+      retired.has(index) and graph.edges.get(index) is some(edge) and edge.is_required
+    }
+    :needed(index) => {
+      retired.has(index) and any plan: Walk {
+        follows_the_rule(graph, plan.edges, stretch, can_lose, retired)
+          and not has_acceptable_way(graph, plan.edges, stretch, can_lose, index)
+      }
+    }
+  }
+}
 
 // Whether the kept edges offer an acceptable way between this edge's ends, with nothing lost and
 // after each possible loss of another edge.
@@ -89,33 +125,59 @@ pub spec fn has_no_early_omission(
   kept: [Int],
   stretch: Stretch,
   can_lose: [Bool],
+  retired: [Int],
 ) -> Bool {
-  every index in 0..graph.edges.size { is_justified(graph, kept, stretch, can_lose, index) }
+  every index in 0..graph.edges.size {
+    retired.has(index) or is_justified(graph, kept, stretch, can_lose, index)
+  }
+}
+
+// Whether these are the edges that are accepted in their turns, if the retired ones have none.
+pub spec fn follows_the_rule(
+  graph: Graph,
+  kept: [Int],
+  stretch: Stretch,
+  can_lose: [Bool],
+  retired: [Int],
+) -> Bool {
+  is_in_order(graph, kept)
+    and has_no_needless_edge(graph, kept, stretch, can_lose)
+    and has_no_early_omission(graph, kept, stretch, can_lose, retired)
+    and (every index in kept { not retired.has(index) })
+    and every index, edge in graph.edges {
+      if edge.is_required and not retired.has(index) { kept.has(index) }
+    }
 }
 
 // Returns the indexes of the edges to keep, in the order that they were accepted. An edge is only
 // left out if it has an acceptable detour after each loss that `can_lose` allows, too.
-pub fn select(graph: Graph, stretch: Stretch, can_lose: [Bool]) -> List<Size> {
+//
+// Retired edges come last, when the plan is finished. It fails if it would have to accept one.
+pub fn select(graph: Graph, stretch: Stretch, can_lose: [Bool], retired: [Int]) -> List<Size>
+    fails CannotRetire {
   proved require can_lose.is_empty() or can_lose.size == graph.edges.size
-  claim is_in_order(graph, result) and has_no_needless_edge(graph, result, stretch, can_lose)
-  claim has_no_early_omission(graph, result, stretch, can_lose)
-  claim every index, edge in graph.edges {
-    if edge.is_required { result.has(index) }
-  }
-
-  claim every index in 0..graph.edges.size {
-    has_acceptable_way(graph, result, stretch, can_lose, index)
+  proved require are_edges(graph, retired)
+  claim if fails error { error.is_true_of(graph, stretch, can_lose, retired) }
+  claim if succeeds { follows_the_rule(graph, result, stretch, can_lose, retired) }
+  claim if succeeds {
+    every index, edge in graph.edges {
+      has_acceptable_way(graph, result, stretch, can_lose, index)
+        and if edge.is_required { result.has(index) }
+    }
   }
 
   edges_at = edges_by_node(graph)
   var router = Router.new(graph), has_detour = List.filled(graph.edges.size, false)
   var search_counts = List.filled(graph.node_count, 0)
-  order = ranked_edges(graph)
+  is_retired = graphs.marks(graph, retired)
+  order = ranked_edges(graph, is_retired)
   for turn, index in order {
     invariant router.network.graph == graph
       and are_marks_right(graph, router.network.edges, stretch, can_lose, has_detour)
     invariant every kept in router.network.edges {
-      every i in turn..order.size { comes_first(graph, kept, order[i]) }
+      not is_retired[kept] and every i in turn..order.size {
+        is_retired[order[i]] or comes_first(graph, kept, order[i])
+      }
     }
 
     invariant every i in 0..turn {
@@ -123,7 +185,7 @@ pub fn select(graph: Graph, stretch: Stretch, can_lose: [Bool]) -> List<Size> {
     }
 
     invariant every i in 0..turn {
-      is_justified(graph, router.network.edges, stretch, can_lose, order[i])
+      is_retired[order[i]] or is_justified(graph, router.network.edges, stretch, can_lose, order[i])
     }
 
     invariant every i in 0..turn {
@@ -139,6 +201,14 @@ pub fn select(graph: Graph, stretch: Stretch, can_lose: [Bool]) -> List<Size> {
     near = if edges_at[edge.from].size <= edges_at[edge.to].size { edge.from } else { edge.to }
     far = edge.other_end(near)
     if edge.is_required or not is_spare(edit router, stretch, can_lose, index, near) {
+      if is_retired[index] {
+        fail if edge.is_required {
+          CannotRetire.required(index)
+        } else {
+          CannotRetire.needed(index)
+        }
+      }
+
       router.add(index)
       proof accepting_spoils_nothing(graph, accepted, stretch, can_lose, index)
       proof earlier_turns_stand(graph, accepted, stretch, can_lose, index)
@@ -285,11 +355,16 @@ fn rank(edge: Edge) -> Int {
   if edge.is_required { -1 } else { edge.length }
 }
 
-fn ranked_edges(graph: Graph) -> List<Size> {
-  claim is_in_order(graph, result)
+fn ranked_edges(graph: Graph, is_retired: [Bool]) -> List<Size> {
+  proved require is_retired.size == graph.edges.size
+  claim are_edges(graph, result) and every j in 0..result.size {
+    every i in 0..j { goes_before(graph, is_retired, result[i], result[j]) }
+  }
+
   claim every index in 0..graph.edges.size { result.has(index) }
 
   var order = graph.edge_indexes()
   order.sort_by_int(index => rank(graph.edges[index]))
+  if is_retired.has(true) { order.sort_by_int(index => Int(is_retired[index])) }
   order
 }

@@ -134,9 +134,10 @@ pub fn losses(graph: Graph, protected: [Int]) -> List<Size?> {
 }
 
 // The edges that the specification says to keep, in the order that it accepts them.
-pub fn select(graph: Graph, stretch: Stretch) -> List<Size> {
-  var kept = all_edges(graph).filter(index => graph.edges[index].is_required)
-  optional = all_edges(graph).filter(index => not graph.edges[index].is_required)
+pub fn select(graph: Graph, stretch: Stretch, retired: [Int] = []) -> List<Size> {
+  others = all_edges(graph).filter(index => not retired.has(index))
+  var kept = others.filter(index => graph.edges[index].is_required)
+  optional = others.filter(index => not graph.edges[index].is_required)
   for index in optional.sorted_by(index => (graph.edges[index].length, index)) {
     edge = graph.edges[index]
     detour = distances(graph, kept, edge.from)[edge.to]

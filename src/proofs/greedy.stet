@@ -8,6 +8,15 @@ spec fn is_optional_at(graph: Graph, node: Int, index: Int) -> Bool {
     and (edge.from == node or edge.to == node)
 }
 
+// The order of turns, with the retired edges after all of the others.
+spec fn goes_before(graph: Graph, is_retired: [Bool], a: Int, b: Int) -> Bool {
+  if is_retired.get(a) == is_retired.get(b) {
+    comes_first(graph, a, b)
+  } else {
+    is_retired.get(b) == true
+  }
+}
+
 // Only optional edges that have an acceptable detour are marked.
 spec fn are_marks_right(
   graph: Graph,

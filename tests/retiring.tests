@@ -1,0 +1,144 @@
+import spanner { CannotRetire, Graph, NoSuchEdge, Stretch, select, select_retiring }
+import ../src/model { SmallEdge, SmallExcess, graph_of, triplets }
+
+const sides = [(0, 1, 3), (1, 2, 4), (0, 2, 5)]
+
+// Edge 4 is required.
+fn crossed_square() -> Graph {
+  edges = [(0, 1, 4), (2, 1, 6), (2, 3, 4), (3, 0, 7), (0, 2, 9), (3, 3, 2), (1, 3, 7)]
+  graph_of(4, edges, required: [4])
+}
+
+test "a longer edge is kept in place of a retired one" {
+  expect select_retiring(graph_of(3, sides), Stretch.new(3), []) == [0, 1]
+  expect select_retiring(graph_of(3, sides), Stretch.new(3), [1]) == [0, 2]
+  expect select(crossed_square(), Stretch.new(2)) == [4, 0, 2, 1]
+  expect select_retiring(crossed_square(), Stretch.new(2), [5, 1]) == [4, 0, 2, 6]
+}
+
+test "retired edges may be in any order, and may repeat" {
+  graph = graph_of(2, triplets)
+  expect select_retiring(graph, Stretch.new(3, 2), [0]) == [1]
+  expect select_retiring(graph, Stretch.new(3, 2), [1, 0, 1]) == [2]
+  expect select_retiring(graph, Stretch.new(3, 2), [2]) == [0]
+}
+
+test "an edge that the graph doesn't have can't be retired" {
+  graph = graph_of(3, sides)
+  expect select_retiring(graph, Stretch.new(3), [3]) fails error
+    and "{error}" == "the graph has no edge 3"
+  expect select_retiring(graph, Stretch.new(3), [1, -1]) fails refusal
+    and "{refusal}" == "the graph has no edge -1"
+}
+
+test "a bad index is reported in preference to an edge that can't be spared" {
+  index = each(Int.min_value(), 3, Int.max_value())
+  graph = graph_of(3, sides, required: [0])
+  expect select_retiring(graph, Stretch.new(3), [0, 1, index]) fails NoSuchEdge(error)
+    and error.index == index
+}
+
+test "a required edge can't be retired, even if it's a loop" {
+  expect select_retiring(crossed_square(), Stretch.new(9), [4]) fails error
+    and "{error}" == "edge 4 can't be retired, since it's required"
+  expect select_retiring(graph_of(1, [(0, 0, 1)], required: [0]), Stretch.new(2), [
+    0,
+  ]) fails CannotRetire(:required(0))
+}
+
+test "retiring can't cut nodes apart" {
+  expect select_retiring(graph_of(2, triplets), Stretch.new(Int.max_value()), [2, 1, 0]) fails error
+    and "{error}" == "edge 0 can't be retired, since the plan needs it to meet the stretch"
+}
+
+test "a retired edge's detour may be exactly at the limit, but no longer" {
+  expect select_retiring(graph_of(3, sides), Stretch.new(2), [1]) == [0, 2]
+  expect select_retiring(graph_of(3, sides), Stretch.new(1_999_999, 1_000_000), [
+    1,
+  ]) fails CannotRetire(:needed(1))
+  expect select_retiring(graph_of(2, [(0, 1, 0), (0, 1, 1)]), Stretch.new(Int.max_value()), [
+    0,
+  ]) fails CannotRetire(:needed(0))
+}
+
+test "no extra edge is kept for a retired one's sake, unless it's required" {
+  edges = [(0, 1, 10), (0, 1, 12), (0, 1, 16)]
+  expect select_retiring(graph_of(2, edges, required: [2]), Stretch.new(3, 2), [
+    0,
+  ]) fails CannotRetire(:needed(0))
+  expect select_retiring(graph_of(2, edges, required: [1, 2]), Stretch.new(3, 2), [0]) == [1, 2]
+}
+
+// The refusal that's due if these edges are kept, after trying every loss for every retired edge.
+fn refusal_of(
+  graph: Graph,
+  stretch: Stretch,
+  retired: [Int],
+  kept: [Size],
+  losses: [Size?],
+) -> CannotRetire? {
+  listed = model.all_edges(graph).filter(index => retired.has(index))
+  if listed.first_where(index => graph.edges[index].is_required) is some(index) {
+    return :required(index)
+  }
+
+  for index in listed.sorted_by(index => (graph.edges[index].length, index)) {
+    edge = graph.edges[index]
+    for lost in losses {
+      detour = model.distances(graph, model.without(kept, lost), edge.from)[edge.to]
+      if detour is some(length) and model.is_acceptable(stretch, edge.length, length) { continue }
+      return :needed(index)
+    }
+  }
+
+  none
+}
+
+// Whether every trip in the whole graph stays within the stretch, whatever the rule for choosing.
+fn is_harmless(graph: Graph, stretch: Stretch, kept: [Size], losses: [Size?]) -> Bool {
+  limit: model.Harm = :grown((stretch.numerator, stretch.denominator))
+  graph.edges.count(edge => edge.is_required) == kept.count(index => graph.edges[index].is_required)
+    and losses.all(lost => model.is_no_worse(model.harm(graph, kept, lost), limit))
+}
+
+// Returns whether the edges could be retired.
+fn check_retiring(graph: Graph, stretch: Stretch, retired: [Int]) -> Bool {
+  kept = model.select(graph, stretch, retired)
+  shuffled = retired.reversed() + retired
+  refusal = refusal_of(graph, stretch, retired, kept, [none])
+  expect (refusal is none) == is_harmless(graph, stretch, kept, [none])
+  if refusal is some(due) {
+    expect select_retiring(graph, stretch, retired) fails CannotRetire(error) and error == due
+    expect select_retiring(graph, stretch, shuffled) fails CannotRetire(again) and again == due
+    return false
+  }
+
+  expect select_retiring(graph, stretch, retired) == kept
+  expect select_retiring(graph, stretch, shuffled) == kept
+  true
+}
+
+// Most lists are refused, so this also tries ever fewer of the edges, until they can be retired.
+fn check_until_accepted<E>(retired: [Int], check: fn([Int]) -> Bool fails E) fails E {
+  var left = copy retired
+  while not check(left) { expect left.pop() is not none }
+}
+
+test "a small graph's edges are retired as the model says" (
+  edges: List<(SmallEdge, Bool)>,
+  excess: SmallExcess,
+) {
+  graph = model.small_graph(edges.map(((edge, _)) => edge))
+  retired = model.all_edges(graph).filter(index => edges[index].1)
+  check_until_accepted(retired, list => check_retiring(graph, model.small_stretch(excess), list))
+}
+
+test "a medium graph's edges are retired as the model says" {
+  seed = each(0..20)
+  graph = model.medium_graph(seed)
+  stretch = model.small_stretch(each(0, 4, 12))
+  check_until_accepted(
+    model.some_edges(graph, 1, seed),
+    list => check_retiring(graph, stretch, list),
+  )
+}
