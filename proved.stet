@@ -31,4 +31,5 @@ pub fn thin_and_audit(
   _ = spanner.thin_resilient(graph, stretch, protected) catch _ {}
   _ = spanner.audit_resilient(graph, kept, protected).is_within(stretch) catch _ {}
   _ = spanner.select_retiring(graph, stretch, retired) catch _ {}
+  _ = spanner.thin_retiring(graph, stretch, retired) catch _ {}
 }

@@ -102,7 +102,30 @@ pub fn thin(graph: Graph, stretch: Stretch) -> Spanner {
       <= graph.edges[omission.edge].length * stretch.numerator
   }
 
-  kept = select(graph, stretch)
+  thin_retiring(graph, stretch, retired: []) catch _ { never }
+}
+
+// Keeps the edges that `select_retiring` does, and fails when it does. Each retired edge is among
+// the omissions, with its detour.
+pub fn thin_retiring(graph: Graph, stretch: Stretch, retired: [Int]) -> Spanner
+    fails NoSuchEdge | CannotRetire {
+  claim never panics
+  claim terminates
+  claim (fails NoSuchEdge) == not are_edges(graph, retired)
+  claim if fails NoSuchEdge(error) { error.is_true_of(graph, retired) }
+  claim if fails CannotRetire(error) { error.is_true_of(graph, stretch, [], retired) }
+  claim if succeeds {
+    is_spanner_retiring(graph, result.kept, stretch, [], retired)
+  }
+
+  claim if succeeds {
+    detours.explains(graph, result.kept, result.omissions) and every omission in result.omissions {
+      omission.detour.length * stretch.denominator
+        <= graph.edges[omission.edge].length * stretch.numerator
+    }
+  }
+
+  kept = select_retiring(graph, stretch, retired)
   proof promises.spanner_covers_its_edges(graph, kept, stretch.numerator, stretch.denominator, none)
   Spanner { kept, omissions: detours.omissions(graph, kept) }
 }

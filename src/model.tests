@@ -4,6 +4,7 @@
 import big
 import random
 import ./graphs { Edge, Graph }
+import ./routers { Route }
 import ./stretches { Stretch }
 
 // Each edge is its two ends and its length.
@@ -108,6 +109,13 @@ pub fn check_route(graph: Graph, usable: [Size], route: [Size], from: Int, to: I
   }
 
   expect at == to and total == length
+}
+
+// Expects a route to be a shortest one between an edge's ends.
+pub fn check_shortest(graph: Graph, usable: [Size], index: Size, route: Route) {
+  edge = graph.edges[index]
+  expect distances(graph, usable, edge.from)[edge.to] == route.length
+  check_route(graph, usable, route.edges, edge.from, edge.to, route.length)
 }
 
 fn big_number(number: i128) -> big.Integer {

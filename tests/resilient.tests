@@ -105,12 +105,6 @@ test "a graph with no nodes has nothing to report" {
     == ResilientSpanner { kept: [], omissions: [], weak_edges: [] }
 }
 
-fn check_shortest(graph: Graph, usable: [Size], index: Size, route: Route) {
-  edge = graph.edges[index]
-  expect model.distances(graph, usable, edge.from)[edge.to] == route.length
-  model.check_route(graph, usable, route.edges, edge.from, edge.to, route.length)
-}
-
 fn check_thinning(graph: Graph, stretch: Stretch, protected: [Int]) {
   thinned = thin_resilient(graph, stretch, protected)
   kept = select_resilient(graph, stretch, protected)
@@ -122,11 +116,11 @@ fn check_thinning(graph: Graph, stretch: Stretch, protected: [Int]) {
     == model.all_edges(graph).filter(index => not kept.has(index))
 
   for omission in thinned.omissions {
-    check_shortest(graph, kept, omission.edge, omission.detour)
+    model.check_shortest(graph, kept, omission.edge, omission.detour)
     expect omission.backups.map(other => other.lost)
       == omission.detour.edges.filter(index => not protected.has(index))
     for other in omission.backups {
-      check_shortest(graph, model.without(kept, other.lost), omission.edge, other.route)
+      model.check_shortest(graph, model.without(kept, other.lost), omission.edge, other.route)
     }
   }
 

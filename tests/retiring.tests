@@ -1,4 +1,7 @@
-import spanner { CannotRetire, Graph, NoSuchEdge, Stretch, select, select_retiring }
+import spanner {
+  CannotRetire, Graph, NoSuchEdge, Omission, Route, Spanner, Stretch, audit, select,
+  select_retiring, thin, thin_retiring,
+}
 import ../src/model { SmallEdge, SmallExcess, graph_of, triplets }
 
 const sides = [(0, 1, 3), (1, 2, 4), (0, 2, 5)]
@@ -29,6 +32,8 @@ test "an edge that the graph doesn't have can't be retired" {
     and "{error}" == "the graph has no edge 3"
   expect select_retiring(graph, Stretch.new(3), [1, -1]) fails refusal
     and "{refusal}" == "the graph has no edge -1"
+  expect thin_retiring(graph, Stretch.new(3), [3]) fails NoSuchEdge { index: 3 }
+  expect thin_retiring(graph, Stretch.new(3), [1, -1]) fails NoSuchEdge { index: -1 }
 }
 
 test "a bad index is reported in preference to an edge that can't be spared" {
@@ -67,6 +72,44 @@ test "no extra edge is kept for a retired one's sake, unless it's required" {
     0,
   ]) fails CannotRetire(:needed(0))
   expect select_retiring(graph_of(2, edges, required: [1, 2]), Stretch.new(3, 2), [0]) == [1, 2]
+}
+
+fn omitted(edge: Size, detour: [Size], length: i128) -> Omission {
+  Omission { edge, detour: Route { edges: detour, length } }
+}
+
+test "a retired edge has a detour, and an audit still counts its trip" {
+  graph = graph_of(3, sides)
+  expect thin_retiring(graph, Stretch.new(3), [1])
+    == Spanner { kept: [0, 2], omissions: [omitted(1, [0, 2], 8)] }
+  expect audit(graph, [0, 2]) is :stretched(trip)
+    and trip.edge == 1
+    and trip.length == 4
+    and trip.detour == Route { edges: [0, 2], length: 8 }
+}
+
+test "a retired edge's detour can be a parallel edge" {
+  graph = graph_of(2, triplets)
+  stretch = Stretch.new(3, 2)
+  expect thin_retiring(graph, stretch, [0])
+    == Spanner { kept: [1], omissions: [omitted(0, [1], 12), omitted(2, [1], 12)] }
+  expect thin_retiring(graph, stretch, [1, 0, 1])
+    == Spanner { kept: [2], omissions: [omitted(0, [2], 14), omitted(1, [2], 14)] }
+  expect thin_retiring(graph, stretch, [2])
+    == Spanner { kept: [0], omissions: thin(graph, stretch).omissions }
+}
+
+test "retired edges are among the other omissions, in the graph's order" {
+  thinned = thin_retiring(crossed_square(), Stretch.new(2), [5, 1])
+  expect thinned.kept == [4, 0, 2, 6]
+  expect thinned.omissions == [omitted(1, [2, 6], 11), omitted(3, [6, 0], 11), omitted(5, [], 0)]
+}
+
+test "a retired edge's detour can be longer than the largest Int" {
+  most = Int.max_value()
+  graph = graph_of(3, [(0, 1, most), (1, 2, most), (0, 2, most)])
+  expect thin_retiring(graph, Stretch.new(3), [0])
+    == Spanner { kept: [1, 2], omissions: [omitted(0, [2, 1], 18_446_744_073_709_551_614)] }
 }
 
 // The refusal that's due if these edges are kept, after trying every loss for every retired edge.
@@ -109,12 +152,19 @@ fn check_retiring(graph: Graph, stretch: Stretch, retired: [Int]) -> Bool {
   expect (refusal is none) == is_harmless(graph, stretch, kept, [none])
   if refusal is some(due) {
     expect select_retiring(graph, stretch, retired) fails CannotRetire(error) and error == due
-    expect select_retiring(graph, stretch, shuffled) fails CannotRetire(again) and again == due
+    expect thin_retiring(graph, stretch, shuffled) fails CannotRetire(again) and again == due
     return false
   }
 
   expect select_retiring(graph, stretch, retired) == kept
-  expect select_retiring(graph, stretch, shuffled) == kept
+  thinned = thin_retiring(graph, stretch, shuffled)
+  expect thinned.kept == kept
+  expect thinned.omissions.map(omission => omission.edge)
+    == model.all_edges(graph).filter(index => not kept.has(index))
+  for omission in thinned.omissions {
+    model.check_shortest(graph, kept, omission.edge, omission.detour)
+  }
+
   true
 }
 
