@@ -32,4 +32,6 @@ pub fn thin_and_audit(
   _ = spanner.audit_resilient(graph, kept, protected).is_within(stretch) catch _ {}
   _ = spanner.select_retiring(graph, stretch, retired) catch _ {}
   _ = spanner.thin_retiring(graph, stretch, retired) catch _ {}
+  _ = spanner.select_resilient_retiring(graph, stretch, retired, protected) catch _ {}
+  _ = spanner.thin_resilient_retiring(graph, stretch, retired, protected) catch _ {}
 }

@@ -205,7 +205,39 @@ pub fn thin_resilient(graph: Graph, stretch: Stretch, protected: [Int] = []) -> 
     weak.are_the_weak_edges(graph, all_but(graph, protected), result.weak_edges)
   }
 
-  kept = select_resilient(graph, stretch, protected)
+  thin_resilient_retiring(graph, stretch, [], protected) catch CannotRetire(_) { never }
+}
+
+// Keeps the edges that `select_resilient_retiring` does, and fails when it does. Each retired edge
+// is among the omissions, with its detour and backups. Weak edges are those of the whole graph.
+pub fn thin_resilient_retiring(
+  graph: Graph,
+  stretch: Stretch,
+  retired: [Int],
+  protected: [Int] = [],
+) -> ResilientSpanner fails NoSuchEdge | CannotRetire {
+  spec losable = all_but(graph, protected)
+
+  claim never panics
+  claim terminates
+  claim (fails NoSuchEdge) == not (are_edges(graph, retired) and are_edges(graph, protected))
+  claim if fails NoSuchEdge(error) {
+    error.is_true_of(graph, retired) or error.is_true_of(graph, protected)
+  }
+
+  claim if fails CannotRetire(error) { error.is_true_of(graph, stretch, losable, retired) }
+  claim if succeeds {
+    is_spanner_retiring(graph, result.kept, stretch, losable, retired)
+  }
+
+  claim if succeeds {
+    backups.explains(graph, result.kept, losable, result.omissions)
+      and every omission in result.omissions { backups.is_acceptable(graph, stretch, omission) }
+  }
+
+  claim if succeeds { weak.are_the_weak_edges(graph, losable, result.weak_edges) }
+
+  kept = select_resilient_retiring(graph, stretch, retired, protected)
   can_lose = losses.unprotected(graph, protected)
   omissions = backups.omissions(graph, kept, can_lose)
   proof backups.routes_are_acceptable(graph, kept, stretch, can_lose, omissions)
@@ -224,8 +256,34 @@ pub fn select_resilient(graph: Graph, stretch: Stretch, protected: [Int] = []) -
     is_resilient_spanner(graph, result, stretch, all_but(graph, protected))
   }
 
+  select_resilient_retiring(graph, stretch, [], protected) catch CannotRetire(_) { never }
+}
+
+// Like `select_retiring`, but the stretch is also met after the loss of any one unprotected edge.
+// So it also fails if some loss would leave a retired edge with no acceptable detour.
+pub fn select_resilient_retiring(
+  graph: Graph,
+  stretch: Stretch,
+  retired: [Int],
+  protected: [Int] = [],
+) -> List<Size> fails NoSuchEdge | CannotRetire {
+  spec losable = all_but(graph, protected)
+
+  claim never panics
+  claim terminates
+  claim (fails NoSuchEdge) == not (are_edges(graph, retired) and are_edges(graph, protected))
+  claim if fails NoSuchEdge(error) {
+    error.is_true_of(graph, retired) or error.is_true_of(graph, protected)
+  }
+
+  claim if fails CannotRetire(error) { error.is_true_of(graph, stretch, losable, retired) }
+  claim if succeeds {
+    is_spanner_retiring(graph, result, stretch, losable, retired)
+  }
+
+  graphs.check_indexes(graph, retired)
   can_lose = losses.unprotected(graph, protected)
-  kept = greedy.select(graph, stretch, can_lose, retired: []) catch _ { never }
+  kept = greedy.select(graph, stretch, can_lose, retired)
   proof greedy.acceptable_ways_make_a_spanner(graph, kept, stretch, can_lose)
   kept
 }

@@ -3,6 +3,7 @@
 
 import big
 import random
+import ./backups { ResilientOmission }
 import ./graphs { Edge, Graph }
 import ./routers { Route }
 import ./stretches { Stretch }
@@ -118,6 +119,21 @@ pub fn check_shortest(graph: Graph, usable: [Size], index: Size, route: Route) {
   check_route(graph, usable, route.edges, edge.from, edge.to, route.length)
 }
 
+// Expects every edge that isn't kept to be listed, with its shortest detour and backups.
+pub fn check_backups(graph: Graph, kept: [Size], protected: [Int], omissions: [ResilientOmission]) {
+  expect omissions.map(omission => omission.edge)
+    == all_edges(graph).filter(index => not kept.has(index))
+
+  for omission in omissions {
+    check_shortest(graph, kept, omission.edge, omission.detour)
+    expect omission.backups.map(other => other.lost)
+      == omission.detour.edges.filter(index => not protected.has(index))
+    for other in omission.backups {
+      check_shortest(graph, without(kept, other.lost), omission.edge, other.route)
+    }
+  }
+}
+
 fn big_number(number: i128) -> big.Integer {
   big.Integer.parse_decimal("{number}") else panic("an i128 prints as a decimal")
 }
@@ -157,9 +173,15 @@ pub fn select(graph: Graph, stretch: Stretch, retired: [Int] = []) -> List<Size>
 }
 
 // The same for resilient selecting, which here tries every loss for every edge.
-pub fn select_resilient(graph: Graph, stretch: Stretch, protected: [Int]) -> List<Size> {
-  var kept = all_edges(graph).filter(index => graph.edges[index].is_required)
-  optional = all_edges(graph).filter(index => not graph.edges[index].is_required)
+pub fn select_resilient(
+  graph: Graph,
+  stretch: Stretch,
+  protected: [Int],
+  retired: [Int] = [],
+) -> List<Size> {
+  others = all_edges(graph).filter(index => not retired.has(index))
+  var kept = others.filter(index => graph.edges[index].is_required)
+  optional = others.filter(index => not graph.edges[index].is_required)
   for index in optional.sorted_by(index => (graph.edges[index].length, index)) {
     edge = graph.edges[index]
     is_spare = losses(graph, protected).all(lost => {

@@ -112,17 +112,7 @@ fn check_thinning(graph: Graph, stretch: Stretch, protected: [Int]) {
   expect thinned.weak_edges == model.weak_edges(graph, protected)
   expect kept == model.select_resilient(graph, stretch, protected)
   expect audit_resilient(graph, kept, protected).is_within(stretch)
-  expect thinned.omissions.map(omission => omission.edge)
-    == model.all_edges(graph).filter(index => not kept.has(index))
-
-  for omission in thinned.omissions {
-    model.check_shortest(graph, kept, omission.edge, omission.detour)
-    expect omission.backups.map(other => other.lost)
-      == omission.detour.edges.filter(index => not protected.has(index))
-    for other in omission.backups {
-      model.check_shortest(graph, model.without(kept, other.lost), omission.edge, other.route)
-    }
-  }
+  model.check_backups(graph, kept, protected, thinned.omissions)
 
   // Whatever the rule for choosing edges, no loss may cut a trip or make it grow too much.
   for lost in model.losses(graph, protected) {

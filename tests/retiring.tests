@@ -1,6 +1,7 @@
 import spanner {
-  CannotRetire, Graph, NoSuchEdge, Omission, Route, Spanner, Stretch, audit, select,
-  select_retiring, thin, thin_retiring,
+  Backup, CannotRetire, Graph, NoSuchEdge, Omission, ResilientOmission, ResilientSpanner, Route,
+  Spanner, Stretch, audit, select, select_resilient_retiring, select_retiring, thin,
+  thin_resilient_retiring, thin_retiring,
 }
 import ../src/model { SmallEdge, SmallExcess, graph_of, triplets }
 
@@ -112,6 +113,51 @@ test "a retired edge's detour can be longer than the largest Int" {
     == Spanner { kept: [1, 2], omissions: [omitted(0, [2, 1], 18_446_744_073_709_551_614)] }
 }
 
+// The last edge is the only way to node 2.
+const spur = [(0, 1, 10), (0, 1, 12), (0, 1, 14), (1, 2, 6)]
+
+test "a retired edge has backups, whether or not it's protected" {
+  protected = List.filled(each(0, 1), 0)
+  backups: List<Backup> = [Backup { lost: 1, route: Route { edges: [2], length: 14 } }]
+  omission = ResilientOmission { edge: 0, detour: Route { edges: [1], length: 12 }, backups }
+  graph = graph_of(3, spur)
+  expect select_resilient_retiring(graph, Stretch.new(3, 2), [0], protected) == [3, 1, 2]
+  expect thin_resilient_retiring(graph, Stretch.new(3, 2), [0], protected)
+    == ResilientSpanner { kept: [3, 1, 2], omissions: [omission], weak_edges: [3] }
+}
+
+test "one protected edge can stand in for a retired one" {
+  thinned = thin_resilient_retiring(graph_of(3, spur), Stretch.new(3, 2), [0], protected: [1])
+  expect thinned.kept == [3, 1] and thinned.weak_edges == [3]
+  expect thinned.omissions.map(omission => omission.edge) == [0, 2]
+  expect thinned.omissions.all(
+    omission => omission.detour.edges == [1] and omission.backups.is_empty()
+  )
+}
+
+test "a resilient plan can't retire an edge that would have no acceptable backup" {
+  graph = graph_of(3, spur)
+  expect select_retiring(graph, Stretch.new(13, 10), [0]) == [3, 1]
+  expect select_resilient_retiring(graph, Stretch.new(13, 10), [0]) fails CannotRetire(:needed(0))
+  expect thin_resilient_retiring(graph, Stretch.new(9), [0, 1], protected: [
+    0, 1,
+  ]) fails CannotRetire(:needed(0))
+  expect thin_resilient_retiring(graph, Stretch.new(9), [3], protected: [3]) fails CannotRetire(
+    :needed(3)
+  )
+}
+
+test "the resilient calls refuse a bad index in either list" {
+  graph = graph_of(3, sides)
+  bad = each(3, -1)
+  indexes: List<Int> = if bad == 3 { [3] } else { [1, -1] }
+  (retired, protected) = each((indexes, List<Int>()), (List.filled(1, 0), indexes))
+  expect select_resilient_retiring(graph, Stretch.new(3), retired, protected) fails error
+    and "{error}" == "the graph has no edge {bad}"
+  expect thin_resilient_retiring(graph, Stretch.new(3), retired, protected) fails refusal
+    and "{refusal}" == "the graph has no edge {bad}"
+}
+
 // The refusal that's due if these edges are kept, after trying every loss for every retired edge.
 fn refusal_of(
   graph: Graph,
@@ -168,6 +214,28 @@ fn check_retiring(graph: Graph, stretch: Stretch, retired: [Int]) -> Bool {
   true
 }
 
+fn check_resilient(graph: Graph, stretch: Stretch, retired: [Int], protected: [Int]) -> Bool {
+  kept = model.select_resilient(graph, stretch, protected, retired)
+  shuffled = retired.reversed() + retired
+  losses = model.losses(graph, protected)
+  refusal = refusal_of(graph, stretch, retired, kept, losses)
+  expect (refusal is none) == is_harmless(graph, stretch, kept, losses)
+  if refusal is some(due) {
+    expect select_resilient_retiring(graph, stretch, retired, protected) fails CannotRetire(error)
+      and error == due
+    expect thin_resilient_retiring(graph, stretch, shuffled, protected) fails CannotRetire(again)
+      and again == due
+    return false
+  }
+
+  expect select_resilient_retiring(graph, stretch, retired, protected) == kept
+  thinned = thin_resilient_retiring(graph, stretch, shuffled, protected)
+  expect thinned.kept == kept
+  model.check_backups(graph, kept, protected, thinned.omissions)
+  expect thinned.weak_edges == model.weak_edges(graph, protected)
+  true
+}
+
 // Most lists are refused, so this also tries ever fewer of the edges, until they can be retired.
 fn check_until_accepted<E>(retired: [Int], check: fn([Int]) -> Bool fails E) fails E {
   var left = copy retired
@@ -190,5 +258,29 @@ test "a medium graph's edges are retired as the model says" {
   check_until_accepted(
     model.some_edges(graph, 1, seed),
     list => check_retiring(graph, stretch, list),
+  )
+}
+
+test "a small graph's edges are retired resiliently as the model says" (
+  edges: List<(SmallEdge, Bool, Bool)>,
+  excess: SmallExcess,
+) {
+  graph = model.small_graph(edges.map(((edge, _, _)) => edge))
+  retired = model.all_edges(graph).filter(index => edges[index].1)
+  protected = model.all_edges(graph).filter(index => edges[index].2)
+  check_until_accepted(
+    retired,
+    list => check_resilient(graph, model.small_stretch(excess), list, protected),
+  )
+}
+
+test "a medium graph's edges are retired resiliently as the model says" {
+  seed = each(0..10)
+  graph = model.medium_graph(seed)
+  stretch = model.small_stretch(each(2, 12))
+  protected = model.some_edges(graph, 3, seed + 1)
+  check_until_accepted(
+    model.some_edges(graph, 1, seed),
+    list => check_resilient(graph, stretch, list, protected),
   )
 }
