@@ -1,6 +1,7 @@
 // Thins graphs that are too large for the model. It checks each detour on its own terms, and a
 // sample of the decisions against a plain search. Then it spoils each spanner, for audits to
-// notice. It does the same with resilient spanners, and their backups.
+// notice. It does the same with resilient spanners, and their backups. A plan that retires edges is
+// compared with that of a second graph, which lacks them.
 
 import big
 import random
@@ -259,6 +260,43 @@ fn check_resilient(shape: Shape, node_count: Size, twist: Twist, stretch: Stretc
   })
 }
 
+// Every fifth optional edge is worn out, and two new ones are built beside it. So whatever is lost,
+// it can be retired.
+fn renewed(graph: Graph) -> (Graph, List<Size>) {
+  worn = indexes_of(graph).filter(index => index % 5 == 0 and not graph.edges[index].is_required)
+  twins = worn.map(index => graph.edges[index])
+  (Graph.new(graph.node_count, graph.edges + twins + twins), worn)
+}
+
+// A second graph without these edges, and the index that each of its edges had in the first.
+fn without(graph: Graph, retired: [Size]) -> (Graph, List<Size>) {
+  is_retired = marks(graph, retired)
+  others = indexes_of(graph).filter(index => not is_retired[index])
+  (Graph.new(graph.node_count, others.map(index => graph.edges[index])), others)
+}
+
+fn check_retiring(shape: Shape, node_count: Size, twist: Twist, stretch: Stretch) {
+  Log.line("checking {shape}, {twist}, with retired edges")
+  (graph, retired) = renewed(twisted(shapes.generate(shape, node_count), twist))
+  (rest, numbers) = without(graph, retired)
+  thinned = spanner.thin_retiring(graph, stretch, retired)
+  expected = spanner.select(rest, stretch).map(index => numbers[index])
+  ensure(thinned.kept == expected, "the wrong edges replace the retired ones")
+  check_omissions(graph, stretch, thinned, marks(graph, thinned.kept))
+  check_worst_stretch(graph, stretch, thinned)
+}
+
+fn check_resilient_retiring(shape: Shape, node_count: Size, twist: Twist, stretch: Stretch) {
+  Log.line("checking {shape}, {twist}, resiliently, with retired edges")
+  (graph, retired) = renewed(twisted(shapes.generate(shape, node_count), twist))
+  (rest, numbers) = without(graph, retired)
+  thinned = spanner.thin_resilient_retiring(graph, stretch, retired)
+  expected = spanner.select_resilient(rest, stretch).map(index => numbers[index])
+  ensure(thinned.kept == expected, "the wrong edges replace the retired ones")
+  check_backups(graph, stretch, thinned, marks(graph, []))
+  check_worst_loss(graph, stretch, thinned, [])
+}
+
 // A depot's links to the stops of a double track have more detour edges than the package looks at
 // in one batch. Only the last stop's second track is long, so only its link is needed.
 fn check_double_track() {
@@ -316,4 +354,9 @@ fn main() {
   check_resilient(:grid, 900, :mixed(16), Stretch.new(3))
   check_resilient(:sparse, 400, :huge, Stretch.new(4))
   check_double_track()
+
+  check_retiring(:plane, 500, :mixed(1000), Stretch.new(3, 2))
+  check_retiring(:grid, 100_000, :mixed(16), Stretch.new(3))
+  check_resilient_retiring(:plane, 100, :as_given, Stretch.new(3, 2))
+  check_resilient_retiring(:grid, 900, :mixed(16), Stretch.new(3))
 }

@@ -1,5 +1,6 @@
 // Checks that one search serves all of a depot's edges. Each call here takes a small part of its
 // limit if so, and many times the limit if each of those edges costs a walk across the graph.
+// That holds for edges that are retired too.
 // It also checks that the resilient calls take seconds on the graphs that README.md lists.
 
 import random
@@ -84,6 +85,14 @@ fn check_depots(layout: Layout, edit rng: random.Rng) {
   stretch = Stretch.new(3, 2)
   ensure_quick("selecting from {layout}", () => { _ = spanner.select(graph, stretch) })
 
+  // The depots close, or lose every other link.
+  for step in [1, 2] {
+    retired = List.filled_by((graph.edges.size - local.size) / step, i => local.size + i * step)
+    ensure_quick("retiring 1 link in {step} from {layout}", () => {
+      _ = spanner.select_retiring(graph, stretch, retired)
+    })
+  }
+
   // Elsewhere, the detours have too many edges to list.
   if layout is :tangle {
     ensure_quick("thinning {layout}", () => { _ = spanner.thin(graph, stretch) })
@@ -107,6 +116,11 @@ fn main() {
   track = List.filled_by(graph.node_count - 1, index => index)
   ensure_quick("auditing a railway", () => { _ = spanner.audit(graph, track) })
   ensure_quick("selecting from a railway", () => { _ = spanner.select(graph, Stretch.new(2)) })
+  direct = track.map(index => track.size + index)
+  ensure_quick("retiring a railway's direct links", () => {
+    _ = spanner.select_retiring(graph, Stretch.new(2), direct)
+  })
+
   inbound = Graph.new(graph.node_count, graph.edges.map(edge => reversed(edge)))
   ensure_quick("auditing a railway that's written backward", () => {
     _ = spanner.audit(inbound, track)
