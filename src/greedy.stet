@@ -202,6 +202,10 @@ pub fn select(graph: Graph, stretch: Stretch, can_lose: [Bool], retired: [Int]) 
     far = edge.other_end(near)
     if edge.is_required or not is_spare(edit router, stretch, can_lose, index, near) {
       if is_retired[index] {
+        proof if not edge.is_required {
+          finished_plan_needs(graph, accepted, stretch, can_lose, retired, index)
+        }
+
         fail if edge.is_required {
           CannotRetire.required(index)
         } else {

@@ -170,3 +170,19 @@ pub proof fn acceptable_ways_make_a_spanner(
     promises.bridged_edges_stay_connected(graph, kept, lost)
   }
 }
+
+proof fn finished_plan_needs(
+  graph: Graph,
+  kept: [Int],
+  stretch: Stretch,
+  can_lose: [Bool],
+  retired: [Int],
+  index: Size,
+) {
+  require retired.has(index), follows_the_rule(graph, kept, stretch, can_lose, retired)
+  require not has_acceptable_way(graph, kept, stretch, can_lose, index)
+  claim CannotRetire.needed(index).is_true_of(graph, stretch, can_lose, retired)
+
+  plan = Walk { edges: kept }
+  prove follows_the_rule(graph, plan.edges, stretch, can_lose, retired)
+}
