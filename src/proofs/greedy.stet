@@ -182,9 +182,6 @@ proof fn finished_plan_needs(
   require retired.has(index), follows_the_rule(graph, kept, stretch, can_lose, retired)
   require not has_acceptable_way(graph, kept, stretch, can_lose, index)
   claim CannotRetire.needed(index).is_true_of(graph, stretch, can_lose, retired)
-
-  plan = Walk { edges: kept }
-  prove follows_the_rule(graph, plan.edges, stretch, can_lose, retired)
 }
 
 // If two plans agree up to some turn, the first can't then accept an edge that the second skips.
@@ -243,7 +240,6 @@ proof fn plans_agree_from(
 
   if turn < a.size {
     no_turn_is_skipped(graph, a, b, stretch, can_lose, retired, turn)
-    prove a[turn] == b[turn]
     plans_agree_from(graph, a, b, stretch, can_lose, retired, turn + 1)
   }
 }
