@@ -1,8 +1,7 @@
 # Notes
 
 ## Open questions
-- What should happen when a retired edge can't be spared? You asked that it be left out, but that breaks rule 3 if it's required, rules 2 and 5 if nothing else joins its ends, and rule 1 or 9 if its detour or a backup is too long. Those rules come first, so for just those lists the call fails and names the edge. It could instead keep that edge, or measure the stretch against the graph without the retired edges.
-- Should a plan keep extra edges to give a retired one its detour? Today it doesn't, since the others take their turns as if the retired ones weren't there. So a list can be refused though another choice of edges would do. At 3/2, with parallel edges of 10, 12 and a required one of 16, retiring the 10 is refused, because the 12 is omitted for the 16. Requiring the 12 mends that.
+None.
 
 ## What must always hold
 1. No trip grows by more than the factor that I allowed, with no rounding or overflow in the comparison.
@@ -32,3 +31,5 @@ Rules 1 to 3, 5 and 7 cover the resilient calls too. Rules 1 to 3, 5, 7, 9 and 1
 - Decided by the owner: the detour that's reported is the shortest in the finished spanner, so it may use edges that were accepted after the omission.
 - Decided by the owner: networks with several large hubs needn't be faster than they are. README.md lists them among the slow cases.
 - Decided by the owner: protection is a list of indexes, and isn't marked on the edge.
+- Decided by the owner: a retired edge that can't be spared is refused. The stretch is still measured against the whole graph, in the resilient calls too.
+- Decided by the owner: no extra edge is kept for a retired one's sake. So a list can be refused though another choice of edges would do.
