@@ -7,6 +7,7 @@ import big
 import random
 import spanner { Audit, Edge, Graph, ResilientSpanner, Route, Spanner, Stretch }
 import ../bench/shapes { Shape }
+import ./checks { ensure }
 import ./plain { Roads }
 
 // About how many kept edges of each graph get a plain search, and how many omitted ones.
@@ -20,16 +21,6 @@ type Twist =
   | mixed(Int)
   // Every length is near the largest Int, so any two of them overflow one.
   | huge
-
-data Wrong { problem: Text }
-
-Wrong is Shown {
-  fn text(self) -> Text { @problem }
-}
-
-fn ensure(is_true: Bool, problem: Str) {
-  if not is_true { fail Wrong { problem } }
-}
 
 fn twisted(graph: Graph, twist: Twist) -> Graph {
   var edges = copy graph.edges, rng = random.new(2)

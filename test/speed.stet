@@ -5,40 +5,14 @@
 
 import random
 import spanner { Edge, Graph, Stretch }
-import tasks
 import ../bench/shapes
+import ./inputs { railway, reversed }
+import ./timing { within }
 
 const cpu_limit = 3s
 const town_count = 100_000
 
-data TooSlow { what: Text, limit: Duration }
-
-TooSlow is Shown {
-  fn text(self) -> Text { "{@what} took more than {@limit}" }
-}
-
-fn ensure_quick<E: Copy>(what: Str, work: concurrent fn() fails E) {
-  ensure_within(cpu_limit, what, work)
-}
-
-fn ensure_within<E: Copy>(limit: Duration, what: Str, work: concurrent fn() fails E) {
-  started = Clock.monotonic()
-  tasks.isolated(limits: tasks.Limits { cpu: :total(limit) }, work) catch tasks.StopReport(_) {
-    fail TooSlow { what, limit }
-  }
-
-  Log.line("{what}: {(Clock.monotonic() - started).ms()} ms")
-}
-
-// A railway's stops in a row, and then a direct link from the first stop to each of the others.
-fn railway(stop_count: Size) -> Graph {
-  track = List.filled_by(stop_count - 1, stop => Edge { from: stop, to: stop + 1, length: 10 })
-  direct =
-    List.filled_by(stop_count - 1, stop => Edge { from: 0, to: stop + 1, length: 9 * stop + 11 })
-  Graph.new(stop_count, track + direct)
-}
-
-fn reversed(edge: Edge) -> Edge { Edge { ..edge, from: edge.to, to: edge.from } }
+fn ensure_quick<E: Copy>(what: Str, work: concurrent fn() fails E) { within(cpu_limit, what, work) }
 
 // How the towns are joined. A trip has very many edges in a chain, and few in a tangle.
 type Layout = chain | branches | grid | tangle
@@ -101,14 +75,10 @@ fn check_depots(layout: Layout, edit rng: random.Rng) {
 
 fn check_resilient(name: Str, graph: Graph, stretch: Stretch, limit: Duration) {
   // Thinning starts by selecting, so this limits both.
-  ensure_within(limit, "thinning {name} resiliently", () => {
-    _ = spanner.thin_resilient(graph, stretch)
-  })
+  within(limit, "thinning {name} resiliently", () => { _ = spanner.thin_resilient(graph, stretch) })
 
   kept = spanner.select_resilient(graph, stretch)
-  ensure_within(limit, "auditing {name} resiliently", () => {
-    _ = spanner.audit_resilient(graph, kept)
-  })
+  within(limit, "auditing {name} resiliently", () => { _ = spanner.audit_resilient(graph, kept) })
 }
 
 fn main() {
