@@ -1,5 +1,6 @@
 // Limits the time of selecting from a network with one depot, when trips may hardly grow.
 
+import random
 import spanner { Edge, Graph, Stretch }
 import ./checks { ensure }
 import ./inputs
@@ -36,4 +37,56 @@ fn check_known_plans() {
   )
 }
 
-fn main() { check_known_plans() }
+// Where the junctions are. A line is a single row.
+table Layout | width: Size | node_count: Size {
+  line       | 200_000     | 200_000
+  square     | 300         | 90_000
+}
+
+// What a link's length depends on. From a few links to most of them have to be kept.
+type Pricing = by_distance | roughly_by_distance | flat_and_low | flat_and_high | random
+
+fn link_length(pricing: Pricing, distance: Int, edit rng: random.Rng) -> Int {
+  match pricing {
+    :by_distance => distance * 7 / 10
+    :roughly_by_distance => distance * rng.between(50, 150) / 100
+    :flat_and_low => 10_000 + rng.below(1000)
+    :flat_and_high => 1_000_000 + rng.below(1000)
+    :random => 1 + rng.below(100_000)
+  }
+}
+
+// Roads that are 100 long on average, and a link from a random junction to each of the others.
+fn drawn(layout: Layout, pricing: Pricing, edit rng: random.Rng) -> Graph {
+  spread = rng.below(100)
+  var edges = match layout {
+    :line => inputs.line(layout.width, () => 100 + rng.between(-spread, spread))
+    :square => inputs.grid(layout.width, () => 100 + rng.between(-spread, spread))
+  }
+
+  depot = rng.below(layout.node_count)
+  for to in 0..layout.node_count {
+    rows = to / layout.width - depot / layout.width
+    columns = to % layout.width - depot % layout.width
+    distance = (10_000 * (rows.pow(2) + columns.pow(2))).isqrt()
+    edges.push(Edge { from: depot, to, length: link_length(pricing, distance, edit rng) })
+  }
+
+  inputs.scrambled(layout.node_count, edges, edit rng)
+}
+
+fn main() {
+  check_known_plans()
+
+  var rng = random.new(1)
+  for layout in Layout.all {
+    for pricing in Pricing.all {
+      graph = drawn(layout, pricing, edit rng)
+      for percent in [101, 105, 110] {
+        _ = within(patience, "selecting from a {layout}, {pricing}, at {percent}%", () => {
+          spanner.select(graph, Stretch.new(percent, 100))
+        })
+      }
+    }
+  }
+}

@@ -1,6 +1,11 @@
 // Large networks that several scripts use.
 
+import random
 import spanner { Edge, Graph }
+
+pub fn line(node_count: Size, next_length: fn() -> Int) -> List<Edge> {
+  List.filled_by(node_count - 1, from => Edge { from, to: from + 1, length: next_length() })
+}
 
 // For each node in turn, row by row, the edge to its right and then the edge downward.
 pub fn grid(width: Size, next_length: fn() -> Int) -> List<Edge> {
@@ -30,3 +35,9 @@ pub fn reversed(edge: Edge) -> Edge { Edge { ..edge, from: edge.to, to: edge.fro
 
 // The indexes of a graph's first edges.
 pub fn first(count: Size) -> List<Size> { List.filled_by(count, index => index) }
+
+// The same network, with its edges in a random order and each written from either end.
+pub fn scrambled(node_count: Size, take edges: List<Edge>, edit rng: random.Rng) -> Graph {
+  rng.shuffle(edit edges)
+  Graph.new(node_count, edges.map(edge => if rng.below(2) == 0 { edge } else { reversed(edge) }))
+}
