@@ -169,6 +169,7 @@ pub fn select(graph: Graph, stretch: Stretch, can_lose: [Bool], retired: [Int]) 
   edges_at = edges_by_node(graph)
   var router = Router.new(graph), has_detour = List.filled(graph.edges.size, false)
   var search_counts = List.filled(graph.node_count, 0)
+  if edges_at.find_max_by(indexes => indexes.size) is some(busiest) { router.set_depot(busiest) }
   is_retired = graphs.marks(graph, retired)
   order = ranked_edges(graph, is_retired)
   for turn, index in order {

@@ -43,6 +43,9 @@ pub fn Network.new(graph: Graph) -> Network {
 pub fn Network.add(edit self, index: Size) {
   require index < @graph.edges.size
   claim @graph == old @graph and @edges == old @edges + [index]
+  claim every node, links in @links {
+    every link in links { link.edge == index or (old @links)[node].has(link) }
+  }
 
   edge = @graph.edges[index]
   @edges.push(index)

@@ -3,8 +3,10 @@
 //
 // It searches from both ends, and the side that has done less work goes next. So a hub or a large
 // component at one end costs little. The forward search is kept for the next question from the same
-// node with the same loss, so that many such questions cost about as much as one full search.
+// node with the same loss, so that many such questions cost about as much as one full search. A
+// new edge ends that, so one node can be made the depot, whose distances outlast new edges.
 
+import ./depots { Depot, out_of_reach }
 import ./graphs { Graph }
 import ./losses { survivors }
 import ./networks { Network }
@@ -51,7 +53,9 @@ pub type Router {
   is_current: Bool,
   // The forward search's work, less that of all the backward searches since it was started.
   lead: Int,
+  depot: Depot?,
 }
+  claim if @depot is some(depot) { depot.is_sound(@network) }
   // The side that's behind goes next, so neither gets ahead by more than one step.
   claim -Size.largest() <= @lead <= Size.largest()
   claim @forward.node_count() == @network.graph.node_count
@@ -73,6 +77,7 @@ pub fn Router.new(graph: Graph) -> Router {
     backward: Search.new(graph.node_count),
     is_current: false,
     lead: 0,
+    depot: none,
   }
 }
 
@@ -81,13 +86,32 @@ pub fn Router.add(edit self, edge: Size) {
   claim @network.graph == old @network.graph and @network.edges == old @network.edges + [edge]
 
   @is_current = false
-  @network.add(edge)
+  if edit @depot is some(depot) { depot.extend(edit @network, edge) } else { @network.add(edge) }
+}
+
+// Prepares for many calls of `is_within` that go to this node, with edges added between them.
+pub fn Router.set_depot(edit self, node: Size) {
+  proved require @has_node(node)
+
+  @depot = Depot.new(@network, node)
 }
 
 // Whether some route between two nodes is no longer than the limit.
 pub fn Router.is_within(edit self, from: Size, to: Size, limit: i128, lost: Size? = none) -> Bool {
   proved require @has_node(from) and @has_node(to)
   claim result == reaches(@network.graph, @usable(lost), from, to, limit)
+
+  if edit @depot is some(depot) and depot.node == to and lost is none and limit < out_of_reach {
+    proof if reaches(@network.graph, @network.edges, from, to, limit) {
+      routes.reach_is_mutual(@network.graph, @network.edges, from, to, limit)
+    }
+
+    proof if reaches(@network.graph, @network.edges, to, from, limit) {
+      routes.reach_is_mutual(@network.graph, @network.edges, to, from, limit)
+    }
+
+    return depot.is_within(@network, from, limit)
+  }
 
   @meet(from, to, limit, lost) is some(meeting) and meeting.length <= limit
 }

@@ -1,3 +1,4 @@
+import random
 import ./graphs { Edge }
 import ./model { SmallEdge, SmallNode }
 
@@ -42,6 +43,21 @@ test "answers match the model's while edges are added" (turns: List<Turn>) {
   for index, turn in turns {
     router.add(index)
     for (from, to) in turn.questions { check_question(edit router, graph, from, to) }
+  }
+}
+
+test "a depot's answers match the model's while edges are added" {
+  seed = each(0..40)
+  graph = model.medium_graph(seed)
+  var router = Router.new(graph), rng = random.new(seed)
+  for index in 0..graph.edges.size {
+    if index == seed % 8 { router.set_depot(0) }
+    router.add(index)
+    if rng.below(2) == 0 {
+      check_question(edit router, graph, rng.below(graph.node_count), 0)
+    }
+
+    check_question(edit router, graph, rng.below(graph.node_count), 0, lost: index)
   }
 }
 
