@@ -41,3 +41,11 @@ pub fn scrambled(node_count: Size, take edges: List<Edge>, edit rng: random.Rng)
   rng.shuffle(edit edges)
   Graph.new(node_count, edges.map(edge => if rng.below(2) == 0 { edge } else { reversed(edge) }))
 }
+
+// The owner's sequence of numbers, which starts again for each graph.
+pub data Draws { x: Int = 1 }
+
+pub fn Draws.below(edit self, bound: Int) -> Int {
+  @x = 48_271 * @x % 2_147_483_647
+  @x % bound
+}
