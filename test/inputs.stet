@@ -49,3 +49,15 @@ pub fn Draws.below(edit self, bound: Int) -> Int {
   @x = 48_271 * @x % 2_147_483_647
   @x % bound
 }
+
+// Edges between random nodes, which puts any two of them a few edges apart.
+pub fn tangle(
+  node_count: Size,
+  edge_count: Size,
+  edit rng: random.Rng,
+  next_length: fn() -> Int,
+) -> List<Edge> {
+  List.filled_by(edge_count, _ => {
+    Edge { from: rng.below(node_count), to: rng.below(node_count), length: next_length() }
+  })
+}

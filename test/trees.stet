@@ -1,6 +1,7 @@
 // Limits the time of auditing a spanning tree, alone or with a few more edges.
 
 import graph { UnionFind }
+import random
 import spanner { Audit, Graph }
 import ./checks { ensure }
 import ./inputs { Draws }
@@ -31,7 +32,50 @@ fn check_known_audit(width: Size, edge: Size, length: Int, detour_length: i128) 
   )
 }
 
+table Layout | node_count: Size {
+  grid       | 250_000
+  tangle     | 100_000
+}
+
+type Lengths = even | uneven | often_zero | huge
+
+fn next_length(lengths: Lengths, edit rng: random.Rng) -> Int {
+  match lengths {
+    :even => 100
+    :uneven => 1 + rng.below(1000)
+    :often_zero => rng.below(2)
+    :huge => Int.max_value() - rng.below(1000)
+  }
+}
+
+// Audits the cheapest plan, and then that plan with one in so many of the other edges.
+fn check_plans(name: Str, whole: Graph) {
+  (tree, others) = cheapest_plan(whole)
+  _ = timed_audit("{name}, as a tree", whole, tree)
+  for rarity in [10_000, 1000, 100] {
+    extra = List.filled_by(others.size / rarity, i => others[i * rarity])
+    _ = timed_audit("{name}, with 1 more edge in {rarity}", whole, copy tree + extra)
+  }
+}
+
 fn main() {
   check_known_audit(500, 139_490, 560, 830_520)
   check_known_audit(1000, 1_587_281, 516, 1_665_872)
+
+  var rng = random.new(1), length_rng = random.new(2)
+  for layout in Layout.all {
+    for lengths in Lengths.all {
+      count = layout.node_count
+      edges = match layout {
+        :grid => inputs.grid(count.isqrt(), () => next_length(lengths, edit length_rng))
+        :tangle =>
+          inputs.tangle(count, 3 * count, edit rng, () => next_length(lengths, edit length_rng))
+      }
+
+      check_plans("a {layout}, {lengths}", inputs.scrambled(count, edges, edit rng))
+    }
+  }
+
+  // Taking equal edges in order makes a comb, whose worst trips tie.
+  check_plans("a comb", Graph.new(250_000, inputs.grid(500, () => 100)))
 }
