@@ -6,12 +6,13 @@
 // node with the same loss, so that many such questions cost about as much as one full search. A
 // new edge ends that, so one node can be made the depot, whose distances outlast new edges.
 
-import ./depots { Depot, out_of_reach }
+import ./depots { Depot }
 import ./graphs { Graph }
 import ./losses { survivors }
 import ./networks { Network }
 import ./routes { connects, has_no_repeat, is_distance, leads, length_of, reaches, stops }
 import ./searches { Meeting, Search, is_best }
+import ./waves { out_of_reach }
 
 // The edges of a trip in the order that they're traveled, and their total length.
 pub data Route { edges: List<Size>, length: i128 }
@@ -101,7 +102,7 @@ pub fn Router.is_within(edit self, from: Size, to: Size, limit: i128, lost: Size
   proved require @has_node(from) and @has_node(to)
   claim result == reaches(@network.graph, @usable(lost), from, to, limit)
 
-  if edit @depot is some(depot) and depot.node == to and lost is none and limit < out_of_reach {
+  if edit @depot is some(depot) and depot.node() == to and lost is none and limit < out_of_reach {
     proof if reaches(@network.graph, @network.edges, from, to, limit) {
       routes.reach_is_mutual(@network.graph, @network.edges, from, to, limit)
     }
