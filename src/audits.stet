@@ -1,15 +1,17 @@
 // Finds the worst stretch in any subgraph.
 //
 // A trip is a series of edges, so it can't grow by a larger factor than the worst of them does.
-// That leaves only the omitted edges to look at, and not every pair of nodes.
+// That leaves only the omitted edges to look at, and not every pair of nodes. If their
+// detours turn out to be long, a survey rules out most of them too.
 
 import ./detours { Subgraph, is_detour }
 import ./graphs { Graph, NoSuchEdge }
 import ./losses { is_lost, survivors }
 import ./promises { bridges, covers, is_spanner, stays_connected }
 import ./routers { Route, Router }
-import ./routes { is_distance }
+import ./routes { is_distance, is_end }
 import ./stretches { Stretch }
+import ./surveys { Survey }
 
 part proofs/audits
 
@@ -86,26 +88,76 @@ pub fn audit(graph: Graph, kept: [Int]) -> Audit fails NoSuchEdge {
   claim if succeeds { result.is_true_of(graph, kept) }
 
   graphs.check_indexes(graph, kept)
-  var subgraph = Subgraph.new(graph, kept), worst: Growth? = none
+  var subgraph = Subgraph.new(graph, kept), worst: Growth? = none, survey: Survey? = none
   for done, index in subgraph.omitted {
+    invariant subgraph.router.network.graph == graph and subgraph.router.network.edges == kept
     invariant if worst is some(known) { known.has_grown(graph, kept) and known.lost is none }
     invariant every i in 0..done { is_no_worse(graph, kept, subgraph.omitted[i], none, worst) }
+    invariant if survey is some(made) { made.is_true_of(graph, kept) }
 
-    edge = graph.edges[index]
-    start = subgraph.starts[index]
-    proof routes.distance_is_mutual(graph, kept, edge.from, edge.to)
-    detour_length =
-      subgraph.router.distance(start, edge.other_end(start)) else return :disconnected(index)
-    growth = Growth { edge: index, length: edge.length, detour_length }
-    proof detour_is_measured(graph, kept, growth, worst)
-    if not is_new_worst(growth, worst) { continue }
-    proof worse_trip_takes_over(graph, kept, worst, growth)
-    worst = growth
+    if survey is none and is_struggling(subgraph.router, done) {
+      made = surveys.survey(subgraph.router.network, subgraph.omitted[done..], subgraph.starts)
+      if made.suspect is some(suspect) {
+        _ = measure(edit subgraph.router, suspect, subgraph.starts[suspect], edit worst)
+      }
+
+      survey = made
+    }
+
+    if survey is some(made) and made.clears(graph, index, worst) {
+      proof surveys.cleared_edge_is_no_worse(graph, kept, made, index, worst)
+      continue
+    }
+
+    if not measure(edit subgraph.router, index, subgraph.starts[index], edit worst) {
+      return :disconnected(index)
+    }
   }
 
   proof worst_edge_is_worst_trip(graph, kept, worst, none)
   growth = worst else return :unchanged
   verdict_on(edit subgraph.router, growth)
+}
+
+// Whether the searches for this many edges have cost so much that a survey is worth making. That
+// only affects speed.
+fn is_struggling(router: Router, edge_count: Size) -> Bool {
+  graph = router.network.graph
+  router.work > 2 * (graph.node_count + graph.edges.size) + 64 * edge_count
+}
+
+// Measures an edge's detour by a search from `start`, and keeps `worst` up to date. It returns
+// false if there's no detour.
+fn measure(edit router: Router, index: Size, start: Size, edit worst: Growth?) -> Bool {
+  spec graph = (old router).network.graph
+  spec kept = (old router).network.edges
+
+  proved require is_end(graph, index, start)
+  proved require if worst is some(known) { known.has_grown(graph, kept) and known.lost is none }
+  claim if worst is some(known) { known.has_grown(graph, kept) and known.lost is none }
+  claim if result {
+    is_no_worse(graph, kept, index, none, worst)
+  } else {
+    not bridges(graph, kept, index)
+  }
+
+  claim every other in 0..graph.edges.size {
+    if is_no_worse(graph, kept, other, none, old worst) {
+      is_no_worse(graph, kept, other, none, worst)
+    }
+  }
+
+  edge = router.network.graph.edges[index]
+  proof routes.distance_is_mutual(graph, kept, edge.from, edge.to)
+  detour_length = router.distance(start, edge.other_end(start)) else return false
+  growth = Growth { edge: index, length: edge.length, detour_length }
+  proof detour_is_measured(graph, kept, growth, worst)
+  if is_new_worst(growth, worst) {
+    proof worse_trip_takes_over(graph, kept, worst, growth)
+    worst = growth
+  }
+
+  true
 }
 
 // Only the worst trip's detour is listed, since listing them all can take far longer than the

@@ -88,3 +88,25 @@ test "a medium graph's audit agrees with every pair's distance" {
   rng.shuffle(edit kept)
   check_audit(graph, kept.first_items(kept.size * each(5, 8) / 10))
 }
+
+// A line of 120 nodes, and edges between random ones. Their detours are long enough for a survey.
+test "an audit that makes a survey finds the worst edge" {
+  var rng = random.new(each(0..4))
+  least_length = each(0, 1)
+  line = List<(Int, Int, Int)>.filled_by(119, from => (from, from + 1, rng.below(20)))
+  chords = List<(Int, Int, Int)>.filled_by(60, i => {
+    (rng.below(20), 119 - rng.below(20), if i == 50 { least_length } else { 1 + rng.below(20) })
+  })
+
+  graph = graph_of(121, line + chords + [(119, 120, 1), (40, 45, 3)])
+  kept = model.all_edges(graph).filter(index => index < 119 or index == 180)
+  expect audit(graph, kept) == :disconnected(179)
+
+  found = audit(graph, kept + [179])
+  expect found is :stretched(trip) | :unbounded(trip) and model.all_edges(graph).all(index => {
+    edge = graph.edges[index]
+    model.distances(graph, kept + [179], edge.from)[edge.to] is some(now)
+      and model.is_at_most(now, edge.length, trip.detour.length, trip.length)
+      and (index != trip.edge or (now == trip.detour.length and edge.length == trip.length))
+  })
+}

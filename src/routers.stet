@@ -54,6 +54,8 @@ pub type Router {
   is_current: Bool,
   // The forward search's work, less that of all the backward searches since it was started.
   lead: Int,
+  // The work of all the searches for routes so far. It only guides choices of speed.
+  pub readonly work: Int,
   depot: Depot?,
 }
   claim if @depot is some(depot) { depot.is_sound(@network) }
@@ -78,6 +80,7 @@ pub fn Router.new(graph: Graph) -> Router {
     backward: Search.new(graph.node_count),
     is_current: false,
     lead: 0,
+    work: 0,
     depot: none,
   }
 }
@@ -225,9 +228,11 @@ fn Router.meet(edit self, from: Size, to: Size, limit: i128?, lost: Size?) -> Me
     backward_cost = @backward.next_cost(@network)
     if @lead + forward_cost <= backward_cost {
       @lead += forward_cost
+      @work = @work.saturating_add(forward_cost)
       @forward.step(@network, @backward, edit best)
     } else {
       @lead -= backward_cost
+      @work = @work.saturating_add(backward_cost)
       @backward.step(@network, @forward, edit best)
     }
   }
