@@ -12,9 +12,15 @@ pub type Network {
   pub readonly edges: List<Size>,
   // The links that leave each node.
   pub readonly links: List<List<Link>>,
+  // No edge that leads to another node is shorter than this.
+  pub readonly least_length: Int,
 }
   claim @links.size == @graph.node_count
   claim every index in @edges { index < @graph.edges.size }
+  claim @least_length >= 0 and every index in @edges {
+    @graph.edges[index].from == @graph.edges[index].to
+      or @least_length <= @graph.edges[index].length
+  }
   // Every link is one of the edges.
   claim every node, links in @links {
     every link in links {
@@ -37,7 +43,8 @@ pub spec fn has_link(links: [Link], index: Int) -> Bool {
 pub fn Network.new(graph: Graph) -> Network {
   claim result.graph == graph and result.edges.is_empty()
 
-  Network { graph, edges: [], links: List.filled(graph.node_count, List<Link>()) }
+  links = List.filled(graph.node_count, List<Link>())
+  Network { graph, edges: [], links, least_length: Int.max_value() }
 }
 
 pub fn Network.add(edit self, index: Size) {
@@ -49,6 +56,7 @@ pub fn Network.add(edit self, index: Size) {
 
   edge = @graph.edges[index]
   @edges.push(index)
+  if edge.from != edge.to { @least_length = min(@least_length, edge.length) }
   @links[edge.from].push(Link { edge: index, to: edge.to, length: edge.length })
   @links[edge.to].push(Link { edge: index, to: edge.from, length: edge.length })
 }

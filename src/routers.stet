@@ -191,7 +191,7 @@ fn Router.search_from(edit self, from: Size, lost: Size?) {
 }
 
 // Searches until no route that's still unknown could be both within the limit and better than the
-// best meeting.
+// best meeting. If there's a limit, any meeting within it will do.
 fn Router.meet(edit self, from: Size, to: Size, limit: i128?, lost: Size?) -> Meeting? {
   proved require @has_node(from) and @has_node(to)
   claim @is_searching_from(from, lost) and @backward.origin == to and @backward.is_sound(@network)
@@ -204,6 +204,7 @@ fn Router.meet(edit self, from: Size, to: Size, limit: i128?, lost: Size?) -> Me
     if leads(@network.graph, @usable(lost), walk.edges, from, to) {
       (result is some(meeting) and meeting.length <= length_of(@network.graph, walk.edges))
         or (limit is some(longest) and longest < length_of(@network.graph, walk.edges))
+        or (limit is some(longest) and result is some(meeting) and meeting.length <= longest)
     }
   } by {
     searches.unknown_route_is_long(@forward, @backward, @network, result, walk.edges)
@@ -222,8 +223,11 @@ fn Router.meet(edit self, from: Size, to: Size, limit: i128?, lost: Size?) -> Me
 
     ahead = @forward.radius() else break
     behind = @backward.radius() else break
-    if best is some(meeting) and meeting.length <= ahead + behind { break }
-    if limit is some(longest) and longest < ahead + behind { break }
+
+    // A route that's still unknown crosses both radii, and an edge between them.
+    unknown_length = ahead + behind + @network.least_length
+    if best is some(meeting) and meeting.length <= max(unknown_length, limit else 0) { break }
+    if limit is some(longest) and longest < unknown_length { break }
     forward_cost = @forward.next_cost(@network)
     backward_cost = @backward.next_cost(@network)
     if @lead + forward_cost <= backward_cost {

@@ -206,7 +206,7 @@ proof fn route_is_long(
   to: Int,
 ) {
   require a.is_sound(network), a.has_expanded_within(ahead)
-  require b.is_sound(network), b.has_expanded_within(behind)
+  require b.is_sound(network), b.has_expanded_within(behind - network.least_length)
   require every node in 0..a.node_count() {
     if a.is_reached(node) and b.is_reached(node) {
       ahead + behind <= a.so_far(node) + b.so_far(node)
@@ -224,12 +224,12 @@ proof fn route_is_long(
 
     // Neither search lets `least_length` rise along the last edge by more than that edge's length.
     edge_is_relaxed(a, network, ahead, last, previous, to)
-    edge_is_relaxed(b, network, behind, last, to, previous)
+    edge_is_relaxed(b, network, behind - network.least_length, last, to, previous)
   }
 }
 
 // Why two searches can stop: a route that beats their best meeting is at least as long as their two
-// radii together, and there's none if either search has run out.
+// radii and one more edge, and there's none if either search has run out.
 pub proof fn unknown_route_is_long(
   a: Search,
   b: Search,
@@ -242,14 +242,14 @@ pub proof fn unknown_route_is_long(
   claim (best is some(meeting) and meeting.length <= length_of(network.graph, route))
     or (a.radius() is some(ahead)
       and b.radius() is some(behind)
-      and ahead + behind <= length_of(network.graph, route))
+      and ahead + behind + network.least_length <= length_of(network.graph, route))
 
   length = length_of(network.graph, route)
 
   // Suppose not. Then the searches cover radii that add up to `length + 1`.
   if best is some(meeting) and meeting.length <= length { return }
   if a.radius() is some(ahead) {
-    if b.radius() is some(behind) and ahead + behind <= length { return }
+    if b.radius() is some(behind) and ahead + behind + network.least_length <= length { return }
     route_is_long(a, b, network, ahead, length + 1 - ahead, route, b.origin)
   } else if b.radius() is some(behind) {
     route_is_long(a, b, network, length + 1 - behind, behind, route, b.origin)
