@@ -121,3 +121,15 @@ test "a small graph is thinned as the model says" (edges: List<SmallEdge>, exces
 test "a medium graph is thinned as the model says" {
   check_thinning(model.medium_graph(each(0..40)), model.small_stretch(each(0, 1, 4, 12)))
 }
+
+test "a medium graph with many edges of length 0 is thinned as the model says" {
+  graph = model.medium_graph(each(0..20))
+  rarity = each(2, 5)
+  edges = graph.edges.map(edge => if edge.length % rarity == 0 {
+    Edge { ..edge, length: 0 }
+  } else {
+    edge
+  })
+
+  check_thinning(Graph.new(graph.node_count, edges), model.small_stretch(each(0, 4)))
+}

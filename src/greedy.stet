@@ -1,5 +1,6 @@
 // Chooses the edges of a spanner.
 
+import ./clusters { Clusters }
 import ./graphs { Edge, Graph, are_edges }
 import ./losses { is_lost, is_possible, survivors }
 import ./promises { covers }
@@ -166,37 +167,42 @@ pub fn select(graph: Graph, stretch: Stretch, can_lose: [Bool], retired: [Int]) 
     }
   }
 
-  edges_at = edges_by_node(graph)
-  var router = Router.new(graph), has_detour = List.filled(graph.edges.size, false)
-  var search_counts = List.filled(graph.node_count, 0)
-  if edges_at.find_max_by(indexes => indexes.size) is some(busiest) { router.set_depot(busiest) }
   is_retired = graphs.marks(graph, retired)
   order = ranked_edges(graph, is_retired)
-  for turn, index in order {
-    invariant router.network.graph == graph
-      and are_marks_right(graph, router.network.edges, stretch, can_lose, has_detour)
-    invariant every kept in router.network.edges {
-      not is_retired[kept] and every i in turn..order.size {
-        is_retired[order[i]] or comes_first(graph, kept, order[i])
-      }
-    }
+  opening = take_free_turns(graph, stretch, can_lose, is_retired, order)
+  searched = if opening is some(taken) { taken.merged } else { graph }
+  var router = Router.new(searched), has_detour = List.filled(graph.edges.size, false)
+  if opening is some(taken) {
+    for done, index in taken.kept {
+      invariant router.network.graph == searched and router.network.edges == taken.kept[..done]
 
-    invariant every i in 0..turn {
-      has_acceptable_way(graph, router.network.edges, stretch, can_lose, order[i])
+      router.add(index)
     }
+  }
 
-    invariant every i in 0..turn {
-      is_retired[order[i]] or is_justified(graph, router.network.edges, stretch, can_lose, order[i])
-    }
-
-    invariant every i in 0..turn {
-      if graph.edges[order[i]].is_required { router.network.edges.has(order[i]) }
+  edges_at = edges_by_node(searched)
+  var search_counts = List.filled(searched.node_count, 0)
+  if edges_at.find_max_by(indexes => indexes.size) is some(busiest) { router.set_depot(busiest) }
+  for turn in (opening?.turn_count else 0)..order.size {
+    invariant router.network.graph == searched
+      and are_marks_right(searched, router.network.edges, stretch, can_lose, has_detour)
+    invariant is_plan_so_far(
+      graph, router.network.edges, stretch, can_lose, is_retired, order, turn,
+    )
+    invariant if opening is some(taken) {
+      every index in taken.kept { router.network.edges.has(index) }
     }
 
     spec accepted = router.network.edges
 
+    index = order[turn]
+    proof if opening is some(taken) {
+      merging_changes_no_turn(graph, taken, accepted, stretch, can_lose, index)
+    }
+
+    proof turn_is_taken(graph, accepted, stretch, can_lose, is_retired, order, turn)
     if has_detour[index] { continue }
-    edge = graph.edges[index]
+    edge = searched.edges[index]
 
     // Looking ahead costs time for each edge at a node, so `near` is the end that has fewer.
     near = if edges_at[edge.from].size <= edges_at[edge.to].size { edge.from } else { edge.to }
@@ -215,8 +221,7 @@ pub fn select(graph: Graph, stretch: Stretch, can_lose: [Bool], retired: [Int]) 
       }
 
       router.add(index)
-      proof accepting_spoils_nothing(graph, accepted, stretch, can_lose, index)
-      proof earlier_turns_stand(graph, accepted, stretch, can_lose, index)
+      proof accepting_spoils_nothing(searched, accepted, stretch, can_lose, index)
     } else {
       // With losses to try, a look costs too much to take after every search.
       if can_lose.is_empty() {
@@ -243,6 +248,49 @@ pub fn select(graph: Graph, stretch: Stretch, can_lose: [Bool], retired: [Int]) 
   }
 
   router.network.edges
+}
+
+// The plan after the turns of the required edges and those of length 0, and the graph to search for
+// the rest, in which each of that plan's clusters is one node.
+type Opening { kept: List<Size>, turn_count: Size, clusters: Clusters, merged: Graph }
+
+// Takes those turns, which need no searches. It returns none if there's nothing to merge, or if an
+// edge can be lost, since that could split a cluster.
+fn take_free_turns(
+  graph: Graph,
+  stretch: Stretch,
+  can_lose: [Bool],
+  is_retired: [Bool],
+  order: [Size],
+) -> Opening? {
+  proved require is_ranked(graph, is_retired, order)
+  claim if result is some(taken) {
+    taken.is_true_of(graph, can_lose)
+      and is_plan_so_far(graph, taken.kept, stretch, can_lose, is_retired, order, taken.turn_count)
+  }
+
+  if can_lose.has(true) { return none }
+  turn_count =
+    order.find_where(index => is_retired[index] or rank(graph.edges[index]) > 0) else order.size
+  if order[..turn_count].all(index => graph.edges[index].length > 0) { return none }
+
+  var clusters = Clusters.new(graph), kept = List<Size>()
+  for turn in 0..turn_count {
+    invariant clusters.is_true_of(graph, kept)
+    invariant is_plan_so_far(graph, kept, stretch, can_lose, is_retired, order, turn)
+
+    index = order[turn]
+    edge = graph.edges[index]
+    proof turn_is_taken(graph, kept, stretch, can_lose, is_retired, order, turn)
+    proof if not edge.is_required {
+      cluster_is_a_way(clusters, graph, kept, stretch, can_lose, index)
+    }
+
+    if edge.is_required or not clusters.hold(edge) { clusters.keep(graph, edit kept, index) }
+  }
+
+  merged = clusters.merge(graph)
+  Opening { kept, turn_count, clusters, merged }
 }
 
 // Whether an edge has an acceptable detour with nothing lost, and after each possible loss. The
@@ -362,11 +410,7 @@ fn rank(edge: Edge) -> Int {
 
 fn ranked_edges(graph: Graph, is_retired: [Bool]) -> List<Size> {
   proved require is_retired.size == graph.edges.size
-  claim are_edges(graph, result) and every j in 0..result.size {
-    every i in 0..j { goes_before(graph, is_retired, result[i], result[j]) }
-  }
-
-  claim every index in 0..graph.edges.size { result.has(index) }
+  claim is_ranked(graph, is_retired, result)
 
   var order = graph.edge_indexes()
   order.sort_by_int(index => rank(graph.edges[index]))

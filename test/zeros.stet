@@ -19,11 +19,17 @@ fn check_known_plan() {
 
 type Layout = grid | tangle
 
-// About 100,000 nodes. This many percent of the edges are free, and one in a thousand is required.
-fn drawn(layout: Layout, percent: Int, longest: Int, edit rng: random.Rng) -> Graph {
+// This many percent of the edges are free, and one in a thousand is required.
+fn drawn(
+  layout: Layout,
+  node_count: Size,
+  percent: Int,
+  longest: Int,
+  edit rng: random.Rng,
+) -> Graph {
   var edges = match layout {
-    :grid => inputs.grid(316, () => 0)
-    :tangle => inputs.tangle(100_000, 300_000, edit rng, () => 0)
+    :grid => inputs.grid(node_count.isqrt(), () => 0)
+    :tangle => inputs.tangle(node_count, 3 * node_count, edit rng, () => 0)
   }
 
   for edit edge in edges {
@@ -31,7 +37,7 @@ fn drawn(layout: Layout, percent: Int, longest: Int, edit rng: random.Rng) -> Gr
     edge.is_required = rng.below(1000) == 0
   }
 
-  inputs.scrambled(100_000, edges, edit rng)
+  inputs.scrambled(node_count, edges, edit rng)
 }
 
 fn main() {
@@ -40,9 +46,11 @@ fn main() {
   // Free edges start to join most of the nodes at a sixth in a tangle, and at a half in a grid.
   var rng = random.new(1)
   for layout in Layout.all {
-    for percent in [17, 25, 50, 90, 100] {
+    for percent in [10, 17, 25, 50, 90, 100] {
+      // Until they do, a tangle costs about as much as one with no free edges.
+      node_count = if layout is :tangle and percent <= 17 { 25_000 } else { 100_000 }
       for longest in [1, 1000] {
-        graph = drawn(layout, percent, longest, edit rng)
+        graph = drawn(layout, node_count, percent, longest, edit rng)
         _ = within(patience, "selecting from a {layout}, {percent}% free, up to {longest}", () => {
           spanner.select(graph, Stretch.new(3))
         })

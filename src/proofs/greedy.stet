@@ -17,6 +17,118 @@ spec fn goes_before(graph: Graph, is_retired: [Bool], a: Int, b: Int) -> Bool {
   }
 }
 
+// Whether this has each of the graph's edges, in the order of their turns.
+spec fn is_ranked(graph: Graph, is_retired: [Bool], order: [Int]) -> Bool {
+  is_retired.size == graph.edges.size
+    and are_edges(graph, order)
+    and (every j in 0..order.size {
+      every i in 0..j { goes_before(graph, is_retired, order[i], order[j]) }
+    })
+    and every index in 0..graph.edges.size { order.has(index) }
+}
+
+// Whether these are the edges that the rule accepts before this turn.
+spec fn is_plan_so_far(
+  graph: Graph,
+  kept: [Int],
+  stretch: Stretch,
+  can_lose: [Bool],
+  is_retired: [Bool],
+  order: [Int],
+  turn: Int,
+) -> Bool {
+  require is_ranked(graph, is_retired, order)
+
+  0 <= turn <= order.size
+    and is_in_order(graph, kept)
+    and has_no_needless_edge(graph, kept, stretch, can_lose)
+    and (every index in kept {
+      not is_retired[index] and every i in turn..order.size {
+        is_retired[order[i]] or comes_first(graph, index, order[i])
+      }
+    })
+    and (every i in 0..turn { has_acceptable_way(graph, kept, stretch, can_lose, order[i]) })
+    and (every i in 0..turn {
+      is_retired[order[i]] or is_justified(graph, kept, stretch, can_lose, order[i])
+    })
+    and every i in 0..turn {
+      if graph.edges[order[i]].is_required { kept.has(order[i]) }
+    }
+}
+
+// The plan is still right once this turn's edge is left out or accepted, whichever is due.
+proof fn turn_is_taken(
+  graph: Graph,
+  kept: [Int],
+  stretch: Stretch,
+  can_lose: [Bool],
+  is_retired: [Bool],
+  order: [Int],
+  turn: Int,
+) {
+  require is_ranked(graph, is_retired, order), turn < order.size
+  require is_plan_so_far(graph, kept, stretch, can_lose, is_retired, order, turn)
+
+  spec index = order[turn]
+  spec is_omitted =
+    not graph.edges[index].is_required and has_acceptable_way(graph, kept, stretch, can_lose, index)
+  claim not kept.has(index)
+  claim if is_omitted {
+    is_plan_so_far(graph, kept, stretch, can_lose, is_retired, order, turn + 1)
+  }
+
+  claim if not is_omitted and not is_retired[index] {
+    is_plan_so_far(graph, kept + [index], stretch, can_lose, is_retired, order, turn + 1)
+  }
+
+  accepting_spoils_nothing(graph, kept, stretch, can_lose, index)
+  earlier_turns_stand(graph, kept, stretch, can_lose, index)
+}
+
+spec fn Opening.is_true_of(self, graph: Graph, can_lose: [Bool]) -> Bool {
+  not can_lose.has(true)
+    and @clusters.is_true_of(graph, @kept)
+    and @clusters.is_merger(graph, @merged)
+}
+
+// Only a detour of length 0 is acceptable for an edge of length 0.
+proof fn cluster_is_a_way(
+  joined: Clusters,
+  graph: Graph,
+  kept: [Int],
+  stretch: Stretch,
+  can_lose: [Bool],
+  index: Int,
+) {
+  require not can_lose.has(true), joined.is_true_of(graph, kept)
+  require 0 <= index < graph.edges.size, graph.edges[index].length == 0
+  claim joined.hold(graph.edges[index]) == has_acceptable_way(graph, kept, stretch, can_lose, index)
+
+  clusters.clusters_decide(joined, graph, kept, index)
+  prove joined.hold(graph.edges[index]) == withstands(graph, kept, stretch, index, none)
+}
+
+proof fn merging_changes_no_turn(
+  graph: Graph,
+  opening: Opening,
+  kept: [Int],
+  stretch: Stretch,
+  can_lose: [Bool],
+  index: Int,
+) {
+  require opening.is_true_of(graph, can_lose), every other in opening.kept { kept.has(other) }
+  require 0 <= index < graph.edges.size
+  claim has_acceptable_way(opening.merged, kept, stretch, can_lose, index)
+    == has_acceptable_way(graph, kept, stretch, can_lose, index)
+
+  limit = stretches.scaled(graph.edges[index].length, stretch.numerator, stretch.denominator)
+  clusters.merging_changes_no_distance(
+    opening.clusters, graph, opening.merged, opening.kept, kept, index, limit,
+  )
+  prove withstands(opening.merged, kept, stretch, index, none)
+    == withstands(graph, kept, stretch, index, none)
+}
+
 // Only optional edges that have an acceptable detour are marked.
 spec fn are_marks_right(
   graph: Graph,
