@@ -100,6 +100,23 @@ test "a required edge can be weak, but a protected one or a loop can't" {
   expect thin_resilient(graph_of(6, edges, required: [5]), Stretch.new(2)).weak_edges == [3, 4]
 }
 
+test "a network that's already built keeps every edge, and has its weak ones named" {
+  edges: List<(Int, Int, Int)> = [
+    (0, 1, 4),
+    (1, 2, 4),
+    (2, 0, 4),
+    (2, 3, 0),
+    (3, 4, 5),
+    (3, 4, 5),
+    (4, 5, 1),
+    (5, 5, 2),
+    (6, 7, 3),
+  ]
+  all: List<Size> = [0, 1, 2, 3, 4, 5, 6, 7, 8]
+  expect thin_resilient(graph_of(8, edges, required: all), Stretch.new(2), protected: [6])
+    == ResilientSpanner { kept: all, omissions: [], weak_edges: [3, 8] }
+}
+
 test "a graph with no nodes has nothing to report" {
   expect thin_resilient(graph_of(0, []), Stretch.new(2))
     == ResilientSpanner { kept: [], omissions: [], weak_edges: [] }
