@@ -1,6 +1,6 @@
 // Some of a graph's edges, arranged for searching.
 
-import ./graphs { Graph }
+import ./graphs { Graph, are_edges }
 import ./routes { edge_length, joins }
 
 // An edge as it's seen from one end. It repeats the length, so a search never reads the graph.
@@ -45,6 +45,20 @@ pub fn Network.new(graph: Graph) -> Network {
 
   links = List.filled(graph.node_count, List<Link>())
   Network { graph, edges: [], links, least_length: Int.max_value() }
+}
+
+pub fn Network.of(graph: Graph, edges: [Int]) -> Network {
+  proved require are_edges(graph, edges)
+  claim result.graph == graph and result.edges == edges
+
+  var network = Network.new(graph)
+  for done, index in edges {
+    invariant network.graph == graph and network.edges == edges[..done]
+
+    network.add(index)
+  }
+
+  network
 }
 
 pub fn Network.add(edit self, index: Size) {

@@ -1,11 +1,11 @@
 // Finds the edges that no plan can back up.
 
-import ./detours { is_detour }
+import ./forests { Place, is_forest }
 import ./graphs { Graph, are_edges }
 import ./losses { is_possible, survivors }
+import ./networks { Network }
 import ./promises { all_edges, bridges, stays_connected }
-import ./routers { Route, Router }
-import ./routes { Walk, connects, has_no_repeat, leads, previous_node, stops }
+import ./routes { Walk, connects, leads, previous_node }
 
 part proofs/weak
 
@@ -24,9 +24,7 @@ pub spec fn are_the_weak_edges(graph: Graph, can_lose: [Bool], indexes: [Int]) -
 
 // A resilient spanner has the same weak edges as its graph, so only its `kept` edges are searched.
 pub fn weak_edges(graph: Graph, kept: [Size], can_lose: [Bool]) -> List<Size> {
-  proved require are_edges(graph, kept)
-    and has_no_repeat(kept)
-    and can_lose.size == graph.edges.size
+  proved require are_edges(graph, kept) and can_lose.size == graph.edges.size
   proved require every lost: Size? {
     if is_possible(can_lose, lost) { stays_connected(graph, kept, lost) }
   }
@@ -47,39 +45,83 @@ pub fn weak_edges(graph: Graph, kept: [Size], can_lose: [Bool]) -> List<Size> {
 
 // Marks each kept edge that's the only way between its ends.
 //
-// An edge is that if its ends were apart when it was added, until a later one closes a cycle
-// through it. Trying each loss instead would search half of a long chain for each of its edges.
+// Those are the edges of a spanning forest that are on no cycle. Each edge outside the forest
+// closes one cycle, and it's enough to cover those.
 fn sole_links(graph: Graph, kept: [Size]) -> List<Bool> {
-  proved require are_edges(graph, kept) and has_no_repeat(kept)
+  proved require are_edges(graph, kept)
   claim result.size == graph.edges.size
   claim every index in 0..graph.edges.size { result[index] == is_sole_link(graph, kept, index) }
 
-  var router = Router.new(graph), is_sole = List.filled(graph.edges.size, false)
+  places = forests.places(Network.of(graph, kept))
+  var jumps = List<Size>.filled_by(places.size, node => node)
   for done, index in kept {
-    invariant router.network.graph == graph and router.network.edges == kept[..done]
-    invariant every other in 0..graph.edges.size {
-      is_sole[other] == is_sole_link(graph, router.network.edges, other)
+    invariant are_jumps(graph, kept, places, jumps)
+    invariant every i in 0..done { is_covered(graph, places, jumps, kept[i]) }
+
+    if child_of(graph, places, index) is none {
+      cover_cycle(graph, kept, places, index, edit jumps)
+    }
+  }
+
+  var is_sole = List.filled(graph.edges.size, false)
+  for done, index in kept {
+    invariant is_sole.size == graph.edges.size and every other in 0..graph.edges.size {
+      is_sole[other] == (kept[..done].has(other) and is_sole_link(graph, kept, other))
     }
 
-    edge = graph.edges[index]
-    cycle = router.shortest_route(edge.from, edge.to)
-    proof cycle_decides_all(graph, router.network.edges, index, cycle)
-    if cycle is some(route) {
-      proof routes.route_is_usable(graph, router.network.edges, route.edges, edge.from, edge.to)
-      spec was_sole = is_sole
-      for cleared, other in route.edges {
-        invariant every i in 0..graph.edges.size {
-          is_sole[i] == (was_sole[i] and not route.edges[..cleared].has(i))
-        }
-
-        is_sole[other] = false
-      }
-    } else {
-      is_sole[index] = true
-    }
-
-    router.add(index)
+    proof covers_decide(graph, kept, places, jumps, index)
+    is_sole[index] = child_of(graph, places, index) is some(child) and jumps[child] == child
   }
 
   is_sole
+}
+
+// The node that hangs from this edge, or none if the edge is outside the forest.
+fn child_of(graph: Graph, places: [Place], index: Size) -> Size? {
+  proved require places.size == graph.node_count and index < graph.edges.size
+
+  edge = graph.edges[index]
+  if hangs_from(places, edge.from, index) { return edge.from }
+  if hangs_from(places, edge.to, index) { edge.to } else { none }
+}
+
+fn hangs_from(places: [Place], node: Size, index: Size) -> Bool {
+  proved require node < places.size
+
+  places[node].root != node and places[node].via == index
+}
+
+// Climbs from both ends of an edge until they meet, and covers each node that's left on the way. A
+// node is covered once it has a jump, which leads up past other covered ones. Each climb shortens
+// the jumps that it takes, so cycles that overlap cost little, however long they are.
+fn cover_cycle(graph: Graph, kept: [Size], places: [Place], index: Size, edit jumps: [Size]) {
+  proved require is_forest(graph, kept, places) and are_jumps(graph, kept, places, jumps)
+  proved require kept.has(index) and child_of(graph, places, index) is none
+  claim are_jumps(graph, kept, places, jumps) and is_covered(graph, places, jumps, index)
+  claim every node in 0..jumps.size {
+    if jumps[node] == node { (old jumps)[node] == node }
+  }
+
+  var lower: Size = graph.edges[index].from, higher: Size = graph.edges[index].to
+  while lower != higher {
+    invariant lower < places.size
+      and higher < places.size
+      and places[lower].root == places[higher].root
+    invariant are_jumps(graph, kept, places, jumps)
+    invariant every node in 0..jumps.size {
+      if jumps[node] == node {
+        (old jumps)[node] == node
+          and crosses(graph, places, index, node)
+            == (is_below(places, lower, node) != is_below(places, higher, node))
+      }
+    }
+
+    decreases places[lower].rank + places[higher].rank
+
+    if places[lower].rank < places[higher].rank { swap(edit lower, edit higher) }
+    prove is_below(places, lower, lower) and not is_below(places, higher, lower)
+    next = if jumps[lower] == lower { places[lower].parent } else { jumps[lower] }
+    jumps[lower] = jumps[next]
+    lower = next
+  }
 }

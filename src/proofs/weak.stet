@@ -1,4 +1,5 @@
-// How adding an edge changes which ones are the only way between their ends.
+// Why a forest's edge is the only way between its ends unless another edge leaves the part below
+// it.
 
 part of weak
 
@@ -6,32 +7,175 @@ spec fn is_sole_link(graph: Graph, edges: [Int], index: Size) -> Bool {
   edges.has(index) and not bridges(graph, survivors(edges, index), index)
 }
 
-// Whether the rest of the edges join one node to each end of this edge.
-spec fn lies_between(graph: Graph, rest: [Int], index: Int, a: Int, b: Int) -> Bool {
-  edge = graph.edges.get(index) else return false
-  (connects(graph, rest, a, edge.from) and connects(graph, rest, edge.to, b))
-    or (connects(graph, rest, a, edge.to) and connects(graph, rest, edge.from, b))
-}
-
-proof fn connections_chain(graph: Graph, usable: [Int]) {
-  claim every a: Int {
-    every b: Int {
-      if connects(graph, usable, a, b) { connects(graph, usable, b, a) }
-    }
-  } by {
-    routes.connection_is_mutual(graph, usable, a, b)
+// Whether a node is `top`, or hangs somewhere under it.
+spec fn is_below(places: [Place], node: Int, top: Int) -> Bool {
+  decreases places.get(node)?.rank else 0
+  claim if result and node != top {
+    places.get(node) is some(low) and places.get(top) is some(high) and high.rank < low.rank
   }
 
-  claim every a: Int {
-    every b: Int {
-      every c: Int {
-        if connects(graph, usable, a, b) and connects(graph, usable, b, c) {
-          connects(graph, usable, a, c)
+  if node == top { return true }
+  place = places.get(node) else return false
+  parent = places.get(place.parent) else return false
+  parent.rank < place.rank and is_below(places, place.parent, top)
+}
+
+// Whether just one of an edge's ends is below a node.
+spec fn crosses(graph: Graph, places: [Place], index: Int, top: Int) -> Bool {
+  graph.edges.get(index) is some(edge)
+    and is_below(places, edge.from, top) != is_below(places, edge.to, top)
+}
+
+// Whether each jump leads up its tree past only covered nodes, and each of those has another way
+// out from below it than its own edge.
+spec fn are_jumps(graph: Graph, kept: [Int], places: [Place], jumps: [Size]) -> Bool {
+  jumps.size == places.size
+    and (every node, jump in jumps {
+      jump == node
+        or (jump < places.size
+          and places[jump].root == places[node].root
+          and places[jump].rank < places[node].rank
+          and any index in kept {
+            index != places[node].via and crosses(graph, places, index, node)
+          })
+    })
+    and every node in 0..jumps.size {
+      every top in 0..jumps.size {
+        if jumps[top] == top {
+          is_below(places, node, top) == is_below(places, jumps[node], top)
         }
       }
     }
-  } by {
-    routes.connections_join(graph, usable, a, b, c)
+}
+
+// Whether this edge crosses no uncovered node, except one that hangs from it.
+spec fn is_covered(graph: Graph, places: [Place], jumps: [Size], index: Int) -> Bool {
+  every top, jump in jumps {
+    if jump == top and crosses(graph, places, index, top) { places.get(top)?.via == index }
+  }
+}
+
+// Without one edge, a node can still climb to the `top` that hangs from it, or else to its root.
+proof fn node_climbs(graph: Graph, kept: [Int], places: [Place], lost: Size, top: Int, node: Int) {
+  spec rest = survivors(kept, lost)
+
+  require is_forest(graph, kept, places), 0 <= node < places.size
+  require every other, place in places {
+    if place.root != other and place.via == lost { other == top }
+  }
+
+  decreases places[node].rank
+
+  claim if is_below(places, node, top) {
+    connects(graph, rest, node, top) and places.get(top)?.root == places[node].root
+  } else {
+    connects(graph, rest, node, places[node].root)
+  }
+
+  place = places[node]
+  routes.route_reaches(graph, rest, [], node, node, 0)
+  if node == top or node == place.root { return }
+  node_climbs(graph, kept, places, lost, top, place.parent)
+  routes.one_edge_leads(graph, rest, place.via, node, place.parent)
+  routes.connections_join(
+    graph,
+    rest,
+    node,
+    place.parent,
+    if is_below(places, node, top) { top } else { place.root },
+  )
+}
+
+proof fn route_stays_below(
+  graph: Graph,
+  rest: [Int],
+  places: [Place],
+  top: Int,
+  route: [Int],
+  from: Int,
+  to: Int,
+) {
+  require leads(graph, rest, route, from, to),
+    every index in rest { not crosses(graph, places, index, top) }
+  decreases route.size
+  claim is_below(places, from, top) == is_below(places, to, top)
+
+  if route.last() is some(last) {
+    route_stays_below(
+      graph,
+      rest,
+      places,
+      top,
+      route[..route.size - 1],
+      from,
+      previous_node(graph, last, to),
+    )
+  }
+}
+
+// The way round goes down from the child, along the edge that crosses, and on through the root.
+proof fn crossing_is_a_way_round(
+  graph: Graph,
+  kept: [Int],
+  places: [Place],
+  child: Int,
+  other: Int,
+) {
+  require is_forest(graph, kept, places), 0 <= child < places.size, places[child].root != child
+  require kept.has(other), other != places[child].via, crosses(graph, places, other, child)
+
+  spec place = places[child]
+  spec rest = survivors(kept, place.via)
+  claim connects(graph, rest, child, place.parent)
+
+  edge = graph.edges[other]
+  inside = if is_below(places, edge.from, child) { edge.from } else { edge.to }
+  outside = edge.other_end(inside)
+  node_climbs(graph, kept, places, place.via, child, inside)
+  node_climbs(graph, kept, places, place.via, child, outside)
+  node_climbs(graph, kept, places, place.via, child, place.parent)
+  routes.one_edge_leads(graph, rest, other, inside, outside)
+  routes.connection_is_mutual(graph, rest, inside, child)
+  routes.connection_is_mutual(graph, rest, place.parent, place.root)
+  routes.connections_join(graph, rest, child, inside, outside)
+  routes.connections_join(graph, rest, child, outside, place.root)
+  routes.connections_join(graph, rest, child, place.root, place.parent)
+}
+
+proof fn covers_decide(graph: Graph, kept: [Int], places: [Place], jumps: [Size], index: Size) {
+  require is_forest(graph, kept, places), are_jumps(graph, kept, places, jumps), kept.has(index)
+  require every other in kept { is_covered(graph, places, jumps, other) }
+  claim is_sole_link(graph, kept, index)
+    == (child_of(graph, places, index) is some(child) and jumps[child] == child)
+
+  edge = graph.edges[index]
+  rest = survivors(kept, index)
+  routes.distance_is_mutual(graph, rest, edge.from, edge.to)
+  child = child_of(graph, places, index) else {
+    // Both ends can climb to their root.
+    root = places[edge.from].root
+    node_climbs(graph, kept, places, index, -1, edge.from)
+    node_climbs(graph, kept, places, index, -1, edge.to)
+    routes.connection_is_mutual(graph, rest, edge.to, root)
+    routes.connections_join(graph, rest, edge.from, root, edge.to)
+    return
+  }
+
+  parent = places[child].parent
+  if jumps[child] == child {
+    prove every walk: Walk { not leads(graph, rest, walk.edges, child, parent) } by {
+      if leads(graph, rest, walk.edges, child, parent) {
+        route_stays_below(graph, rest, places, child, walk.edges, child, parent)
+      }
+    }
+  } else {
+    prove every other in kept {
+      if other != index and crosses(graph, places, other, child) {
+        connects(graph, rest, child, parent)
+      }
+    } by {
+      crossing_is_a_way_round(graph, kept, places, child, other)
+    }
   }
 }
 
@@ -47,139 +191,6 @@ proof fn connections_survive(graph: Graph, usable: [Int], more: [Int]) {
     } by {
       routes.reach_survives(graph, usable, more, a, b, routes.length_of(graph, walk.edges))
     }
-  }
-}
-
-proof fn route_visits_ends(
-  graph: Graph,
-  usable: [Int],
-  route: [Int],
-  from: Int,
-  to: Int,
-  index: Int,
-  end: Int,
-) {
-  require leads(graph, usable, route, from, to), route.has(index), routes.is_end(graph, index, end)
-  decreases route.size
-  claim stops(graph, route, to).has(end)
-
-  if route.last() is some(last) and last != index {
-    route_visits_ends(
-      graph,
-      usable,
-      route[..route.size - 1],
-      from,
-      previous_node(graph, last, to),
-      index,
-      end,
-    )
-  }
-}
-
-// Without one edge, a route's ends are still connected, or else that edge lies between them.
-proof fn route_splits(
-  graph: Graph,
-  usable: [Int],
-  rest: [Int],
-  index: Int,
-  route: [Int],
-  from: Int,
-  to: Int,
-) {
-  require leads(graph, usable, route, from, to)
-  require every other in usable { other == index or rest.has(other) }
-  decreases route.size
-  claim connects(graph, rest, from, to)
-    or (route.has(index) and lies_between(graph, rest, index, from, to))
-
-  // A route that visits no node twice can't cross an edge and come back.
-  claim if route.has(index) and has_no_repeat(stops(graph, route, to)) {
-    lies_between(graph, rest, index, from, to)
-  }
-
-  routes.route_reaches(graph, rest, [], to, to, 0)
-  last = route.last() else return
-  previous = previous_node(graph, last, to)
-  earlier = route[..route.size - 1]
-  route_splits(graph, usable, rest, index, earlier, from, previous)
-  if last == index {
-    if earlier.has(index) {
-      route_visits_ends(graph, usable, earlier, from, previous, index, to)
-    }
-
-    return
-  }
-
-  routes.one_edge_leads(graph, rest, last, previous, to)
-  if connects(graph, rest, from, previous) {
-    routes.connections_join(graph, rest, from, previous, to)
-  }
-}
-
-// An edge stops being a sole link exactly if it's on the cycle that the new edge closes.
-proof fn cycle_decides(graph: Graph, edges: [Int], added: Size, cycle: Route?, index: Size) {
-  require added < graph.edges.size, not edges.has(added), index < graph.edges.size, edges.has(index)
-  require if cycle is some(route) {
-    is_detour(graph, edges, added, route)
-  } else {
-    not bridges(graph, edges, added)
-  }
-
-  spec is_on_cycle = cycle is some(route) and route.edges.has(index)
-  claim is_sole_link(graph, edges + [added], index)
-    == (is_sole_link(graph, edges, index) and not is_on_cycle)
-
-  edge = graph.edges[index]
-  closing = graph.edges[added]
-  rest = survivors(edges, index)
-  more = survivors(edges + [added], index)
-  connections_survive(graph, rest, more)
-  if cycle is some(route) {
-    route_splits(graph, edges, rest, index, route.edges, closing.from, closing.to)
-  }
-
-  // The rest of the cycle is a way round.
-  if is_on_cycle {
-    routes.one_edge_leads(graph, more, added, closing.from, closing.to)
-    prove bridges(graph, more, added) and lies_between(graph, more, index, closing.from, closing.to)
-    connections_chain(graph, more)
-    return
-  }
-
-  // Otherwise, a way round that takes the new edge can do without it.
-  prove every walk: Walk {
-    if leads(graph, more, walk.edges, edge.from, edge.to) { bridges(graph, rest, index) }
-  } by {
-    route_splits(graph, more, rest, added, walk.edges, edge.from, edge.to)
-    if cycle is none {
-      connections_survive(graph, rest, edges)
-      routes.one_edge_leads(graph, edges, index, edge.from, edge.to)
-      prove bridges(graph, edges, index)
-      connections_chain(graph, edges)
-    } else {
-      // It can follow the cycle instead.
-      connections_chain(graph, rest)
-    }
-  }
-}
-
-proof fn cycle_decides_all(graph: Graph, edges: [Int], added: Size, cycle: Route?) {
-  require added < graph.edges.size, not edges.has(added)
-  require if cycle is some(route) {
-    is_detour(graph, edges, added, route)
-  } else {
-    not bridges(graph, edges, added)
-  }
-
-  claim is_sole_link(graph, edges + [added], added) == (cycle is none)
-  claim every index in 0..graph.edges.size {
-    if index != added {
-      is_sole_link(graph, edges + [added], index)
-        == (is_sole_link(graph, edges, index)
-          and not (cycle is some(route) and route.edges.has(index)))
-    }
-  } by {
-    if edges.has(index) { cycle_decides(graph, edges, added, cycle, index) }
   }
 }
 
