@@ -156,7 +156,6 @@ pub spec fn follows_the_rule(
 // Retired edges come last, when the plan is finished. It fails if it would have to accept one.
 pub fn select(graph: Graph, stretch: Stretch, can_lose: [Bool], retired: [Int]) -> List<Size>
     fails CannotRetire {
-  proved require can_lose.is_empty() or can_lose.size == graph.edges.size
   proved require are_edges(graph, retired)
   claim if fails error { error.is_true_of(graph, stretch, can_lose, retired) }
   claim if succeeds { follows_the_rule(graph, result, stretch, can_lose, retired) }
@@ -171,10 +170,11 @@ pub fn select(graph: Graph, stretch: Stretch, can_lose: [Bool], retired: [Int]) 
   order = ranked_edges(graph, is_retired)
   opening = take_free_turns(graph, stretch, can_lose, is_retired, order)
   searched = if opening is some(taken) { taken.merged } else { graph }
-  var router = Router.new(searched), has_detour = List.filled(graph.edges.size, false)
+  var router = Router.new(searched, can_lose), has_detour = List.filled(graph.edges.size, false)
   if opening is some(taken) {
     for done, index in taken.kept {
       invariant router.network.graph == searched and router.network.edges == taken.kept[..done]
+      invariant router.network.can_lose == can_lose
 
       router.add(index)
     }
@@ -184,8 +184,8 @@ pub fn select(graph: Graph, stretch: Stretch, can_lose: [Bool], retired: [Int]) 
   var search_counts = List.filled(searched.node_count, 0)
   if edges_at.find_max_by(indexes => indexes.size) is some(busiest) { router.set_depot(busiest) }
   for turn in (opening?.turn_count else 0)..order.size {
-    invariant router.network.graph == searched
-      and are_marks_right(searched, router.network.edges, stretch, can_lose, has_detour)
+    invariant router.network.graph == searched and router.network.can_lose == can_lose
+    invariant are_marks_right(searched, router.network.edges, stretch, can_lose, has_detour)
     invariant is_plan_so_far(
       graph, router.network.edges, stretch, can_lose, is_retired, order, turn,
     )
@@ -207,9 +207,10 @@ pub fn select(graph: Graph, stretch: Stretch, can_lose: [Bool], retired: [Int]) 
     // Looking ahead costs time for each edge at a node, so `near` is the end that has fewer.
     near = if edges_at[edge.from].size <= edges_at[edge.to].size { edge.from } else { edge.to }
     far = edge.other_end(near)
-    if edge.is_required or not is_spare(edit router, stretch, can_lose, index, near) {
+    if edge.is_required or not is_spare(edit router, stretch, index, near) {
       if is_retired[index] {
         proof if not edge.is_required {
+          plan_is_finished(graph, accepted, stretch, can_lose, retired, is_retired, order, turn)
           finished_plan_needs(graph, accepted, stretch, can_lose, retired, index)
         }
 
@@ -224,16 +225,8 @@ pub fn select(graph: Graph, stretch: Stretch, can_lose: [Bool], retired: [Int]) 
       proof accepting_spoils_nothing(searched, accepted, stretch, can_lose, index)
     } else {
       // With losses to try, a look costs too much to take after every search.
-      if can_lose.is_empty() {
-        look_ahead(
-          edit router,
-          stretch,
-          can_lose,
-          near,
-          edges_at[near],
-          effort_per_edge,
-          edit has_detour,
-        )
+      if not router.network.is_at_risk {
+        look_ahead(edit router, stretch, near, edges_at[near], effort_per_edge, edit has_detour)
       }
 
       // `far` may be a hub, where one search could settle a great many edges. Looking ahead from it
@@ -242,7 +235,7 @@ pub fn select(graph: Graph, stretch: Stretch, can_lose: [Bool], retired: [Int]) 
       search_counts[far] += 1
       if search_counts[far].is_power_of_two() {
         effort = effort_per_edge * search_counts[far]
-        look_ahead(edit router, stretch, can_lose, far, edges_at[far], effort, edit has_detour)
+        look_ahead(edit router, stretch, far, edges_at[far], effort, edit has_detour)
       }
     }
   }
@@ -295,22 +288,16 @@ fn take_free_turns(
 
 // Whether an edge has an acceptable detour with nothing lost, and after each possible loss. The
 // searches go from `start`, which is one of its ends.
-fn is_spare(
-  edit router: Router,
-  stretch: Stretch,
-  can_lose: [Bool],
-  index: Size,
-  start: Size,
-) -> Bool {
+fn is_spare(edit router: Router, stretch: Stretch, index: Size, start: Size) -> Bool {
   spec graph = (old router).network.graph
   spec accepted = (old router).network.edges
+  spec can_lose = (old router).network.can_lose
 
-  proved require can_lose.is_empty() or can_lose.size == graph.edges.size
   proved require is_end(graph, index, start) and not accepted.has(index)
   claim result == has_acceptable_way(graph, accepted, stretch, can_lose, index)
 
   if not has_way_round(edit router, stretch, index, start, none) { return false }
-  open = risks_to(edit router, can_lose, index, start)
+  open = risks_to(edit router, index, start)
   for risk in open {
     if not has_way_round(edit router, stretch, index, start, risk.lost) { return false }
   }
@@ -343,7 +330,6 @@ fn has_way_round(
 fn look_ahead(
   edit router: Router,
   stretch: Stretch,
-  can_lose: [Bool],
   node: Size,
   indexes: [Size],
   effort_each: Int,
@@ -351,9 +337,9 @@ fn look_ahead(
 ) {
   spec graph = (old router).network.graph
   spec accepted = (old router).network.edges
+  spec can_lose = (old router).network.can_lose
 
   proved require router.has_node(node)
-  proved require can_lose.is_empty() or can_lose.size == graph.edges.size
   proved require every index in indexes { is_optional_at(graph, node, index) }
   proved require are_marks_right(graph, accepted, stretch, can_lose, has_detour)
   claim are_marks_right(graph, accepted, stretch, can_lose, has_detour)
@@ -370,12 +356,14 @@ fn look_ahead(
     proof either_end_will_do(graph, accepted, stretch, index, node)
     if length > stretch.limit(edge.length) { continue }
     has_detour[index] = true
-    open.append(risks_to(edit router, can_lose, index, node))
+    open.append(risks_to(edit router, index, node))
     if open.size >= batch_size { break }
   }
 
   // A mark only stands if the edge comes through each of its risks.
+  spec unsorted = open
   open.sort_by_int(risk => risk.lost)
+  proof marks_stay_pending(graph, accepted, stretch, can_lose, has_detour, unsorted, open)
   for risk in open {
     invariant are_marks_pending(graph, accepted, stretch, can_lose, has_detour, open)
 

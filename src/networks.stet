@@ -1,6 +1,7 @@
 // Some of a graph's edges, arranged for searching.
 
 import ./graphs { Graph, are_edges }
+import ./losses { is_possible }
 import ./routes { edge_length, joins }
 
 // An edge as it's seen from one end. It repeats the length, so a search never reads the graph.
@@ -8,12 +9,16 @@ pub data Link { edge: Size, to: Size, length: Int }
 
 pub type Network {
   pub readonly graph: read Graph,
+  // Which of the graph's edges can be lost, as losses.stet describes.
+  pub readonly can_lose: [Bool],
   // The edges in the order that they were added.
   pub readonly edges: List<Size>,
   // The links that leave each node.
   pub readonly links: List<List<Link>>,
   // No edge that leads to another node is shorter than this.
   pub readonly least_length: Int,
+  // Whether any of the edges can be lost.
+  pub readonly is_at_risk: Bool,
 }
   claim @links.size == @graph.node_count
   claim every index in @edges { index < @graph.edges.size }
@@ -21,6 +26,7 @@ pub type Network {
     @graph.edges[index].from == @graph.edges[index].to
       or @least_length <= @graph.edges[index].length
   }
+  claim @is_at_risk or every index in @edges { not is_possible(@can_lose, index) }
   // Every link is one of the edges.
   claim every node, links in @links {
     every link in links {
@@ -40,11 +46,11 @@ pub spec fn has_link(links: [Link], index: Int) -> Bool {
 }
 
 // A network that has all of the graph's nodes, and none of its edges.
-pub fn Network.new(graph: Graph) -> Network {
-  claim result.graph == graph and result.edges.is_empty()
+pub fn Network.new(graph: Graph, can_lose: [Bool] = []) -> Network {
+  claim result.graph == graph and result.can_lose == can_lose and result.edges.is_empty()
 
   links = List.filled(graph.node_count, List<Link>())
-  Network { graph, edges: [], links, least_length: Int.max_value() }
+  Network { graph, can_lose, edges: [], links, least_length: Int.max_value(), is_at_risk: false }
 }
 
 pub fn Network.of(graph: Graph, edges: [Int]) -> Network {
@@ -61,14 +67,17 @@ pub fn Network.of(graph: Graph, edges: [Int]) -> Network {
   network
 }
 
+pub fn Network.is_exposed(self, index: Size) -> Bool { index < @can_lose.size and @can_lose[index] }
+
 pub fn Network.add(edit self, index: Size) {
   require index < @graph.edges.size
-  claim @graph == old @graph and @edges == old @edges + [index]
+  claim @graph == old @graph and @can_lose == old @can_lose and @edges == old @edges + [index]
   claim every node, links in @links {
     every link in links { link.edge == index or (old @links)[node].has(link) }
   }
 
   edge = @graph.edges[index]
+  if @is_exposed(index) { @is_at_risk = true }
   @edges.push(index)
   if edge.from != edge.to { @least_length = min(@least_length, edge.length) }
   @links[edge.from].push(Link { edge: index, to: edge.to, length: edge.length })

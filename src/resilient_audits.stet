@@ -73,9 +73,10 @@ pub fn audit(graph: Graph, kept: [Int], can_lose: [Bool]) -> ResilientAudit fail
 
   spec first = worst
   proof intact_edges_are_no_worse(graph, kept, intact.verdict, worst)
-  var subgraph = Subgraph.new(graph, kept), open = List<Risk>()
+  var subgraph = Subgraph.new(graph, kept, can_lose), open = List<Risk>()
   for done, index in subgraph.omitted {
     invariant subgraph.router.network.graph == graph and subgraph.router.network.edges == kept
+    invariant subgraph.router.network.can_lose == can_lose
     invariant has_worsened(graph, kept, first, worst)
     invariant if worst is some(trip) { is_possible(can_lose, trip.lost) }
     invariant every risk in open {
@@ -90,7 +91,7 @@ pub fn audit(graph: Graph, kept: [Int], can_lose: [Bool]) -> ResilientAudit fail
 
     proof worsening_spoils_nothing(graph, kept, first, worst)
     prove is_no_worse(graph, kept, index, none, worst)
-    found = risks_to(edit subgraph.router, can_lose, index, subgraph.starts[index])
+    found = risks_to(edit subgraph.router, index, subgraph.starts[index])
     proof other_losses_are_no_worse(graph, kept, can_lose, index, worst, found)
     open.append(found)
     if open.size < batch_size and done + 1 < subgraph.omitted.size { continue }

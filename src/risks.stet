@@ -5,9 +5,9 @@
 // search.
 
 import ./graphs { Graph }
-import ./losses { exposed, is_lost, is_possible, survivors }
+import ./losses { is_lost, is_possible, survivors }
 import ./promises { bridges }
-import ./routers { Route, Router }
+import ./routers { Router }
 import ./routes { is_distance, is_end, reaches }
 
 // Losing `lost` may lengthen the detour of `edge`.
@@ -18,6 +18,7 @@ pub const batch_size = 1 << 20
 
 // Whether an edge's ends are no further apart after this loss.
 pub spec fn is_harmless(graph: Graph, kept: [Int], index: Int, lost: Size?) -> Bool {
+  if survivors(kept, lost) == kept { return true }
   graph.edges.get(index) is some(edge) and any length: i128 {
     is_distance(graph, kept, edge.from, edge.to, length)
       and reaches(graph, survivors(kept, lost), edge.from, edge.to, length)
@@ -41,46 +42,28 @@ pub spec fn has_all_risks(
 }
 
 // The risks to an edge's detour, found by a search from `start`, which is one of its ends.
-pub fn risks_to(edit router: Router, can_lose: [Bool], index: Size, start: Size) -> List<Risk> {
+pub fn risks_to(edit router: Router, index: Size, start: Size) -> List<Risk> {
   spec graph = (old router).network.graph
   spec kept = (old router).network.edges
+  spec can_lose = (old router).network.can_lose
 
-  proved require can_lose.is_empty() or can_lose.size == graph.edges.size
   proved require is_end(graph, index, start) and bridges(graph, kept, index)
   claim has_all_risks(graph, kept, can_lose, index, result)
   claim every risk in result {
     risk.edge == index and kept.has(risk.lost) and is_possible(can_lose, risk.lost)
   }
 
-  if can_lose.is_empty() { return [] }
+  if not router.network.is_at_risk { return [] }
   end = router.network.graph.edges[index].other_end(start)
   proof routes.distance_is_mutual(graph, kept, start, end)
-  detour = router.shortest_route(start, end) else never
-  proof other_losses_are_harmless(graph, kept, index, start, detour)
-  exposed(detour.edges, can_lose).map(lost => Risk { edge: index, lost })
-}
-
-proof fn other_losses_are_harmless(
-  graph: Graph,
-  kept: [Int],
-  index: Int,
-  start: Size,
-  detour: Route,
-) {
-  require is_end(graph, index, start)
-
-  spec end = graph.edges[index].other_end(start)
-
-  require detour.is_shortest(graph, kept, start, end)
-
-  claim every other in detour.edges { kept.has(other) }
-  claim every lost: Size? {
-    if lost is some(other) and not detour.edges.has(other) { is_harmless(graph, kept, index, lost) }
+  exposure = router.exposure(start, end) else never
+  prove every lost: Size? {
+    if reaches(graph, survivors(kept, lost), start, end, exposure.length) {
+      is_harmless(graph, kept, index, lost)
+    }
   } by {
-    routes.route_survives(graph, kept, survivors(kept, lost), detour.edges, start, end)
-    routes.reach_is_mutual(graph, survivors(kept, lost), start, end, detour.length)
-    prove is_distance(graph, kept, start, end, detour.length)
+    routes.reach_is_mutual(graph, survivors(kept, lost), start, end, exposure.length)
   }
 
-  routes.route_is_usable(graph, kept, detour.edges, start, end)
+  exposure.edges.map(lost => Risk { edge: index, lost })
 }

@@ -8,7 +8,7 @@
 
 import ./depots { Depot }
 import ./graphs { Graph }
-import ./losses { survivors }
+import ./losses { is_lost, is_possible, survivors }
 import ./networks { Network }
 import ./routes { connects, has_no_repeat, is_distance, leads, length_of, reaches, stops }
 import ./searches { Meeting, Search, is_best }
@@ -46,6 +46,20 @@ pub proof fn shortest_route_reverses(
   }
 }
 
+// Those edges of a route that can be lost, and the length of the whole route.
+pub data Exposure { edges: List<Size>, length: i128 }
+
+// Whether the length is two nodes' distance, and no loss but that of one of these edges changes it.
+pub spec fn Exposure.is_true_of(self, network: Network, from: Int, to: Int) -> Bool {
+  is_distance(network.graph, network.edges, from, to, @length)
+    and (every index in @edges { network.edges.has(index) and network.is_exposed(index) })
+    and every lost: Size? {
+      if is_possible(network.can_lose, lost) and not @edges.any(index => is_lost(index, lost)) {
+        reaches(network.graph, survivors(network.edges, lost), from, to, @length)
+      }
+    }
+}
+
 pub type Router {
   pub readonly network: Network,
   forward: Search,
@@ -71,13 +85,15 @@ pub spec fn Router.has_node(self, node: Int) -> Bool { 0 <= node < @network.grap
 
 pub spec fn Router.usable(self, lost: Size?) -> [Int] { survivors(@network.edges, lost) }
 
-pub fn Router.new(graph: Graph) -> Router {
+pub fn Router.new(graph: Graph, can_lose: [Bool] = []) -> Router {
   claim result.network.graph == graph and result.network.edges.is_empty()
+  claim result.network.can_lose == can_lose
 
+  has_gates = can_lose.has(true) and can_lose.has(false)
   Router {
-    network: Network.new(graph),
-    forward: Search.new(graph.node_count),
-    backward: Search.new(graph.node_count),
+    network: Network.new(graph, can_lose),
+    forward: Search.new(graph.node_count, has_gates),
+    backward: Search.new(graph.node_count, has_gates),
     is_current: false,
     lead: 0,
     work: 0,
@@ -88,6 +104,7 @@ pub fn Router.new(graph: Graph) -> Router {
 pub fn Router.add(edit self, edge: Size) {
   proved require edge < @network.graph.edges.size
   claim @network.graph == old @network.graph and @network.edges == old @network.edges + [edge]
+  claim @network.can_lose == old @network.can_lose
 
   @is_current = false
   if edit @depot is some(depot) { depot.extend(edit @network, edge) } else { @network.add(edge) }
@@ -149,6 +166,31 @@ pub fn Router.shortest_route(edit self, from: Size, to: Size, lost: Size? = none
     to,
   )
   Route { edges: back.reversed() + onward, length: meeting.length }
+}
+
+// The edges of a shortest route that can be lost, and that route's length. This can take far less
+// time than listing all of its edges.
+pub fn Router.exposure(edit self, from: Size, to: Size) -> Exposure? {
+  proved require @has_node(from) and @has_node(to)
+  claim (result is not none) == connects(@network.graph, @network.edges, from, to)
+  claim if result is some(found) { found.is_true_of(@network, from, to) }
+
+  meeting = try @meet(from, to, none, none)
+  back = @forward.exposed_way_back(@network, meeting.node)
+  onward = @backward.exposed_way_back(@network, meeting.node)
+  spec there = @forward.so_far(meeting.node)
+  spec rest = @backward.so_far(meeting.node)
+  prove every lost: Size? {
+    if reaches(@network.graph, @usable(lost), from, meeting.node, there)
+        and reaches(@network.graph, @usable(lost), to, meeting.node, rest) {
+      reaches(@network.graph, @usable(lost), from, to, meeting.length)
+    }
+  } by {
+    routes.reach_is_mutual(@network.graph, @usable(lost), to, meeting.node, rest)
+    routes.reach_adds_up(@network.graph, @usable(lost), from, meeting.node, to, there, rest)
+  }
+
+  Exposure { edges: back.reversed() + onward, length: meeting.length }
 }
 
 // Spreads the search from a node by up to `effort` more work, for `known_length` to read.

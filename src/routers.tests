@@ -35,6 +35,25 @@ fn check_question(edit router: Router, graph: Graph, from: Size, to: Size, lost:
   model.check_route(graph, usable, route.edges, from, to, distance)
 }
 
+test "only the losses that an exposure names can lengthen a trip" {
+  seed = each(0..12)
+  graph = model.medium_graph(seed)
+  kept = model.some_edges(graph, 4, seed)
+  rarity = each(1, 3)
+  can_lose = graph.edge_indexes().map(index => index % rarity == 0)
+  var router = Router.new(graph, can_lose)
+  for index in kept { router.add(index) }
+  for to, distance in model.distances(graph, kept, 0) {
+    found = router.exposure(0, to)
+    expect found?.length == distance
+    exposure = found else continue
+    expect exposure.edges.all(index => can_lose[index] and kept.has(index))
+    for lost in kept.filter(index => can_lose[index] and not exposure.edges.has(index)) {
+      expect model.distances(graph, model.without(kept, lost), 0)[to] == distance
+    }
+  }
+}
+
 data Turn { edge: SmallEdge, questions: List<(SmallNode, SmallNode)> }
 
 test "answers match the model's while edges are added" (turns: List<Turn>) {

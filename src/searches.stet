@@ -1,6 +1,6 @@
 // Dijkstra's algorithm, one node at a time, so that two searches can take turns.
 
-import ./losses { survivors }
+import ./losses { is_lost, is_possible, survivors }
 import ./networks { Link, Network }
 import ./routes {
   edge_length, has_no_repeat, joins, leads, length_of, previous_node, reaches, stops,
@@ -33,10 +33,14 @@ pub type Search {
   // Only labels of the current round count, so starting again doesn't have to clear them.
   round: Size,
   labels: List<Label>,
+  // For each node that has been reached, the first one on its way back that's the origin, or whose
+  // `via` can be lost. It's empty unless that was asked for.
+  gates: List<Size>,
   queue: Heap<Entry>,
   // The distance of the latest entry to leave the queue. No distance this short can fall again.
   frontier: ProofOnly<i128> = proof_only(0),
 }
+  claim @gates.is_empty() or @gates.size == @labels.size
   claim every label in @labels { label.round <= @round }
   claim every entry in @queue.items() {
     entry.node < @labels.size and @labels[entry.node].round == @round
@@ -49,12 +53,20 @@ pub data Meeting { node: Size, length: i128 }
 
 fn is_nearer(a: Entry, b: Entry) -> Bool { a.distance < b.distance }
 
-// A search that hasn't been started, and has reached nothing.
-pub fn Search.new(node_count: Size) -> Search {
+// A search that hasn't been started, and has reached nothing. Gates cost a little, and let
+// `exposed_way_back` skip the edges that can't be lost.
+pub fn Search.new(node_count: Size, has_gates: Bool = false) -> Search {
   claim result.node_count() == node_count
 
   labels = List.filled(node_count, Label { round: 0, via: 0, distance: 0 })
-  Search { origin: 0, lost: none, round: 1, labels, queue: Heap() }
+  gates = List<Size>.filled(if has_gates { node_count } else { 0 }, 0)
+  Search { origin: 0, lost: none, round: 1, labels, gates, queue: Heap() }
+}
+
+fn Search.gate(self, node: Size) -> Size {
+  proved require node < @node_count()
+
+  if @gates.is_empty() { node } else { @gates[node] }
 }
 
 pub fn Search.start(edit self, origin: Size, lost: Size? = none) {
@@ -62,11 +74,12 @@ pub fn Search.start(edit self, origin: Size, lost: Size? = none) {
   claim @origin == origin and @node_count() == (old self).node_count() and @is_fresh()
   claim @lost == lost
 
-  if @round == Size.largest() { self = Search.new(@labels.size) }
+  if @round == Size.largest() { self = Search.new(@labels.size, not @gates.is_empty()) }
   @origin = origin
   @lost = lost
   @round += 1
   @labels[origin] = Label { round: @round, via: 0, distance: 0 }
+  if not @gates.is_empty() { @gates[origin] = origin }
   @frontier = proof_only(0)
   @queue.clear()
   @queue.push(Entry { distance: 0, node: origin }, is_nearer)
@@ -159,6 +172,10 @@ fn Search.improve(edit self, network: Network, from: Size, link: Link) {
   )
   spec trail = [from] + @trail(from)
   @labels[link.to] = Label { round: @round, via: link.edge, distance, trail: proof_only(trail) }
+  if not @gates.is_empty() {
+    @gates[link.to] = if network.is_exposed(link.edge) { link.to } else { @gates[from] }
+  }
+
   @queue.push(Entry { distance, node: link.to }, is_nearer)
   proof edges_run_out(old self, self, network, network.edges, link.edge)
 }
@@ -188,4 +205,45 @@ pub fn Search.way_back(self, network: Network, node: Size) -> List<Size> {
   }
 
   edges
+}
+
+// Those edges of the way back that can be lost. With gates, the others take no time.
+pub fn Search.exposed_way_back(self, network: Network, node: Size) -> List<Size> {
+  proved require @is_sound(network) and @is_reached(node) and @lost is none
+  claim every index in result { network.edges.has(index) and network.is_exposed(index) }
+
+  // The way comes through any other loss.
+  claim every lost: Size? {
+    if is_possible(network.can_lose, lost) and not result.any(index => is_lost(index, lost)) {
+      reaches(network.graph, survivors(network.edges, lost), @origin, node, @so_far(node))
+    }
+  } by {
+    way_is_real(self, network, node)
+    routes.route_survives(
+      network.graph,
+      network.edges,
+      survivors(network.edges, lost),
+      @way(network, node),
+      @origin,
+      node,
+    )
+  }
+
+  var edges = List<Size>(), at = node
+  loop {
+    invariant @is_reached(at)
+      and every index in edges { network.edges.has(index) and network.is_exposed(index) }
+    invariant every index in @way(network, node) {
+      if network.is_exposed(index) { edges.has(index) or @way(network, at).has(index) }
+    }
+
+    decreases @trail(at).size
+
+    proof gate_skips_no_risk(self, network, at)
+    at = @gate(at)
+    if at == @origin { return edges }
+    via = @labels[at].via
+    if network.is_exposed(via) { edges.push(via) }
+    at = network.graph.edges[via].other_end(at)
+  }
 }

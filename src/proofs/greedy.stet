@@ -181,6 +181,26 @@ proof fn risks_decide(
   claim has_acceptable_way(graph, kept, stretch, can_lose, index)
 }
 
+proof fn marks_stay_pending(
+  graph: Graph,
+  kept: [Int],
+  stretch: Stretch,
+  can_lose: [Bool],
+  has_detour: [Bool],
+  open: [Risk],
+  more: [Risk],
+) {
+  require are_marks_pending(graph, kept, stretch, can_lose, has_detour, open)
+  require every risk in open { more.has(risk) }
+  claim are_marks_pending(graph, kept, stretch, can_lose, has_detour, more)
+
+  prove every index in 0..graph.edges.size {
+    if has_all_risks(graph, kept, can_lose, index, open) {
+      has_all_risks(graph, kept, can_lose, index, more)
+    }
+  }
+}
+
 proof fn pending_marks_stand(
   graph: Graph,
   kept: [Int],
@@ -281,6 +301,26 @@ pub proof fn acceptable_ways_make_a_spanner(
     // Those ways round also keep every edge's ends connected.
     promises.bridged_edges_stay_connected(graph, kept, lost)
   }
+}
+
+// Once the retired edges' turns begin, every other edge has had its own.
+proof fn plan_is_finished(
+  graph: Graph,
+  kept: [Int],
+  stretch: Stretch,
+  can_lose: [Bool],
+  retired: [Int],
+  is_retired: [Bool],
+  order: [Int],
+  turn: Int,
+) {
+  require is_ranked(graph, is_retired, order),
+    every index, is_marked in is_retired { is_marked == retired.has(index) }
+  require is_plan_so_far(graph, kept, stretch, can_lose, is_retired, order, turn)
+  require turn < order.size, is_retired[order[turn]]
+  claim follows_the_rule(graph, kept, stretch, can_lose, retired)
+
+  prove every index in 0..graph.edges.size { is_retired[index] or order[..turn].has(index) }
 }
 
 proof fn finished_plan_needs(

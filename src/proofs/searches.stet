@@ -29,6 +29,7 @@ pub spec fn Search.is_fresh(self) -> Bool {
   @is_reached(@origin)
     and @so_far(@origin) == 0
     and @trail(@origin).is_empty()
+    and @gate(@origin) == @origin
     and @is_queued(@origin)
     and @queue.size == 1
     and every node in 0..@labels.size { @is_reached(node) == (node == @origin) }
@@ -45,6 +46,7 @@ spec fn Search.has_way_in(self, network: Network, node: Int) -> Bool {
     and @is_reached(previous)
     and @so_far(previous) + edge_length(network.graph, via) <= @so_far(node)
     and @trail(node) == [previous] + @trail(previous)
+    and (@gate(node) == node or (@gate(node) == @gate(previous) and not network.is_exposed(via)))
 }
 
 // The way to a node passes no node twice, and only those whose own ways can't change any more. So
@@ -66,6 +68,7 @@ spec fn Search.has_real_ways(self, network: Network) -> Bool {
     and @is_reached(@origin)
     and @so_far(@origin) == 0
     and @trail(@origin).is_empty()
+    and @gate(@origin) == @origin
     and (every node in 0..@labels.size {
       if @is_reached(node) { @has_firm_trail(node) and @is_in_bounds(node) }
     })
@@ -283,4 +286,43 @@ proof fn way_is_short(search: Search, network: Network, node: Int) {
   claim search.so_far(node) + Int.max_value() <= longest_way
 
   pigeonhole_in_range(search.trail(node), stop => stop, 0, search.node_count())
+}
+
+// The edges that lead from the origin to a node that has been reached.
+spec fn Search.way(self, network: Network, node: Int) -> [Size] {
+  decreases @trail(node).size
+
+  label = @labels.get(node) else return []
+  previous = previous_node(network.graph, label.via, node)
+  if @trail(previous).size < @trail(node).size { @way(network, previous) + [label.via] } else { [] }
+}
+
+proof fn way_is_real(search: Search, network: Network, node: Size) {
+  spec way = search.way(network, node)
+
+  require search.has_real_ways(network), search.is_reached(node)
+  decreases search.trail(node).size
+
+  claim leads(network.graph, search.usable(network), way, search.origin, node)
+  claim length_of(network.graph, way) <= search.so_far(node)
+  claim every index in way { search.usable(network).has(index) }
+
+  if node != search.origin {
+    way_is_real(search, network, previous_node(network.graph, search.labels[node].via, node))
+  }
+}
+
+proof fn gate_skips_no_risk(search: Search, network: Network, node: Size) {
+  require search.has_real_ways(network), search.is_reached(node)
+  decreases search.trail(node).size
+
+  spec gate = search.gate(node)
+  claim search.is_reached(gate) and search.trail(gate).size <= search.trail(node).size
+  claim every index in search.way(network, node) {
+    if network.is_exposed(index) { search.way(network, gate).has(index) }
+  }
+
+  if gate != node {
+    gate_skips_no_risk(search, network, previous_node(network.graph, search.labels[node].via, node))
+  }
 }
