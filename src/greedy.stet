@@ -181,8 +181,9 @@ pub fn select(graph: Graph, stretch: Stretch, can_lose: [Bool], retired: [Int]) 
   }
 
   edges_at = edges_by_node(searched)
-  var search_counts = List.filled(searched.node_count, 0)
-  if edges_at.find_max_by(indexes => indexes.size) is some(busiest) { router.set_depot(busiest) }
+  var search_counts = List.filled(searched.node_count, 0), next_full_look: i128 = 0
+  depot = edges_at.find_max_by(indexes => indexes.size)
+  if depot is some(node) { router.set_depot(node) }
   for turn in (opening?.turn_count else 0)..order.size {
     invariant router.network.graph == searched and router.network.can_lose == can_lose
     invariant are_marks_right(searched, router.network.edges, stretch, can_lose, has_detour)
@@ -236,6 +237,14 @@ pub fn select(graph: Graph, stretch: Stretch, can_lose: [Bool], retired: [Int]) 
       if search_counts[far].is_power_of_two() {
         effort = effort_per_edge * search_counts[far]
         look_ahead(edit router, stretch, far, edges_at[far], effort, edit has_detour)
+      }
+
+      // The depot's distances don't allow for losses, so each link that's kept calls for another
+      // look from it. Those wait until other searches have done as much work as the last one did.
+      if router.network.is_at_risk and far == depot and router.work >= next_full_look {
+        before = router.work
+        look_ahead(edit router, stretch, far, edges_at[far], Int.max_value(), edit has_detour)
+        next_full_look = 2 * i128(router.work) - before + graph.node_count + graph.edges.size
       }
     }
   }

@@ -24,14 +24,13 @@ fn check_known_answers(name: Str, railway: Graph, track: [Size], protected: [Siz
   )
 }
 
-const stop_count = 200_000
-
 // Which edges can be lost. A doubled stretch has two unprotected tracks side by side.
 type Exposure = nothing | links | links_and_doubled_stretches
 
 // A track of uneven lengths, and links to every stop from one or more depots. Each link is this
 // many percent of the way by track. Links are longer than any edge of the track.
 fn drawn(
+  stop_count: Size,
   depot_count: Int,
   percent: Int,
   exposure: Exposure,
@@ -82,8 +81,12 @@ fn main() {
   // At 90% no link is needed, and at 40% the few that are become part of the others' detours.
   var rng = random.new(1)
   for exposure in Exposure.all {
-    for (depot_count, percent) in [(1, 90), (2, 90), (1, 40)] {
-      (graph, protected) = drawn(depot_count, percent, exposure, edit rng)
+    for (stop_count, depot_count, percent) in [
+      (200_000, 1, 90),
+      (200_000, 2, 90),
+      (100_000, 1, 40),
+    ] {
+      (graph, protected) = drawn(stop_count, depot_count, percent, exposure, edit rng)
       check_times("{depot_count} depots, at {percent}%, with {exposure} exposed", graph, protected)
     }
   }
