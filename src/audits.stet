@@ -98,18 +98,18 @@ pub fn audit(graph: Graph, kept: [Int]) -> Audit fails NoSuchEdge {
     if survey is none and is_struggling(subgraph.router, done) {
       made = surveys.survey(subgraph.router.network, subgraph.omitted[done..], subgraph.starts)
       if made.suspect is some(suspect) {
-        _ = measure(edit subgraph.router, suspect, subgraph.starts[suspect], edit worst)
+        _ = measure(edit subgraph.router, suspect, subgraph.starts[suspect], none, edit worst)
       }
 
       survey = made
     }
 
-    if survey is some(made) and made.clears(graph, index, worst) {
-      proof surveys.cleared_edge_is_no_worse(graph, kept, made, index, worst)
+    if survey is some(made) and made.is_within(index, allowance(graph.edges[index].length, worst)) {
+      proof allowed_detour_is_no_worse(graph, kept, index, none, worst)
       continue
     }
 
-    if not measure(edit subgraph.router, index, subgraph.starts[index], edit worst) {
+    if not measure(edit subgraph.router, index, subgraph.starts[index], none, edit worst) {
       return :disconnected(index)
     }
   }
@@ -126,31 +126,53 @@ fn is_struggling(router: Router, edge_count: Size) -> Bool {
   router.work > 2 * (graph.node_count + graph.edges.size) + 64 * edge_count
 }
 
-// Measures an edge's detour by a search from `start`, and keeps `worst` up to date. It returns
-// false if there's no detour.
-fn measure(edit router: Router, index: Size, start: Size, edit worst: Growth?) -> Bool {
+// Measures an edge's detour after a loss, by searching from `start`, and keeps `worst` up to date.
+// It returns false if there's no detour.
+pub fn measure(
+  edit router: Router,
+  index: Size,
+  start: Size,
+  lost: Size?,
+  edit worst: Growth?,
+) -> Bool {
   spec graph = (old router).network.graph
   spec kept = (old router).network.edges
 
-  proved require is_end(graph, index, start)
-  proved require if worst is some(known) { known.has_grown(graph, kept) and known.lost is none }
-  claim if worst is some(known) { known.has_grown(graph, kept) and known.lost is none }
+  proved require is_end(graph, index, start) and not is_lost(index, lost)
+  proved require if worst is some(known) { known.has_grown(graph, kept) }
+  claim worst == old worst
+    or (worst is some(trip)
+      and trip.has_grown(graph, kept)
+      and trip.exceeds(old worst)
+      and trip.lost == lost)
   claim if result {
-    is_no_worse(graph, kept, index, none, worst)
+    is_no_worse(graph, kept, index, lost, worst)
   } else {
-    not bridges(graph, kept, index)
+    not bridges(graph, survivors(kept, lost), index)
   }
 
-  claim every other in 0..graph.edges.size {
-    if is_no_worse(graph, kept, other, none, old worst) {
-      is_no_worse(graph, kept, other, none, worst)
+  claim every loss: Size? {
+    every other in 0..graph.edges.size {
+      if is_no_worse(graph, kept, other, loss, old worst) {
+        is_no_worse(graph, kept, other, loss, worst)
+      }
     }
   }
 
   edge = router.network.graph.edges[index]
-  proof routes.distance_is_mutual(graph, kept, edge.from, edge.to)
-  detour_length = router.distance(start, edge.other_end(start)) else return false
-  growth = Growth { edge: index, length: edge.length, detour_length }
+  end = edge.other_end(start)
+
+  // Most detours are no worse, and showing that takes less than finding the shortest.
+  limit = allowance(edge.length, worst)
+  if router.is_within(start, end, limit, lost) {
+    proof routes.reach_is_mutual(graph, survivors(kept, lost), start, end, limit)
+    proof allowed_detour_is_no_worse(graph, kept, index, lost, worst)
+    return true
+  }
+
+  proof routes.distance_is_mutual(graph, survivors(kept, lost), edge.from, edge.to)
+  detour_length = router.distance(start, end, lost) else return false
+  growth = Growth { edge: index, length: edge.length, detour_length, lost }
   proof detour_is_measured(graph, kept, growth, worst)
   if is_new_worst(growth, worst) {
     proof worse_trip_takes_over(graph, kept, worst, growth)
@@ -158,6 +180,25 @@ fn measure(edit router: Router, index: Size, start: Size, edit worst: Growth?) -
   }
 
   true
+}
+
+// How long a detour an edge of this length can have, and be no worse than `worst`.
+pub fn allowance(length: Int, worst: Growth?) -> i128 {
+  proved require length >= 0 and if worst is some(known) { 0 <= known.length < known.detour_length }
+  claim if worst is some(known) {
+    result * known.length <= known.detour_length * length
+  } else {
+    result == length
+  }
+
+  known = worst else return length
+  if known.length == 0 { return i128.max_value() }
+
+  // The whole part and what's left over are scaled apart, as in `grows_more`. A total that's too
+  // large for an i128 is more than any detour.
+  whole = known.detour_length / known.length
+  rest = (known.detour_length - whole * known.length) * length / known.length
+  whole.checked_mul(length)?.checked_add(rest) else i128.max_value()
 }
 
 // Only the worst trip's detour is listed, since listing them all can take far longer than the

@@ -3,14 +3,13 @@
 // It starts from the ordinary audit, which only gives way to a loss that's strictly worse. After a
 // loss it's still enough to look at the omitted edges, and only at those whose detours it breaks.
 
-import ./audits { Audit, Growth, is_new_worst, is_no_worse }
+import ./audits { Audit, Growth, is_no_worse }
 import ./detours { Subgraph, has_an_end_of_each_edge }
 import ./graphs { Graph, NoSuchEdge, are_edges }
 import ./losses { is_lost, is_possible, survivors }
 import ./promises { bridges, is_resilient, is_spanner }
 import ./risks { Risk, batch_size, has_all_risks, risks_to }
 import ./routers { Router }
-import ./routes
 import ./stretches { Stretch }
 
 part proofs/resilient_audits
@@ -133,15 +132,9 @@ fn try_risks(edit router: Router, starts: [Size], open: [Risk], edit worst: Grow
   for risk in open {
     invariant has_worsened(graph, kept, old worst, worst)
 
-    edge = router.network.graph.edges[risk.edge]
-    start = starts[risk.edge]
-    proof routes.distance_is_mutual(graph, survivors(kept, risk.lost), edge.from, edge.to)
-    detour_length = router.distance(start, edge.other_end(start), risk.lost) else return risk
-    growth = Growth { edge: risk.edge, length: edge.length, detour_length, lost: risk.lost }
-    proof audits.detour_is_measured(graph, kept, growth, worst)
-    if not is_new_worst(growth, worst) { continue }
-    proof audits.worse_trip_takes_over(graph, kept, worst, growth)
-    worst = growth
+    if not audits.measure(edit router, risk.edge, starts[risk.edge], risk.lost, edit worst) {
+      return risk
+    }
   }
 
   none

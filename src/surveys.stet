@@ -1,7 +1,7 @@
 // Puts a ceiling on the detours of many edges at once, so that an audit needn't search for those
 // that can't be the worst.
 
-import ./audits { Growth, is_new_worst, is_no_worse }
+import ./audits { Growth, allowance, is_new_worst }
 import ./detours { has_an_end_of_each_edge }
 import ./graphs { Graph, are_edges }
 import ./networks { Network }
@@ -51,7 +51,7 @@ pub fn survey(network: Network, omitted: [Size], starts: [Size]) -> Survey {
     match shortcuts.estimate(edge.from, edge.to, allowance(edge.length, worst), effort) {
       :at_most(ceiling) => {
         ceilings[index] = ceiling
-        growth = growth_to(graph, index, ceiling)
+        growth = Growth { edge: index, length: edge.length, detour_length: ceiling }
         if is_new_worst(growth, worst) { worst = growth }
       }
       // The audit will end at this edge.
@@ -63,41 +63,9 @@ pub fn survey(network: Network, omitted: [Size], starts: [Size]) -> Survey {
   Survey { ceilings, suspect: worst?.edge }
 }
 
-// The longest detour that an edge of this length can have, and be no worse than `worst`.
-fn allowance(length: Int, worst: Growth?) -> i128 {
-  proved require length >= 0 and if worst is some(known) { 0 <= known.length < known.detour_length }
+// Whether an edge is known to have a detour within the limit.
+pub fn Survey.is_within(self, index: Size, limit: i128) -> Bool {
+  proved require index < @ceilings.size
 
-  known = worst else return length
-  if known.length == 0 { return out_of_reach }
-
-  // A result that's too large for an i128 is more than any detour.
-  known.detour_length.mul_div(length, known.length, :floor) else out_of_reach
-}
-
-// Whether an edge is known to fare no worse than `worst`.
-pub fn Survey.clears(self, graph: Graph, index: Size, worst: Growth?) -> Bool {
-  proved require @ceilings.size == graph.edges.size and index < graph.edges.size
-  proved require if worst is some(known) { 0 <= known.length < known.detour_length }
-
-  ceiling = @ceilings[index]
-  ceiling != out_of_reach and not is_new_worst(growth_to(graph, index, ceiling), worst)
-}
-
-pub proof fn cleared_edge_is_no_worse(
-  graph: Graph,
-  kept: [Int],
-  made: Survey,
-  index: Size,
-  worst: Growth?,
-) {
-  require made.is_true_of(graph, kept), index < graph.edges.size
-  require if worst is some(known) { known.has_grown(graph, kept) }
-  require made.clears(graph, index, worst)
-  claim is_no_worse(graph, kept, index, none, worst)
-}
-
-fn growth_to(graph: Graph, index: Size, detour_length: i128) -> Growth {
-  proved require index < graph.edges.size
-
-  Growth { edge: index, length: graph.edges[index].length, detour_length }
+  @ceilings[index] != out_of_reach and @ceilings[index] <= limit
 }

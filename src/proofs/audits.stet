@@ -67,14 +67,36 @@ proof fn detour_decides(
     == (detour.length * denominator <= graph.edges[index].length * numerator)
 }
 
-pub proof fn detour_is_measured(graph: Graph, kept: [Int], trip: Growth, worst: Growth?) {
+proof fn detour_is_measured(graph: Graph, kept: [Int], trip: Growth, worst: Growth?) {
   require trip.is_measured(graph, kept)
   require if worst is some(known) { known.has_grown(graph, kept) }
 
   claim trip.exceeds(worst) or is_no_worse(graph, kept, trip.edge, trip.lost, worst)
 }
 
-pub proof fn worse_trip_takes_over(graph: Graph, kept: [Int], worst: Growth?, trip: Growth) {
+proof fn allowed_detour_is_no_worse(
+  graph: Graph,
+  kept: [Int],
+  index: Size,
+  lost: Size?,
+  worst: Growth?,
+) {
+  require index < graph.edges.size, if worst is some(known) { known.has_grown(graph, kept) }
+
+  spec edge = graph.edges[index]
+
+  require routes.reaches(
+    graph,
+    survivors(kept, lost),
+    edge.from,
+    edge.to,
+    allowance(edge.length, worst),
+  )
+
+  claim is_no_worse(graph, kept, index, lost, worst)
+}
+
+proof fn worse_trip_takes_over(graph: Graph, kept: [Int], worst: Growth?, trip: Growth) {
   require trip.has_grown(graph, kept), trip.exceeds(worst)
   require if worst is some(known) { known.has_grown(graph, kept) }
 
