@@ -14,6 +14,10 @@ part proofs/greedy
 // How much searching it's worth to settle one edge early. This only affects speed.
 const effort_per_edge = 16
 
+// A node with fewer optional edges than this isn't worth treating as a hub. This only affects
+// speed.
+const hub_size = 8
+
 // Why a plan can't do without one of the edges that were to be retired.
 pub type CannotRetire =
   | required(Size)
@@ -234,7 +238,7 @@ pub fn select(graph: Graph, stretch: Stretch, can_lose: [Bool], retired: [Int]) 
       // is costly, so each look waits for twice as many searches as the last, and goes twice as
       // far.
       search_counts[far] += 1
-      if search_counts[far].is_power_of_two() {
+      if edges_at[far].size >= hub_size and search_counts[far].is_power_of_two() {
         effort = effort_per_edge * search_counts[far]
         look_ahead(edit router, stretch, far, edges_at[far], effort, edit has_detour)
       }
@@ -365,6 +369,7 @@ fn look_ahead(
     proof either_end_will_do(graph, accepted, stretch, index, node)
     if length > stretch.limit(edge.length) { continue }
     has_detour[index] = true
+    if not router.network.is_at_risk { continue }
     open.append(risks_to(edit router, index, node))
     if open.size >= batch_size { break }
   }

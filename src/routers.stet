@@ -26,8 +26,9 @@ pub spec fn Route.is_shortest(self, graph: Graph, usable: [Int], from: Int, to: 
     and not reaches(graph, usable, from, to, @length - 1)
 }
 
-pub fn reversed(route: Route) -> Route {
-  Route { edges: route.edges.reversed(), length: route.length }
+pub fn reversed(take route: Route) -> Route {
+  route.edges.reverse()
+  route
 }
 
 pub proof fn shortest_route_reverses(
@@ -122,7 +123,9 @@ pub fn Router.is_within(edit self, from: Size, to: Size, limit: i128, lost: Size
   proved require @has_node(from) and @has_node(to)
   claim result == reaches(@network.graph, @usable(lost), from, to, limit)
 
-  if edit @depot is some(depot) and depot.node() == to and lost is none and limit < out_of_reach {
+  // If an edge can be lost, a search is about to be needed anyway.
+  is_plain = lost is none and not @network.is_at_risk and limit < out_of_reach
+  if edit @depot is some(depot) and depot.node() == to and is_plain {
     proof if reaches(@network.graph, @network.edges, from, to, limit) {
       routes.reach_is_mutual(@network.graph, @network.edges, from, to, limit)
     }
@@ -132,6 +135,10 @@ pub fn Router.is_within(edit self, from: Size, to: Size, limit: i128, lost: Size
     }
 
     return depot.is_within(@network, from, limit)
+  }
+
+  if @is_searching_from(from, lost) and @forward.distance(to) is some(length) and length <= limit {
+    return true
   }
 
   @meet(from, to, limit, lost) is some(meeting) and meeting.length <= limit
@@ -165,7 +172,14 @@ pub fn Router.shortest_route(edit self, from: Size, to: Size, lost: Size? = none
     meeting.node,
     to,
   )
-  Route { edges: back.reversed() + onward, length: meeting.length }
+
+  // A plan may hold millions of routes, so each takes one allocation, with no room to spare.
+  var edges = List<Size>()
+  edges.reserve(back.size + onward.size)
+  edges.extend(back)
+  edges.reverse()
+  edges.extend(onward)
+  Route { edges, length: meeting.length }
 }
 
 // The edges of a shortest route that can be lost, and that route's length. This can take far less

@@ -190,6 +190,7 @@ pub fn Search.way_back(self, network: Network, node: Size) -> List<Size> {
 
   proof way_is_short(self, network, node)
   var edges = List<Size>(), at = node
+  edges.reserve(64)  // Most ways then need no second allocation.
 
   // A way visits no node twice, so it has fewer edges than there are nodes.
   for taken in 0..@labels.size {
