@@ -35,7 +35,12 @@ pub fn survey(network: Network, omitted: [Size], starts: [Size]) -> Survey {
 
   graph = network.graph
   var counts = List.filled(graph.node_count, 0)
-  for index in omitted { counts[starts[index]] += 1 }
+  for done, index in omitted {
+    invariant counts.size == graph.node_count and every count in counts { 0 <= count <= done }
+    invariant every i in 0..done { counts[starts[omitted[i]]] > 0 }
+
+    counts[starts[index]] += 1
+  }
 
   var shortcuts = Shortcuts.new(network), worst: Growth? = none
   var ceilings = List<Distance>.filled(graph.edges.size, out_of_reach)
