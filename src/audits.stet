@@ -90,7 +90,6 @@ pub fn audit(graph: Graph, kept: [Int]) -> Audit fails NoSuchEdge {
   graphs.check_indexes(graph, kept)
   var subgraph = Subgraph.new(graph, kept), worst: Growth? = none, survey: Survey? = none
   for done, index in subgraph.omitted {
-    invariant subgraph.router.network.graph == graph and subgraph.router.network.edges == kept
     invariant if worst is some(known) { known.has_grown(graph, kept) and known.lost is none }
     invariant every i in 0..done { is_no_worse(graph, kept, subgraph.omitted[i], none, worst) }
     invariant if survey is some(made) { made.is_true_of(graph, kept) }

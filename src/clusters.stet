@@ -38,10 +38,6 @@ pub spec fn Clusters.is_true_of(self, graph: Graph, kept: [Int]) -> Bool {
 pub fn Clusters.new(graph: Graph) -> Clusters {
   claim result.is_true_of(graph, [])
 
-  prove every node in 0..graph.node_count { reaches(graph, [], node, node, 0) } by {
-    routes.route_reaches(graph, [], [], node, node, 0)
-  }
-
   Clusters {
     leaders: List.filled_by(graph.node_count, node => node),
     followers: List.filled(graph.node_count, List<Size>()),

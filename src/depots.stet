@@ -17,7 +17,6 @@ pub fn Depot.new(network: Network, node: Size) -> Depot {
 
   var wave = Wave.new(network.graph.node_count)
   wave.start(node)
-  proof routes.route_reaches(network.graph, network.edges, [], node, node, 0)
   Depot { wave }
 }
 
@@ -46,7 +45,6 @@ pub fn Depot.is_within(edit self, network: Network, to: Size, limit: i128) -> Bo
   claim result == reaches(network.graph, network.edges, @node(), to, limit)
 
   while @wave.distances[to] > limit and @wave.next_within(limit) is not none {
-    invariant @node() == (old self).node() and @is_sound(network)
     decreases @wave.steps_left()
 
     @step(network)
@@ -65,7 +63,6 @@ fn Depot.step(edit self, network: Network) {
   entry = @wave.pop() else return
   for done, link in network.links[entry.node] {
     invariant @node() == (old self).node() and @wave.has_real_ways(network)
-    invariant @wave.steps_left() < (old @wave).steps_left()
     invariant @wave.so_far(@node()) == 0 and @wave.so_far(entry.node) == entry.distance
     invariant every node in 0..network.links.size {
       node == entry.node or @is_tended(network, node)

@@ -39,11 +39,7 @@ pub fn places(network: Network) -> List<Place> {
     List.filled_by(node_count, node => Place { root: node, parent: node, via: 0, rank: 0 })
   var is_seen = List.filled(node_count, false)
   for root in 0..node_count {
-    invariant is_growing(network, found, is_seen)
     invariant every node in 0..root { is_seen[node] }
-    invariant every node in 0..node_count {
-      if is_seen[node] { is_closed(network, found, is_seen, node) }
-    }
 
     if not is_seen[root] { grow(network, root, edit found, edit is_seen) }
   }
@@ -70,13 +66,6 @@ fn grow(network: Network, root: Size, edit found: [Place], edit is_seen: [Bool])
   is_seen[root] = true
   while done < queue.size {
     invariant 0 <= done <= queue.size and is_growing(network, found, is_seen)
-    invariant is_seen[root] and every node in 0..found.size {
-      if (old is_seen)[node] { is_seen[node] }
-    }
-
-    invariant every rank, node in queue {
-      node < found.size and is_seen[node] and found[node].root == root and found[node].rank == rank
-    }
 
     invariant found[root].rank == 0
     invariant every node in 0..found.size {

@@ -58,11 +58,7 @@ pub fn Network.of(graph: Graph, edges: [Int]) -> Network {
   claim result.graph == graph and result.edges == edges
 
   var network = Network.new(graph)
-  for done, index in edges {
-    invariant network.graph == graph and network.edges == edges[..done]
-
-    network.add(index)
-  }
+  for index in edges { network.add(index) }
 
   network
 }

@@ -130,8 +130,6 @@ fn try_risks(edit router: Router, starts: [Size], open: [Risk], edit worst: Grow
   }
 
   for risk in open {
-    invariant has_worsened(graph, kept, old worst, worst)
-
     if not audits.measure(edit router, risk.edge, starts[risk.edge], risk.lost, edit worst) {
       return risk
     }

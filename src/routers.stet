@@ -130,10 +130,6 @@ pub fn Router.is_within(edit self, from: Size, to: Size, limit: i128, lost: Size
       routes.reach_is_mutual(@network.graph, @network.edges, from, to, limit)
     }
 
-    proof if reaches(@network.graph, @network.edges, to, from, limit) {
-      routes.reach_is_mutual(@network.graph, @network.edges, to, from, limit)
-    }
-
     return depot.is_within(@network, from, limit)
   }
 

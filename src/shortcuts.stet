@@ -36,7 +36,6 @@ pub fn Shortcuts.new(network: Network) -> Shortcuts {
   var hops = List.filled(node_count, List<Hop>()), is_out = List.filled(node_count, false)
   var spans = spans_of(network)
   loop {
-    invariant are_real_spans(network, spans) and are_real_hops(network, hops)
     decreases spans.size
 
     set_hops(network, spans, edit hops)
@@ -58,8 +57,6 @@ fn spans_of(network: Network) -> List<Span> {
 
   var spans = List<Span>()
   for index, is_present in graphs.marks(network.graph, network.edges) {
-    invariant are_real_spans(network, spans)
-
     edge = network.graph.edges[index]
     if not is_present or edge.from == edge.to { continue }
     proof routes.one_edge_leads(network.graph, network.edges, index, edge.from, edge.to)
@@ -75,8 +72,6 @@ fn set_hops(network: Network, spans: [Span], edit hops: List<List<Hop>>) {
   claim are_real_hops(network, hops)
 
   for span in spans {
-    invariant are_real_hops(network, hops)
-
     proof routes.reach_is_mutual(network.graph, network.edges, span.from, span.to, span.length)
     hops[span.from].push(Hop { to: span.to, length: span.length })
     hops[span.to].push(Hop { to: span.from, length: span.length })
@@ -97,11 +92,7 @@ fn take_out_nodes(
 
   var left = List<Span>()
   for span in spans {
-    invariant are_real_spans(network, left)
-
     for node in [span.from, span.to] {
-      invariant are_real_spans(network, left)
-
       if is_out[node] or hops[node].size > 2 or hops[node].any(hop => is_out[hop.to]) { continue }
       is_out[node] = true
       if hops[node] is [a, b]
@@ -117,8 +108,6 @@ fn take_out_nodes(
   }
 
   for span in spans {
-    invariant are_real_spans(network, left) and are_real_hops(network, hops)
-
     if not is_out[span.from] { hops[span.from].clear() }
     if not is_out[span.to] { hops[span.to].clear() }
     if not is_out[span.from] and not is_out[span.to] { left.push(span) }
@@ -145,9 +134,6 @@ pub fn Shortcuts.estimate(edit self, from: Size, to: Size, enough: i128, effort:
 
   var best: Distance = out_of_reach, forward_work = 0, backward_work = 0
   loop {
-    invariant @forward.origin == from and @forward.has_real_ways(@network)
-    invariant @backward.origin == to and @backward.has_real_ways(@network)
-    invariant is_meeting(@network, from, to, best)
     invariant 0 <= forward_work and 0 <= backward_work and forward_work + backward_work <= effort
     decreases effort - forward_work - backward_work
 
@@ -191,9 +177,6 @@ fn step(network: Network, hops: [List<Hop>], edit wave: Wave, other: Wave, edit 
 
   entry = wave.pop() else return
   for hop in hops[entry.node] {
-    invariant wave.origin == old wave.origin and wave.has_real_ways(network)
-    invariant is_meeting(network, wave.origin, other.origin, best)
-
     distance = entry.distance + hop.length
     if distance >= best { continue }
     proof routes.reach_adds_up(

@@ -55,7 +55,6 @@ fn sole_links(graph: Graph, kept: [Size]) -> List<Bool> {
   places = forests.places(Network.of(graph, kept))
   var jumps = List<Size>.filled_by(places.size, node => node)
   for done, index in kept {
-    invariant are_jumps(graph, kept, places, jumps)
     invariant every i in 0..done { is_covered(graph, places, jumps, kept[i]) }
 
     if child_of(graph, places, index) is none {

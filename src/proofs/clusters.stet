@@ -46,7 +46,6 @@ proof fn leaders_stand_in(
   claim reaches(graph, kept, a, b, limit) == reaches(graph, kept, first, second, limit)
 
   routes.reach_is_mutual(graph, kept, a, first, 0)
-  routes.reach_is_mutual(graph, kept, b, second, 0)
   if reaches(graph, kept, a, b, limit) {
     routes.reach_adds_up(graph, kept, first, a, b, 0, limit)
     routes.reach_adds_up(graph, kept, first, b, second, limit, 0)
@@ -111,8 +110,6 @@ pub proof fn clusters_decide(clusters: Clusters, graph: Graph, kept: [Int], inde
   spec edge = graph.edges[index]
   claim clusters.hold(edge) == reaches(graph, kept, edge.from, edge.to, 0)
 
-  leader = clusters.leader(edge.from)
-  routes.route_reaches(graph, kept, [], leader, leader, 0)
   leaders_stand_in(clusters, graph, kept, edge.from, edge.to, 0)
   prove every walk: Walk {
     if leads(graph, kept, walk.edges, edge.from, edge.to) and length_of(graph, walk.edges) <= 0 {

@@ -82,7 +82,6 @@ proof fn turn_is_taken(
   }
 
   accepting_spoils_nothing(graph, kept, stretch, can_lose, index)
-  earlier_turns_stand(graph, kept, stretch, can_lose, index)
 }
 
 spec fn Opening.is_true_of(self, graph: Graph, can_lose: [Bool]) -> Bool {
@@ -125,8 +124,6 @@ proof fn merging_changes_no_turn(
   clusters.merging_changes_no_distance(
     opening.clusters, graph, opening.merged, opening.kept, kept, index, limit,
   )
-  prove withstands(opening.merged, kept, stretch, index, none)
-    == withstands(graph, kept, stretch, index, none)
 }
 
 // Only optional edges that have an acceptable detour are marked.
@@ -265,20 +262,6 @@ proof fn accepting_spoils_nothing(
   }
 }
 
-proof fn earlier_turns_stand(
-  graph: Graph,
-  kept: [Int],
-  stretch: Stretch,
-  can_lose: [Bool],
-  index: Int,
-) {
-  claim every other in 0..graph.edges.size {
-    if comes_first(graph, other, index) and is_justified(graph, kept, stretch, can_lose, other) {
-      is_justified(graph, kept + [index], stretch, can_lose, other)
-    }
-  }
-}
-
 // Every edge has an acceptable way round, and a trip is just a series of edges.
 pub proof fn acceptable_ways_make_a_spanner(
   graph: Graph,
@@ -319,8 +302,6 @@ proof fn plan_is_finished(
   require is_plan_so_far(graph, kept, stretch, can_lose, is_retired, order, turn)
   require turn < order.size, is_retired[order[turn]]
   claim follows_the_rule(graph, kept, stretch, can_lose, retired)
-
-  prove every index in 0..graph.edges.size { is_retired[index] or order[..turn].has(index) }
 }
 
 proof fn finished_plan_needs(

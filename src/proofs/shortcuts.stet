@@ -33,5 +33,4 @@ proof fn ways_meet(network: Network, a: Int, middle: Int, b: Int, first: Int, se
 
   routes.reach_is_mutual(network.graph, network.edges, b, middle, second)
   routes.reach_adds_up(network.graph, network.edges, a, middle, b, first, second)
-  routes.reach_is_mutual(network.graph, network.edges, a, b, first + second)
 }

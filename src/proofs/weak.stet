@@ -73,7 +73,6 @@ proof fn node_climbs(graph: Graph, kept: [Int], places: [Place], lost: Size, top
   }
 
   place = places[node]
-  routes.route_reaches(graph, rest, [], node, node, 0)
   if node == top or node == place.root { return }
   node_climbs(graph, kept, places, lost, top, place.parent)
   routes.one_edge_leads(graph, rest, place.via, node, place.parent)
@@ -135,10 +134,11 @@ proof fn crossing_is_a_way_round(
   node_climbs(graph, kept, places, place.via, child, outside)
   node_climbs(graph, kept, places, place.via, child, place.parent)
   routes.one_edge_leads(graph, rest, other, inside, outside)
-  routes.connection_is_mutual(graph, rest, inside, child)
   routes.connection_is_mutual(graph, rest, place.parent, place.root)
   routes.connections_join(graph, rest, child, inside, outside)
   routes.connections_join(graph, rest, child, outside, place.root)
+
+  // From the root, it comes back down to the child's parent.
   routes.connections_join(graph, rest, child, place.root, place.parent)
 }
 
