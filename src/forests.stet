@@ -4,6 +4,8 @@ import ./graphs { Graph }
 import ./networks { Network }
 import ./routes { joins }
 
+part proofs/forests
+
 // Where a node is in its tree. Ranks rise away from the root, whose `parent` is itself, and whose
 // `via` means nothing.
 pub data Place { root: Size, parent: Size, via: Size, rank: Size }
@@ -47,17 +49,11 @@ pub fn places(network: Network) -> List<Place> {
   found
 }
 
+// Adds the tree of all the nodes that a new root is connected to.
 fn grow(network: Network, root: Size, edit found: [Place], edit is_seen: [Bool]) {
-  proved require is_growing(network, found, is_seen) and root < found.size and not is_seen[root]
-  proved require every node in 0..found.size {
-    if is_seen[node] { is_closed(network, found, is_seen, node) }
-  }
-
-  claim is_growing(network, found, is_seen)
-  claim every node in 0..found.size {
-    if is_seen[node] { is_closed(network, found, is_seen, node) }
-  }
-
+  proved require is_growing(network, found, is_seen) and are_closed_but(network, found, is_seen, [])
+  proved require root < found.size and not is_seen[root]
+  claim is_growing(network, found, is_seen) and are_closed_but(network, found, is_seen, [])
   claim is_seen[root] and every node in 0..found.size {
     if (old is_seen)[node] { is_seen[node] }
   }
@@ -66,43 +62,26 @@ fn grow(network: Network, root: Size, edit found: [Place], edit is_seen: [Bool])
   is_seen[root] = true
   while done < queue.size {
     invariant 0 <= done <= queue.size and is_growing(network, found, is_seen)
-
-    invariant found[root].rank == 0
-    invariant every node in 0..found.size {
-      if is_seen[node] {
-        queue[done..].has(node) or is_closed(network, found, is_seen, node)
-      }
-    }
-
+    invariant is_tree_so_far(found, is_seen, root, queue)
+    invariant are_closed_but(network, found, is_seen, queue[done..])
     decreases is_seen.count(seen => not seen) + queue.size - done
 
     parent = queue[done]
     spec left = is_seen.count(seen => not seen) + queue.size
     for followed, link in network.links[parent] {
       invariant done < queue.size and queue[done] == parent and is_growing(network, found, is_seen)
+      invariant is_tree_so_far(found, is_seen, root, queue)
+      invariant are_closed_but(network, found, is_seen, queue[done..])
       invariant is_seen.count(seen => not seen) + queue.size == left
-      invariant is_seen[root] and every node in 0..found.size {
-        if (old is_seen)[node] { is_seen[node] }
-      }
-
-      invariant every rank, node in queue {
-        node < found.size
-          and is_seen[node]
-          and found[node].root == root
-          and found[node].rank == rank
-      }
-
-      invariant found[root].rank == 0
       invariant every node in 0..found.size {
-        if is_seen[node] {
-          queue[done..].has(node) or is_closed(network, found, is_seen, node)
-        }
+        if (old is_seen)[node] { is_seen[node] }
       }
 
       invariant every i in 0..followed {
         is_seen[network.links[parent][i].to] and found[network.links[parent][i].to].root == root
       }
 
+      // The link leads back too, so it can't come from an earlier tree, which is closed.
       prove networks.has_link(network.links[link.to], link.edge)
       if is_seen[link.to] { continue }
       is_seen[link.to] = true
@@ -112,25 +91,4 @@ fn grow(network: Network, root: Size, edit found: [Place], edit is_seen: [Bool])
 
     done += 1
   }
-}
-
-// Each node that has been seen hangs from others that have, and the rest are still alone.
-spec fn is_growing(network: Network, found: [Place], is_seen: [Bool]) -> Bool {
-  found.size == network.graph.node_count
-    and is_seen.size == found.size
-    and every node, place in found {
-      is_placed(network.graph, network.edges, found, node)
-        and if is_seen[node] {
-          is_seen[place.parent] and is_seen[place.root]
-        } else {
-          place.root == node and place.rank == 0
-        }
-    }
-}
-
-// All of a node's neighbors are in its tree.
-spec fn is_closed(network: Network, found: [Place], is_seen: [Bool], node: Int) -> Bool {
-  require is_growing(network, found, is_seen), 0 <= node < found.size
-
-  every link in network.links[node] { is_seen[link.to] and found[link.to].root == found[node].root }
 }
