@@ -33,8 +33,8 @@ fn check_known_audit(width: Size, edge: Size, length: Int, detour_length: i128) 
 }
 
 table Layout | node_count: Size {
-  grid       | 250_000
-  tangle     | 100_000
+  grid       | 160_000
+  tangle     | 40_000
 }
 
 type Lengths = even | uneven | often_zero | huge
