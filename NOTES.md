@@ -1,7 +1,7 @@
 # Notes
 
 ## Open questions
-None.
+- Does the limit of 10 s for lengths of 0 cover a large random graph in which few lengths are 0, and the rest are uneven? It's taken not to. With 100,000 nodes, 300,000 edges, lengths up to 1,000 and under about a sixth of them 0, selecting takes 10 to 25 s. It takes as long with none, so the zeros aren't the cause. With 25,000 nodes, or with a quarter or more of them 0, it takes 2 s at most.
 
 ## What must always hold
 1. No trip grows by more than the factor that I allowed, with no rounding or overflow in the comparison.
@@ -27,6 +27,7 @@ Rules 1 to 3, 5 and 7 cover the resilient calls too. Rules 1 to 3, 5, 7, 9 and 1
 - If several losses tie for the worst, a resilient audit names one of them, and always the same one for the same input. It names none if the subgraph is as bad with nothing lost.
 - If several retired edges can't be spared, the failure names the first in the order of their turns: required ones as they were given, and then the others from shortest to longest. An index that isn't an edge's is reported in preference to any of them.
 - An audit is only about distances, so it doesn't object if a required edge is missing.
+- Each of these takes at most 10 s on one core, at the sizes in README.md's last table, in any order or direction of the edges: selecting with one depot at a tight stretch, auditing a tree or one with a few more edges, selecting when lengths are 0, resilient thinning when every edge is required, and resilient selecting and auditing when the detours are protected.
 - Decided by the owner: required edges are accepted before any optional edge, whatever their length.
 - Decided by the owner: the detour that's reported is the shortest in the finished spanner, so it may use edges that were accepted after the omission.
 - Decided by the owner: networks with several large hubs needn't be faster than they are. README.md lists them among the slow cases.
