@@ -89,6 +89,18 @@ test "a detour over edges that are accepted later is no reason to leave an edge 
   expect select(graph_of(3, [(0, 1, 10), (1, 2, 11), (2, 0, 11)]), Stretch.new(3)) == [0, 1]
 }
 
+test "a depot keeps just enough of its links for a tight stretch, and they serve as detours" {
+  track = List<(Int, Int, Int)>.filled_by(11, i => (i, i + 1, 10))
+  links = List<(Int, Int, Int)>.filled_by(11, i => (0, i + 1, 9 * i + 11))
+  graph = graph_of(12, track + links)
+  thinned = thin(graph, Stretch.new(21, 20))
+  expect thinned.kept == [0, 1, 2, 3, 4, 5, 6, 7, 8, 9, 10, 14, 18]
+  expect thinned.omissions.last()
+    == Omission { edge: 21, detour: Route { edges: [18, 8, 9, 10], length: 104 } }
+  expect audit(graph, thinned.kept)
+    == :stretched(Trip { edge: 17, length: 65, detour: Route { edges: [14, 4, 5, 6], length: 68 } })
+}
+
 fn check_thinning(graph: Graph, stretch: Stretch) {
   Spanner { kept, omissions } = thin(graph, stretch)
   expect kept == model.select(graph, stretch)

@@ -25,6 +25,9 @@ pub const triplets = [(0, 1, 10), (0, 1, 12), (0, 1, 14)]
 // The last edge has one detour that's as short as it is, and another that's longer by half.
 pub const kite = [(0, 1, 2), (1, 3, 2), (0, 2, 3), (2, 3, 3), (0, 3, 4)]
 
+// The first three edges make a triangle of length 0.
+pub const free_triangle = [(0, 1, 0), (1, 2, 0), (2, 0, 0), (2, 3, 5), (3, 0, 6), (1, 0, 4)]
+
 // With few nodes and few lengths, generated graphs are full of ties, loops and parallel edges.
 pub const small_node_count = 7
 

@@ -1,8 +1,8 @@
 import spanner {
-  Backup, Graph, ResilientOmission, ResilientSpanner, Route, Stretch, audit_resilient, select,
-  select_resilient, thin_resilient,
+  Backup, Graph, ResilientAudit, ResilientOmission, ResilientSpanner, Route, Stretch, Trip,
+  audit_resilient, select, select_resilient, thin_resilient,
 }
-import ../src/model { SmallEdge, SmallExcess, graph_of, kite, triplets }
+import ../src/model { SmallEdge, SmallExcess, free_triangle, graph_of, kite, triplets }
 
 test "a triangle needs all of its sides to survive a loss" {
   graph = graph_of(3, [(0, 1, 3), (1, 2, 4), (0, 2, 5)])
@@ -28,6 +28,12 @@ test "a required edge is never omitted, but can be lost" {
 test "a detour that's exactly at the limit after a loss is acceptable" {
   expect select_resilient(graph_of(4, kite), Stretch.new(3, 2)) == [0, 1, 2, 3]
   expect select_resilient(graph_of(4, kite), Stretch.new(7, 5)) == [0, 1, 2, 3, 4]
+}
+
+test "edges of length 0 need spares too, unless they're protected" {
+  graph = graph_of(4, free_triangle)
+  expect select_resilient(graph, Stretch.new(1)) == [0, 1, 2, 3, 4]
+  expect select_resilient(graph, Stretch.new(1), protected: model.all_edges(graph)) == [0, 1, 3]
 }
 
 test "an edge that the graph doesn't have can't be protected" {
@@ -73,6 +79,20 @@ test "backups can share edges, and follow the detour's order and direction" {
   backups = [backup(4, [5, 2, 0], 5), backup(2, [4, 3, 0], 5), backup(0, [4, 2, 1], 5)]
   expect thinned.kept == [0, 2, 4, 1, 3, 5]
   expect thinned.omissions == [omitted(6, [4, 2, 0], 3, backups)]
+}
+
+test "a detour that's partly protected has backups for the rest, and an audit agrees" {
+  graph = graph_of(4, [(0, 1, 2), (1, 2, 2), (1, 2, 5), (2, 3, 2), (3, 0, 6)])
+  protected = [3, 0]
+  spare = backup(1, [3, 2, 0], 9)
+  thinned = thin_resilient(graph, Stretch.new(3, 2), protected)
+  expect thinned.kept == [0, 1, 3, 2] and thinned.weak_edges.is_empty()
+  expect thinned.omissions == [omitted(4, [3, 1, 0], 6, [spare])]
+
+  trip = Trip { edge: 4, length: 6, detour: spare.route }
+  expect audit_resilient(graph, thinned.kept, protected)
+    == ResilientAudit { verdict: :stretched(trip), lost: 1 }
+  expect thin_resilient(graph, Stretch.new(7, 5), protected).kept == [0, 1, 3, 2, 4]
 }
 
 test "the largest lengths neither overflow nor round" {

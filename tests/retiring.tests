@@ -3,7 +3,7 @@ import spanner {
   Spanner, Stretch, audit, select, select_resilient_retiring, select_retiring, thin,
   thin_resilient_retiring, thin_retiring,
 }
-import ../src/model { SmallEdge, SmallExcess, graph_of, triplets }
+import ../src/model { SmallEdge, SmallExcess, free_triangle, graph_of, triplets }
 
 const sides = [(0, 1, 3), (1, 2, 4), (0, 2, 5)]
 
@@ -75,6 +75,19 @@ test "no extra edge is kept for a retired one's sake, unless it's required" {
   expect select_retiring(graph_of(2, edges, required: [1, 2]), Stretch.new(3, 2), [0]) == [1, 2]
 }
 
+test "a larger stretch can cause a refusal" {
+  graph = graph_of(3, [(0, 1, 10), (0, 1, 11), (0, 2, 8), (2, 1, 8)])
+  expect select_retiring(graph, Stretch.new(6, 5), [0]) == [2, 3, 1]
+  expect select_retiring(graph, Stretch.new(3, 2), [0]) fails CannotRetire(:needed(0))
+  expect select_retiring(graph, Stretch.new(2), [0]) == [2, 3]
+}
+
+test "of several edges that can't be spared, the one whose turn is first is named" {
+  graph = graph_of(5, [(0, 1, 9), (1, 2, 2), (2, 3, 2), (3, 4, 20)], required: [3])
+  expect select_retiring(graph, Stretch.new(2), [0, 2, 1]) fails CannotRetire(:needed(1))
+  expect select_retiring(graph, Stretch.new(2), [0, 2, 1, 3]) fails CannotRetire(:required(3))
+}
+
 fn omitted(edge: Size, detour: [Size], length: i128) -> Omission {
   Omission { edge, detour: Route { edges: detour, length } }
 }
@@ -113,6 +126,13 @@ test "a retired edge's detour can be longer than the largest Int" {
     == Spanner { kept: [1, 2], omissions: [omitted(0, [2, 1], 18_446_744_073_709_551_614)] }
 }
 
+test "an edge of length 0 can be retired only while others of length 0 go round it" {
+  graph = graph_of(4, free_triangle)
+  omissions: List<Omission> = [omitted(0, [2, 1], 0), omitted(4, [3, 2], 5), omitted(5, [1, 2], 0)]
+  expect thin_retiring(graph, Stretch.new(1), [0]) == Spanner { kept: [1, 2, 3], omissions }
+  expect thin_retiring(graph, Stretch.new(1), [1, 0]) fails CannotRetire(:needed(0))
+}
+
 // The last edge is the only way to node 2.
 const spur = [(0, 1, 10), (0, 1, 12), (0, 1, 14), (1, 2, 6)]
 
@@ -145,6 +165,13 @@ test "a resilient plan can't retire an edge that would have no acceptable backup
   expect thin_resilient_retiring(graph, Stretch.new(9), [3], protected: [3]) fails CannotRetire(
     :needed(3)
   )
+}
+
+test "a resilient plan can't swap an edge for its twin, unless the twin is protected" {
+  graph = graph_of(2, [(0, 1, 10), (0, 1, 10)])
+  expect select_retiring(graph, Stretch.new(1), [0]) == [1]
+  expect select_resilient_retiring(graph, Stretch.new(1000), [0]) fails CannotRetire(:needed(0))
+  expect select_resilient_retiring(graph, Stretch.new(1), [0], protected: [1]) == [1]
 }
 
 test "the resilient calls refuse a bad index in either list" {
