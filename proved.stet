@@ -3,9 +3,9 @@
 
 import ./spanner { CannotRetire, Edge, Graph, Stretch, is_spanner_retiring }
 import ./src/graphs { are_edges }
-import ./src/greedy
 import ./src/losses { all_but }
 import ./src/routes { Walk }
+import ./src/rule
 
 // Whatever the numbers are, each call gives an answer or a failure that can be caught. The
 // package's own claims take each argument's type for granted, so they can't see a call that panics
@@ -113,6 +113,6 @@ proof fn one_answer(
 
   claim every refusal: CannotRetire { not refusal.is_true_of(graph, stretch, can_lose, same) }
 
-  greedy.only_one_plan_follows_the_rule(graph, kept, stretch, can_lose, same)
-  greedy.spanner_has_acceptable_ways(graph, kept, stretch, can_lose)
+  rule.only_one_plan_follows_the_rule(graph, kept, stretch, can_lose, same)
+  rule.spanner_has_acceptable_ways(graph, kept, stretch, can_lose)
 }

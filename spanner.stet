@@ -16,6 +16,7 @@ import ./src/losses { all_but, is_possible }
 import ./src/promises { is_resilient, is_spanner, stays_connected }
 import ./src/resilient_audits
 import ./src/routers
+import ./src/rule
 import ./src/stretches
 import ./src/weak
 
@@ -82,10 +83,10 @@ pub spec fn is_spanner_retiring(
     // Retired edges never do.
     and (every index in retired { not kept.has(index) })
     // An optional edge is kept only if those accepted before it offered no acceptable detour.
-    and greedy.is_in_order(graph, kept)
-    and greedy.has_no_needless_edge(graph, kept, stretch, can_lose)
+    and rule.is_in_order(graph, kept)
+    and rule.has_no_needless_edge(graph, kept, stretch, can_lose)
     // And unless it's retired, it's left out only if they did offer one.
-    and greedy.has_no_early_omission(graph, kept, stretch, can_lose, retired)
+    and rule.has_no_early_omission(graph, kept, stretch, can_lose, retired)
 }
 
 // Thins a graph, and finds the shortest detour for each edge that's left out. On a large graph the
@@ -154,7 +155,7 @@ pub fn select_retiring(graph: Graph, stretch: Stretch, retired: [Int]) -> List<S
 
   graphs.check_indexes(graph, retired)
   kept = greedy.select(graph, stretch, can_lose: [], retired: retired)
-  proof greedy.acceptable_ways_make_a_spanner(graph, kept, stretch, [])
+  proof rule.acceptable_ways_make_a_spanner(graph, kept, stretch, [])
   kept
 }
 
@@ -284,7 +285,7 @@ pub fn select_resilient_retiring(
   graphs.check_indexes(graph, retired)
   can_lose = losses.unprotected(graph, protected)
   kept = greedy.select(graph, stretch, can_lose, retired)
-  proof greedy.acceptable_ways_make_a_spanner(graph, kept, stretch, can_lose)
+  proof rule.acceptable_ways_make_a_spanner(graph, kept, stretch, can_lose)
   kept
 }
 

@@ -1,13 +1,15 @@
 // Chooses the edges of a spanner.
 
 import ./clusters { Clusters }
-import ./graphs { Edge, Graph, are_edges }
-import ./losses { is_lost, is_possible, survivors }
+import ./graphs { Graph, are_edges }
+import ./losses { survivors }
 import ./promises { covers }
 import ./risks { Risk, batch_size, has_all_risks, risks_to }
 import ./routers { Router }
 import ./routes { Walk, is_end, reaches }
+import ./rule { follows_the_rule, has_acceptable_way, withstands }
 import ./stretches { Stretch }
+import ./turns { is_plan_so_far, is_ranked }
 
 part proofs/greedy
 
@@ -54,106 +56,6 @@ pub spec fn CannotRetire.is_true_of(
   }
 }
 
-// Whether the kept edges offer an acceptable way between this edge's ends, with nothing lost and
-// after each possible loss of another edge.
-pub spec fn has_acceptable_way(
-  graph: Graph,
-  kept: [Int],
-  stretch: Stretch,
-  can_lose: [Bool],
-  index: Int,
-) -> Bool {
-  every lost: Size? {
-    if is_possible(can_lose, lost) and not is_lost(index, lost) {
-      withstands(graph, kept, stretch, index, lost)
-    }
-  }
-}
-
-spec fn withstands(graph: Graph, kept: [Int], stretch: Stretch, index: Int, lost: Size?) -> Bool {
-  covers(graph, survivors(kept, lost), index, stretch.numerator, stretch.denominator)
-}
-
-// Whether required edges come first and the rest go from shortest to longest, with none twice, and
-// with ties in the graph's order.
-pub spec fn is_in_order(graph: Graph, indexes: [Int]) -> Bool {
-  (every index in indexes { 0 <= index < graph.edges.size }) and every j in 0..indexes.size {
-    every i in 0..j { comes_first(graph, indexes[i], indexes[j]) }
-  }
-}
-
-spec fn comes_first(graph: Graph, a: Int, b: Int) -> Bool {
-  first = graph.edges.get(a) else return false
-  second = graph.edges.get(b) else return false
-  if first.is_required != second.is_required { return first.is_required }
-  if first.is_required or first.length == second.length {
-    a < b
-  } else {
-    first.length < second.length
-  }
-}
-
-// Whether each optional edge lacked an acceptable detour over the edges before it.
-pub spec fn has_no_needless_edge(
-  graph: Graph,
-  kept: [Int],
-  stretch: Stretch,
-  can_lose: [Bool],
-) -> Bool {
-  every turn, index in kept {
-    graph.edges.get(index) is some(edge)
-      and (edge.is_required
-        or not has_acceptable_way(graph, kept[..turn], stretch, can_lose, index))
-  }
-}
-
-// The kept edges whose turns came before this edge's.
-spec fn accepted_before(graph: Graph, kept: [Int], index: Int) -> [Int] {
-  kept.filter(other => comes_first(graph, other, index))
-}
-
-// Whether an edge was kept, or else already had an acceptable detour at its turn. A detour over
-// edges that were accepted later doesn't count.
-spec fn is_justified(
-  graph: Graph,
-  kept: [Int],
-  stretch: Stretch,
-  can_lose: [Bool],
-  index: Int,
-) -> Bool {
-  kept.has(index)
-    or has_acceptable_way(graph, accepted_before(graph, kept, index), stretch, can_lose, index)
-}
-
-pub spec fn has_no_early_omission(
-  graph: Graph,
-  kept: [Int],
-  stretch: Stretch,
-  can_lose: [Bool],
-  retired: [Int],
-) -> Bool {
-  every index in 0..graph.edges.size {
-    retired.has(index) or is_justified(graph, kept, stretch, can_lose, index)
-  }
-}
-
-// Whether these are the edges that are accepted in their turns, if the retired ones have none.
-pub spec fn follows_the_rule(
-  graph: Graph,
-  kept: [Int],
-  stretch: Stretch,
-  can_lose: [Bool],
-  retired: [Int],
-) -> Bool {
-  is_in_order(graph, kept)
-    and has_no_needless_edge(graph, kept, stretch, can_lose)
-    and has_no_early_omission(graph, kept, stretch, can_lose, retired)
-    and (every index in kept { not retired.has(index) })
-    and every index, edge in graph.edges {
-      if edge.is_required and not retired.has(index) { kept.has(index) }
-    }
-}
-
 // Returns the indexes of the edges to keep, in the order that they were accepted. An edge is only
 // left out if it has an acceptable detour after each loss that `can_lose` allows, too.
 //
@@ -171,7 +73,7 @@ pub fn select(graph: Graph, stretch: Stretch, can_lose: [Bool], retired: [Int]) 
   }
 
   is_retired = graphs.marks(graph, retired)
-  order = ranked_edges(graph, is_retired)
+  order = turns.ranked_edges(graph, is_retired)
   opening = take_free_turns(graph, stretch, can_lose, is_retired, order)
   searched = if opening is some(taken) { taken.merged } else { graph }
   var router = Router.new(searched, can_lose), has_detour = List.filled(graph.edges.size, false)
@@ -205,7 +107,7 @@ pub fn select(graph: Graph, stretch: Stretch, can_lose: [Bool], retired: [Int]) 
       merging_changes_no_turn(graph, taken, accepted, stretch, can_lose, index)
     }
 
-    proof turn_is_taken(graph, accepted, stretch, can_lose, is_retired, order, turn)
+    proof turns.turn_is_taken(graph, accepted, stretch, can_lose, is_retired, order, turn)
     if has_detour[index] { continue }
     edge = searched.edges[index]
 
@@ -215,7 +117,9 @@ pub fn select(graph: Graph, stretch: Stretch, can_lose: [Bool], retired: [Int]) 
     if edge.is_required or not is_spare(edit router, stretch, index, near) {
       if is_retired[index] {
         proof if not edge.is_required {
-          plan_is_finished(graph, accepted, stretch, can_lose, retired, is_retired, order, turn)
+          turns.plan_is_finished(
+            graph, accepted, stretch, can_lose, retired, is_retired, order, turn,
+          )
           finished_plan_needs(graph, accepted, stretch, can_lose, retired, index)
         }
 
@@ -227,7 +131,7 @@ pub fn select(graph: Graph, stretch: Stretch, can_lose: [Bool], retired: [Int]) 
       }
 
       router.add(index)
-      proof accepting_spoils_nothing(searched, accepted, stretch, can_lose, index)
+      proof rule.accepting_spoils_nothing(searched, accepted, stretch, can_lose, index)
     } else {
       // With losses to try, a look costs too much to take after every search.
       if not router.network.is_at_risk {
@@ -276,8 +180,8 @@ fn take_free_turns(
   }
 
   if can_lose.has(true) { return none }
-  turn_count =
-    order.find_where(index => is_retired[index] or rank(graph.edges[index]) > 0) else order.size
+  turn_count = order.find_where(index => is_retired[index] or turns.rank(graph.edges[index]) > 0)
+    else order.size
   if order[..turn_count].all(index => graph.edges[index].length > 0) { return none }
 
   var clusters = Clusters.new(graph), kept = List<Size>()
@@ -287,7 +191,7 @@ fn take_free_turns(
 
     index = order[turn]
     edge = graph.edges[index]
-    proof turn_is_taken(graph, kept, stretch, can_lose, is_retired, order, turn)
+    proof turns.turn_is_taken(graph, kept, stretch, can_lose, is_retired, order, turn)
     proof if not edge.is_required {
       cluster_is_a_way(clusters, graph, kept, stretch, can_lose, index)
     }
@@ -403,19 +307,4 @@ fn edges_by_node(graph: Graph) -> List<List<Size>> {
   }
 
   edges_at
-}
-
-// Required edges go first, since they'll be there anyway and can serve as detours.
-fn rank(edge: Edge) -> Int {
-  if edge.is_required { -1 } else { edge.length }
-}
-
-fn ranked_edges(graph: Graph, is_retired: [Bool]) -> List<Size> {
-  proved require is_retired.size == graph.edges.size
-  claim is_ranked(graph, is_retired, result)
-
-  var order = graph.edge_indexes()
-  order.sort_by_int(index => rank(graph.edges[index]))
-  if is_retired.has(true) { order.sort_by_int(index => Int(is_retired[index])) }
-  order
 }
