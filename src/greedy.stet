@@ -1,15 +1,15 @@
 // Chooses the edges of a spanner.
 
-import ./clusters { Clusters }
 import ./graphs { Graph, are_edges }
 import ./losses { survivors }
+import ./openings { Opening }
 import ./promises { covers }
 import ./risks { Risk, batch_size, has_all_risks, risks_to }
 import ./routers { Router }
 import ./routes { Walk, is_end, reaches }
 import ./rule { follows_the_rule, has_acceptable_way, withstands }
 import ./stretches { Stretch }
-import ./turns { is_plan_so_far, is_ranked }
+import ./turns { is_plan_so_far }
 
 part proofs/greedy
 
@@ -74,39 +74,26 @@ pub fn select(graph: Graph, stretch: Stretch, can_lose: [Bool], retired: [Int]) 
 
   is_retired = graphs.marks(graph, retired)
   order = turns.ranked_edges(graph, is_retired)
-  opening = take_free_turns(graph, stretch, can_lose, is_retired, order)
-  searched = if opening is some(taken) { taken.merged } else { graph }
-  var router = Router.new(searched, can_lose), has_detour = List.filled(graph.edges.size, false)
-  if opening is some(taken) {
-    for done, index in taken.kept {
-      invariant router.network.graph == searched and router.network.edges == taken.kept[..done]
-      invariant router.network.can_lose == can_lose
-
-      router.add(index)
-    }
-  }
-
+  opening = Opening.new(graph, stretch, can_lose, is_retired, order)
+  searched = opening.graph_to_search(graph)
+  var router = Router.of(searched, opening.kept, can_lose)
+  var has_detour = List.filled(graph.edges.size, false)
   edges_at = edges_by_node(searched)
   var search_counts = List.filled(searched.node_count, 0), next_full_look: i128 = 0
   depot = edges_at.find_max_by(indexes => indexes.size)
   if depot is some(node) { router.set_depot(node) }
-  for turn in (opening?.turn_count else 0)..order.size {
+  for turn in opening.turn_count..order.size {
     invariant router.network.graph == searched and router.network.can_lose == can_lose
     invariant are_marks_right(searched, router.network.edges, stretch, can_lose, has_detour)
     invariant is_plan_so_far(
       graph, router.network.edges, stretch, can_lose, is_retired, order, turn,
     )
-    invariant if opening is some(taken) {
-      every index in taken.kept { router.network.edges.has(index) }
-    }
+    invariant every index in opening.kept { router.network.edges.has(index) }
 
     spec accepted = router.network.edges
 
     index = order[turn]
-    proof if opening is some(taken) {
-      merging_changes_no_turn(graph, taken, accepted, stretch, can_lose, index)
-    }
-
+    proof openings.merging_changes_no_turn(graph, opening, accepted, stretch, can_lose, index)
     proof turns.turn_is_taken(graph, accepted, stretch, can_lose, is_retired, order, turn)
     if has_detour[index] { continue }
     edge = searched.edges[index]
@@ -158,49 +145,6 @@ pub fn select(graph: Graph, stretch: Stretch, can_lose: [Bool], retired: [Int]) 
   }
 
   router.network.edges
-}
-
-// The plan after the turns of the required edges and those of length 0, and the graph to search for
-// the rest, in which each of that plan's clusters is one node.
-type Opening { kept: List<Size>, turn_count: Size, clusters: Clusters, merged: Graph }
-
-// Takes those turns, which need no searches. It returns none if there's nothing to merge, or if an
-// edge can be lost, since that could split a cluster.
-fn take_free_turns(
-  graph: Graph,
-  stretch: Stretch,
-  can_lose: [Bool],
-  is_retired: [Bool],
-  order: [Size],
-) -> Opening? {
-  proved require is_ranked(graph, is_retired, order)
-  claim if result is some(taken) {
-    taken.is_true_of(graph, can_lose)
-      and is_plan_so_far(graph, taken.kept, stretch, can_lose, is_retired, order, taken.turn_count)
-  }
-
-  if can_lose.has(true) { return none }
-  turn_count = order.find_where(index => is_retired[index] or turns.rank(graph.edges[index]) > 0)
-    else order.size
-  if order[..turn_count].all(index => graph.edges[index].length > 0) { return none }
-
-  var clusters = Clusters.new(graph), kept = List<Size>()
-  for turn in 0..turn_count {
-    invariant clusters.is_true_of(graph, kept)
-    invariant is_plan_so_far(graph, kept, stretch, can_lose, is_retired, order, turn)
-
-    index = order[turn]
-    edge = graph.edges[index]
-    proof turns.turn_is_taken(graph, kept, stretch, can_lose, is_retired, order, turn)
-    proof if not edge.is_required {
-      cluster_is_a_way(clusters, graph, kept, stretch, can_lose, index)
-    }
-
-    if edge.is_required or not clusters.hold(edge) { clusters.keep(graph, edit kept, index) }
-  }
-
-  merged = clusters.merge(graph)
-  Opening { kept, turn_count, clusters, merged }
 }
 
 // Whether an edge has an acceptable detour with nothing lost, and after each possible loss. The

@@ -7,7 +7,7 @@
 // new edge ends that, so one node can be made the depot, whose distances outlast new edges.
 
 import ./depots { Depot }
-import ./graphs { Graph }
+import ./graphs { Graph, are_edges }
 import ./losses { is_lost, is_possible, survivors }
 import ./networks { Network }
 import ./routes { connects, has_no_repeat, is_distance, leads, length_of, reaches, stops }
@@ -100,6 +100,18 @@ pub fn Router.new(graph: Graph, can_lose: [Bool] = []) -> Router {
     work: 0,
     depot: none,
   }
+}
+
+// A router that starts with these edges.
+pub fn Router.of(graph: Graph, edges: [Int], can_lose: [Bool] = []) -> Router {
+  proved require are_edges(graph, edges)
+  claim result.network.graph == graph and result.network.edges == edges
+  claim result.network.can_lose == can_lose
+
+  var router = Router.new(graph, can_lose)
+  for index in edges { router.add(index) }
+
+  router
 }
 
 pub fn Router.add(edit self, edge: Size) {

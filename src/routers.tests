@@ -41,8 +41,7 @@ test "only the losses that an exposure names can lengthen a trip" {
   kept = model.some_edges(graph, 4, seed)
   rarity = each(1, 3)
   can_lose = graph.edge_indexes().map(index => index % rarity == 0)
-  var router = Router.new(graph, can_lose)
-  for index in kept { router.add(index) }
+  var router = Router.of(graph, kept, can_lose)
   for to, distance in model.distances(graph, kept, 0) {
     found = router.exposure(0, to)
     expect found?.length == distance
@@ -82,8 +81,7 @@ test "a depot's answers match the model's while edges are added" {
 
 test "answers match the model's for every pair of nodes" {
   graph = model.medium_graph(each(0..40))
-  var router = Router.new(graph)
-  for index in 0..graph.edges.size { router.add(index) }
+  var router = Router.of(graph, model.all_edges(graph))
   for from in 0..graph.node_count {
     for to in 0..graph.node_count { check_question(edit router, graph, from, to) }
   }
@@ -91,8 +89,7 @@ test "answers match the model's for every pair of nodes" {
 
 test "a lost edge is avoided, but only by the questions that name it" {
   graph = model.medium_graph(each(0..20))
-  var router = Router.new(graph)
-  for index in 0..graph.edges.size { router.add(index) }
+  var router = Router.of(graph, model.all_edges(graph))
   for lost in 0..graph.edges.size {
     edge = graph.edges[lost]
     for to in 0..graph.node_count { check_question(edit router, graph, edge.from, to, lost) }
@@ -103,8 +100,7 @@ test "a lost edge is avoided, but only by the questions that name it" {
 test "exploring finds real lengths, and doesn't spoil later answers" {
   graph = model.medium_graph(each(0..20))
   effort = each(0, 25, 1_000_000)
-  var router = Router.new(graph)
-  for index in 0..graph.edges.size { router.add(index) }
+  var router = Router.of(graph, model.all_edges(graph))
   router.explore(0, effort)
   expect router.known_length(1, 0) is none
   for to, distance in model.distances(graph, router.network.edges, 0) {

@@ -8,48 +8,6 @@ spec fn is_optional_at(graph: Graph, node: Int, index: Int) -> Bool {
     and (edge.from == node or edge.to == node)
 }
 
-spec fn Opening.is_true_of(self, graph: Graph, can_lose: [Bool]) -> Bool {
-  not can_lose.has(true)
-    and @clusters.is_true_of(graph, @kept)
-    and @clusters.is_merger(graph, @merged)
-}
-
-// Only a detour of length 0 is acceptable for an edge of length 0.
-proof fn cluster_is_a_way(
-  joined: Clusters,
-  graph: Graph,
-  kept: [Int],
-  stretch: Stretch,
-  can_lose: [Bool],
-  index: Int,
-) {
-  require not can_lose.has(true), joined.is_true_of(graph, kept)
-  require 0 <= index < graph.edges.size, graph.edges[index].length == 0
-  claim joined.hold(graph.edges[index]) == has_acceptable_way(graph, kept, stretch, can_lose, index)
-
-  clusters.clusters_decide(joined, graph, kept, index)
-  prove joined.hold(graph.edges[index]) == withstands(graph, kept, stretch, index, none)
-}
-
-proof fn merging_changes_no_turn(
-  graph: Graph,
-  opening: Opening,
-  kept: [Int],
-  stretch: Stretch,
-  can_lose: [Bool],
-  index: Int,
-) {
-  require opening.is_true_of(graph, can_lose), every other in opening.kept { kept.has(other) }
-  require 0 <= index < graph.edges.size
-  claim has_acceptable_way(opening.merged, kept, stretch, can_lose, index)
-    == has_acceptable_way(graph, kept, stretch, can_lose, index)
-
-  limit = stretches.scaled(graph.edges[index].length, stretch.numerator, stretch.denominator)
-  clusters.merging_changes_no_distance(
-    opening.clusters, graph, opening.merged, opening.kept, kept, index, limit,
-  )
-}
-
 // Only optional edges that have an acceptable detour are marked.
 spec fn are_marks_right(
   graph: Graph,
