@@ -1,15 +1,15 @@
-// What stays true as edges are accepted.
+// Why an edge that's marked has an acceptable detour.
 
-part of greedy
+part of spares
 
-spec fn is_optional_at(graph: Graph, node: Int, index: Int) -> Bool {
+pub spec fn is_optional_at(graph: Graph, node: Int, index: Int) -> Bool {
   graph.edges.get(index) is some(edge)
     and not edge.is_required
     and (edge.from == node or edge.to == node)
 }
 
 // Only optional edges that have an acceptable detour are marked.
-spec fn are_marks_right(
+pub spec fn are_marks_right(
   graph: Graph,
   kept: [Int],
   stretch: Stretch,
@@ -108,17 +108,4 @@ proof fn either_end_will_do(graph: Graph, kept: [Int], stretch: Stretch, index: 
   if reaches(graph, kept, edge.from, edge.to, limit) {
     routes.reach_is_mutual(graph, kept, edge.from, edge.to, limit)
   }
-}
-
-proof fn finished_plan_needs(
-  graph: Graph,
-  kept: [Int],
-  stretch: Stretch,
-  can_lose: [Bool],
-  retired: [Int],
-  index: Size,
-) {
-  require retired.has(index), follows_the_rule(graph, kept, stretch, can_lose, retired)
-  require not has_acceptable_way(graph, kept, stretch, can_lose, index)
-  claim CannotRetire.needed(index).is_true_of(graph, stretch, can_lose, retired)
 }
