@@ -12,7 +12,7 @@ import ./src/backups
 import ./src/detours
 import ./src/graphs { are_edges }
 import ./src/greedy
-import ./src/losses { all_but, is_possible }
+import ./src/losses { Unprotected, all_but, is_possible }
 import ./src/promises { is_resilient, is_spanner, stays_connected }
 import ./src/resilient_audits
 import ./src/routers
@@ -154,7 +154,7 @@ pub fn select_retiring(graph: Graph, stretch: Stretch, retired: [Int]) -> List<S
   claim if succeeds { is_spanner_retiring(graph, result, stretch, [], retired) }
 
   graphs.check_indexes(graph, retired)
-  kept = greedy.select(graph, stretch, can_lose: [], retired: retired)
+  kept = greedy.select(graph, stretch, losses.no_edges, retired)
   proof rule.acceptable_ways_make_a_spanner(graph, kept, stretch, [])
   kept
 }
@@ -217,7 +217,7 @@ pub fn thin_resilient_retiring(
   retired: [Int],
   protected: [Int] = [],
 ) -> ResilientSpanner fails NoSuchEdge | CannotRetire {
-  spec losable = all_but(graph, protected)
+  spec can_lose = all_but(graph, protected)
 
   claim never panics
   claim terminates
@@ -226,23 +226,23 @@ pub fn thin_resilient_retiring(
     error.is_true_of(graph, retired) or error.is_true_of(graph, protected)
   }
 
-  claim if fails CannotRetire(error) { error.is_true_of(graph, stretch, losable, retired) }
+  claim if fails CannotRetire(error) { error.is_true_of(graph, stretch, can_lose, retired) }
   claim if succeeds {
-    is_spanner_retiring(graph, result.kept, stretch, losable, retired)
+    is_spanner_retiring(graph, result.kept, stretch, can_lose, retired)
   }
 
   claim if succeeds {
-    backups.explains(graph, result.kept, losable, result.omissions)
+    backups.explains(graph, result.kept, can_lose, result.omissions)
       and every omission in result.omissions { backups.is_acceptable(graph, stretch, omission) }
   }
 
-  claim if succeeds { weak.are_the_weak_edges(graph, losable, result.weak_edges) }
+  claim if succeeds { weak.are_the_weak_edges(graph, can_lose, result.weak_edges) }
 
   kept = select_resilient_retiring(graph, stretch, retired, protected)
-  can_lose = losses.unprotected(graph, protected)
-  omissions = backups.omissions(graph, kept, can_lose)
+  unprotected = Unprotected.new(graph, protected)
+  omissions = backups.omissions(graph, kept, unprotected)
   proof backups.routes_are_acceptable(graph, kept, stretch, can_lose, omissions)
-  ResilientSpanner { kept, omissions, weak_edges: weak.weak_edges(graph, kept, can_lose) }
+  ResilientSpanner { kept, omissions, weak_edges: weak.weak_edges(graph, kept, unprotected) }
 }
 
 // Like `select`, but the stretch is also met after the loss of any one edge. `protected` has the
@@ -268,7 +268,7 @@ pub fn select_resilient_retiring(
   retired: [Int],
   protected: [Int] = [],
 ) -> List<Size> fails NoSuchEdge | CannotRetire {
-  spec losable = all_but(graph, protected)
+  spec can_lose = all_but(graph, protected)
 
   claim never panics
   claim terminates
@@ -277,14 +277,14 @@ pub fn select_resilient_retiring(
     error.is_true_of(graph, retired) or error.is_true_of(graph, protected)
   }
 
-  claim if fails CannotRetire(error) { error.is_true_of(graph, stretch, losable, retired) }
+  claim if fails CannotRetire(error) { error.is_true_of(graph, stretch, can_lose, retired) }
   claim if succeeds {
-    is_spanner_retiring(graph, result, stretch, losable, retired)
+    is_spanner_retiring(graph, result, stretch, can_lose, retired)
   }
 
   graphs.check_indexes(graph, retired)
-  can_lose = losses.unprotected(graph, protected)
-  kept = greedy.select(graph, stretch, can_lose, retired)
+  unprotected = Unprotected.new(graph, protected)
+  kept = greedy.select(graph, stretch, unprotected, retired)
   proof rule.acceptable_ways_make_a_spanner(graph, kept, stretch, can_lose)
   kept
 }
@@ -311,5 +311,5 @@ pub fn audit_resilient(graph: Graph, kept: [Int], protected: [Int] = []) -> Resi
     resilient_audits.verdict_decides(graph, kept, all_but(graph, protected), result, stretch)
   }
 
-  resilient_audits.audit(graph, kept, losses.unprotected(graph, protected))
+  resilient_audits.audit(graph, kept, Unprotected.new(graph, protected))
 }

@@ -2,7 +2,7 @@
 
 import ./detours { Omission, Subgraph, is_detour }
 import ./graphs { Graph, are_edges }
-import ./losses { exposed, is_possible, survivors }
+import ./losses { Unprotected, is_possible, survivors }
 import ./promises { is_resilient, stays_connected }
 import ./routers { Route }
 import ./routes
@@ -40,7 +40,7 @@ spec fn without_backups(omission: ResilientOmission) -> Omission {
 }
 
 spec fn names_each_loss(omission: ResilientOmission, can_lose: [Bool]) -> Bool {
-  wanted = omission.detour.edges.filter(index => index < can_lose.size and can_lose[index])
+  wanted = omission.detour.edges.filter(index => is_possible(can_lose, index))
   omission.backups.size == wanted.size
     and every i, backup in omission.backups { backup.lost == wanted[i] }
 }
@@ -60,8 +60,10 @@ pub spec fn is_acceptable(graph: Graph, stretch: Stretch, omission: ResilientOmi
 }
 
 // The edges that a resilient spanner leaves out, in the order that they were given.
-pub fn omissions(graph: Graph, kept: [Size], can_lose: [Bool]) -> List<ResilientOmission> {
-  proved require are_edges(graph, kept) and can_lose.size == graph.edges.size
+pub fn omissions(graph: Graph, kept: [Size], unprotected: Unprotected) -> List<ResilientOmission> {
+  spec can_lose = unprotected.can_lose()
+
+  proved require are_edges(graph, kept)
   proved require every lost: Size? {
     if is_possible(can_lose, lost) { stays_connected(graph, kept, lost) }
   }
@@ -77,7 +79,7 @@ pub fn omissions(graph: Graph, kept: [Size], can_lose: [Bool]) -> List<Resilient
     routes.route_is_usable(graph, kept, omission.detour.edges, edge.from, edge.to)
   }
 
-  var found = plain.map(omission => with_blank_backups(omission, can_lose))
+  var found = plain.map(omission => with_blank_backups(omission, unprotected))
   spec blank = found
   prove every omission in blank {
     every backup in omission.backups {
@@ -111,11 +113,11 @@ pub fn omissions(graph: Graph, kept: [Size], can_lose: [Bool]) -> List<Resilient
   found
 }
 
-fn with_blank_backups(omission: Omission, can_lose: [Bool]) -> ResilientOmission {
-  proved require every index in omission.detour.edges { index < can_lose.size }
-  claim without_backups(result) == omission and names_each_loss(result, can_lose)
+fn with_blank_backups(omission: Omission, unprotected: Unprotected) -> ResilientOmission {
+  claim without_backups(result) == omission and names_each_loss(result, unprotected.can_lose())
 
-  backups = exposed(omission.detour.edges, can_lose)
+  backups = omission.detour.edges
+    .filter(index => unprotected.has(index))
     .map(lost => Backup { lost, route: Route { edges: [], length: 0 } })
   ResilientOmission { edge: omission.edge, detour: omission.detour, backups }
 }

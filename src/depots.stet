@@ -25,7 +25,7 @@ pub fn Depot.node(self) -> Size { @wave.origin }
 // Adds an edge to the network, and notes what it does for its own ends.
 pub fn Depot.extend(edit self, edit network: Network, index: Size) {
   proved require @is_sound(network) and index < network.graph.edges.size
-  claim network.graph == old network.graph and network.can_lose == old network.can_lose
+  claim network.graph == old network.graph and network.unprotected == old network.unprotected
   claim network.edges == old network.edges + [index]
   claim @is_sound(network)
 

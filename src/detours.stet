@@ -1,7 +1,7 @@
 // Finds the way round each edge that a subgraph leaves out.
 
 import ./graphs { Graph }
-import ./losses { survivors }
+import ./losses { Unprotected, survivors }
 import ./promises { bridges }
 import ./routers { Route, Router }
 import ./routes { is_end }
@@ -33,16 +33,22 @@ pub spec fn explains(graph: Graph, kept: [Int], omissions: [Omission]) -> Bool {
 pub data Subgraph { router: Router, omitted: List<Size>, starts: List<Size> }
 
 // Edges with the same start are together in `omitted`, so the router can share a search among them.
-pub fn Subgraph.new(graph: Graph, kept: [Int], can_lose: [Bool] = []) -> Subgraph {
+pub fn Subgraph.new(
+  graph: Graph,
+  kept: [Int],
+  unprotected: Unprotected = losses.no_edges,
+) -> Subgraph {
+  from graph
+
   proved require every index in kept { 0 <= index < graph.edges.size }
   claim result.router.network.graph == graph and result.router.network.edges == kept
-  claim result.router.network.can_lose == can_lose
+  claim result.router.network.unprotected == unprotected
   claim every index in result.omitted { index < graph.edges.size and not kept.has(index) }
   claim every index in 0..graph.edges.size { kept.has(index) or result.omitted.has(index) }
   claim result.omitted.all_distinct(index => index)
   claim has_an_end_of_each_edge(graph, result.starts)
 
-  var router = Router.new(graph, can_lose), is_kept = List.filled(graph.edges.size, false)
+  var router = Router.new(graph, unprotected), is_kept = List.filled(graph.edges.size, false)
   for done, index in kept {
     invariant every other in 0..graph.edges.size { is_kept[other] == kept[..done].has(other) }
 

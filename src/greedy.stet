@@ -1,6 +1,7 @@
 // Chooses the edges of a spanner, by the rule in rule.stet.
 
 import ./graphs { Graph, are_edges }
+import ./losses { Unprotected }
 import ./openings { Opening }
 import ./plans { Plan }
 import ./routes { Walk }
@@ -45,11 +46,17 @@ pub spec fn CannotRetire.is_true_of(
 }
 
 // Returns the indexes of the edges to keep, in the order that they were accepted. An edge is only
-// left out if it has an acceptable detour after each loss that `can_lose` allows, too.
+// left out if it has an acceptable detour after the loss of any one unprotected edge, too.
 //
 // Retired edges come last, when the plan is finished. It fails if it would have to accept one.
-pub fn select(graph: Graph, stretch: Stretch, can_lose: [Bool], retired: [Int]) -> List<Size>
-    fails CannotRetire {
+pub fn select(
+  graph: Graph,
+  stretch: Stretch,
+  unprotected: Unprotected,
+  retired: [Int],
+) -> List<Size> fails CannotRetire {
+  spec can_lose = unprotected.can_lose()
+
   proved require are_edges(graph, retired)
   claim if fails error { error.is_true_of(graph, stretch, can_lose, retired) }
   claim if succeeds { follows_the_rule(graph, result, stretch, can_lose, retired) }
@@ -62,11 +69,12 @@ pub fn select(graph: Graph, stretch: Stretch, can_lose: [Bool], retired: [Int]) 
 
   is_retired = graphs.marks(graph, retired)
   order = turns.ranked_edges(graph, is_retired)
-  opening = Opening.new(graph, stretch, can_lose, is_retired, order)
+  opening = Opening.new(graph, stretch, unprotected, is_retired, order)
   searched = opening.graph_to_search(graph)
-  var plan = Plan.new(searched, stretch, can_lose, opening.kept)
+  var plan = Plan.new(searched, stretch, unprotected, opening.kept)
   for turn in opening.turn_count..order.size {
-    invariant plan.router.network.graph == searched and plan.router.network.can_lose == can_lose
+    invariant plan.router.network.graph == searched
+      and plan.router.network.unprotected == unprotected
     invariant every index in opening.kept { plan.router.network.edges.has(index) }
     invariant is_plan_so_far(
       graph, plan.router.network.edges, stretch, can_lose, is_retired, order, turn,

@@ -1,7 +1,8 @@
 // Which edges can be lost, and what's left when one is.
 //
-// A loss is an edge's index, or none if nothing is lost. `can_lose` has a Bool for each of the
-// graph's edges, or is empty if the call is an ordinary one, in which nothing is ever lost.
+// A loss is an edge's index, or none if nothing is lost. An edge that can be lost is called
+// unprotected, and code only learns which those are from an Unprotected. Claims describe that set
+// by a list, `can_lose`, whose meaning `is_possible` gives.
 
 import ./graphs { Graph, NoSuchEdge, are_edges }
 
@@ -27,21 +28,30 @@ pub spec fn survivors(edges: [Int], lost: Size?) -> [Int] {
   edges.filter(other => other != index)
 }
 
-// Whether each of the graph's edges can be lost.
-pub fn unprotected(graph: Graph, protected: [Int]) -> List<Bool> fails NoSuchEdge {
+// The set of edges that can be lost.
+pub type Unprotected { marks: List<Bool>, pub readonly size: Size }
+  claim @size == @marks.count(is_marked => is_marked)
+
+// The ordinary calls never lose an edge.
+pub const no_edges = Unprotected { marks: [], size: 0 }
+
+// All of the graph's edges but these.
+pub fn Unprotected.new(graph: Graph, protected: [Int]) -> Unprotected fails NoSuchEdge {
   claim succeeds == are_edges(graph, protected)
   claim if fails error { error.is_true_of(graph, protected) }
-  claim if succeeds { result == all_but(graph, protected) }
+  claim if succeeds { result.can_lose() == all_but(graph, protected) }
 
   graphs.check_indexes(graph, protected)
-  var can_lose = List.filled(graph.edges.size, true)
-  for index in protected { can_lose[index] = false }
-  can_lose
+  var marks = List.filled(graph.edges.size, true)
+  for index in protected { marks[index] = false }
+  size = marks.count(is_marked => is_marked)
+  Unprotected { marks, size }
 }
 
-// Those of some edges that can be lost, in the same order.
-pub fn exposed(edges: [Size], can_lose: [Bool]) -> List<Size> {
-  proved require every index in edges { index < can_lose.size }
+pub spec fn Unprotected.can_lose(self) -> [Bool] { @marks }
 
-  edges.filter(index => can_lose[index])
+pub fn Unprotected.has(self, index: Size) -> Bool {
+  claim result == is_possible(@can_lose(), index)
+
+  index < @marks.size and @marks[index]
 }

@@ -1,7 +1,7 @@
 // Some of a graph's edges, arranged for searching.
 
 import ./graphs { Graph, are_edges }
-import ./losses { is_possible }
+import ./losses { Unprotected, is_possible }
 import ./routes { edge_length, joins }
 
 // An edge as it's seen from one end. It repeats the length, so a search never reads the graph.
@@ -9,16 +9,16 @@ pub data Link { edge: Size, to: Size, length: Int }
 
 pub type Network {
   pub readonly graph: read Graph,
-  // Which of the graph's edges can be lost, as losses.stet describes.
-  pub readonly can_lose: [Bool],
+  // Those of the graph's edges that can be lost, whether or not they've been added.
+  pub readonly unprotected: Unprotected,
   // The edges in the order that they were added.
   pub readonly edges: List<Size>,
   // The links that leave each node.
   pub readonly links: List<List<Link>>,
   // No edge that leads to another node is shorter than this.
   pub readonly least_length: Int,
-  // Whether any of the edges can be lost.
-  pub readonly is_at_risk: Bool,
+  // Whether an unprotected edge has been added. Until then, no loss changes any route.
+  pub readonly has_unprotected_edge: Bool,
 }
   claim @links.size == @graph.node_count
   claim every index in @edges { index < @graph.edges.size }
@@ -26,7 +26,8 @@ pub type Network {
     @graph.edges[index].from == @graph.edges[index].to
       or @least_length <= @graph.edges[index].length
   }
-  claim @is_at_risk or every index in @edges { not is_possible(@can_lose, index) }
+  claim @has_unprotected_edge
+    or every index in @edges { not is_possible(@unprotected.can_lose(), index) }
   // Every link is one of the edges.
   claim every node, links in @links {
     every link in links {
@@ -46,11 +47,20 @@ pub spec fn has_link(links: [Link], index: Int) -> Bool {
 }
 
 // A network that has all of the graph's nodes, and none of its edges.
-pub fn Network.new(graph: Graph, can_lose: [Bool] = []) -> Network {
-  claim result.graph == graph and result.can_lose == can_lose and result.edges.is_empty()
+pub fn Network.new(graph: Graph, unprotected: Unprotected = losses.no_edges) -> Network {
+  from graph
+
+  claim result.graph == graph and result.unprotected == unprotected and result.edges.is_empty()
 
   links = List.filled(graph.node_count, List<Link>())
-  Network { graph, can_lose, edges: [], links, least_length: Int.max_value(), is_at_risk: false }
+  Network {
+    graph,
+    unprotected,
+    edges: [],
+    links,
+    least_length: Int.max_value(),
+    has_unprotected_edge: false,
+  }
 }
 
 pub fn Network.of(graph: Graph, edges: [Int]) -> Network {
@@ -63,17 +73,15 @@ pub fn Network.of(graph: Graph, edges: [Int]) -> Network {
   network
 }
 
-pub fn Network.is_exposed(self, index: Size) -> Bool { index < @can_lose.size and @can_lose[index] }
-
 pub fn Network.add(edit self, index: Size) {
   require index < @graph.edges.size
-  claim @graph == old @graph and @can_lose == old @can_lose and @edges == old @edges + [index]
+  claim @graph == old @graph and @unprotected == old @unprotected and @edges == old @edges + [index]
   claim every node, links in @links {
     every link in links { link.edge == index or (old @links)[node].has(link) }
   }
 
   edge = @graph.edges[index]
-  if @is_exposed(index) { @is_at_risk = true }
+  if @unprotected.has(index) { @has_unprotected_edge = true }
   @edges.push(index)
   if edge.from != edge.to { @least_length = min(@least_length, edge.length) }
   @links[edge.from].push(Link { edge: index, to: edge.to, length: edge.length })

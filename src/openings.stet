@@ -3,6 +3,7 @@
 
 import ./clusters { Clusters }
 import ./graphs { Graph }
+import ./losses { Unprotected }
 import ./rule { has_acceptable_way, withstands }
 import ./stretches { Stretch }
 import ./turns { is_plan_so_far, is_ranked, rank }
@@ -24,16 +25,18 @@ type Merger { clusters: Clusters, merged: Graph }
 pub fn Opening.new(
   graph: Graph,
   stretch: Stretch,
-  can_lose: [Bool],
+  unprotected: Unprotected,
   is_retired: [Bool],
   order: [Size],
 ) -> Opening {
+  spec can_lose = unprotected.can_lose()
+
   proved require is_ranked(graph, is_retired, order)
   claim result.is_true_of(graph, can_lose)
   claim is_plan_so_far(graph, result.kept, stretch, can_lose, is_retired, order, result.turn_count)
 
   skipped = Opening { turn_count: 0, kept: [], merger: none }
-  if can_lose.has(true) { return skipped }
+  if unprotected.size > 0 { return skipped }
   turn_count =
     order.find_where(index => is_retired[index] or rank(graph.edges[index]) > 0) else order.size
   if order[..turn_count].all(index => graph.edges[index].length > 0) { return skipped }

@@ -4,6 +4,7 @@
 // ahead. This module decides when that's worth doing. Those choices only affect speed.
 
 import ./graphs { Graph, are_edges }
+import ./losses { Unprotected }
 import ./routers { Router }
 import ./rule { has_acceptable_way }
 import ./spares { are_marks_right, is_optional_at, is_spare, look_ahead }
@@ -30,19 +31,23 @@ pub type Plan {
   next_depot_look: i128,
 }
   claim are_marks_right(
-    @router.network.graph, @router.network.edges, @stretch, @router.network.can_lose, @has_detour,
+    @router.network.graph,
+    @router.network.edges,
+    @stretch,
+    @router.network.unprotected.can_lose(),
+    @has_detour,
   )
   claim @edges_at.size == @search_counts.size == @router.network.graph.node_count
   claim every node, indexes in @edges_at {
     every index in indexes { is_optional_at(@router.network.graph, node, index) }
   }
 
-pub fn Plan.new(graph: Graph, stretch: Stretch, can_lose: [Bool], kept: [Size]) -> Plan {
+pub fn Plan.new(graph: Graph, stretch: Stretch, unprotected: Unprotected, kept: [Size]) -> Plan {
   proved require are_edges(graph, kept)
   claim result.router.network.graph == graph and result.router.network.edges == kept
-  claim result.router.network.can_lose == can_lose and result.stretch == stretch
+  claim result.router.network.unprotected == unprotected and result.stretch == stretch
 
-  var router = Router.of(graph, kept, can_lose)
+  var router = Router.of(graph, kept, unprotected)
   edges_at = edges_by_node(graph)
   depot = edges_at.find_max_by(indexes => indexes.size)
   if depot is some(node) { router.set_depot(node) }
@@ -70,10 +75,16 @@ pub fn Plan.accept(edit self, index: Size) {
   spec before = (old @router).network
 
   proved require index < before.graph.edges.size
-  claim @router.network.graph == before.graph and @router.network.can_lose == before.can_lose
+  claim @router.network.graph == before.graph and @router.network.unprotected == before.unprotected
   claim @router.network.edges == before.edges + [index]
 
-  proof rule.accepting_spoils_nothing(before.graph, before.edges, @stretch, before.can_lose, index)
+  proof rule.accepting_spoils_nothing(
+    before.graph,
+    before.edges,
+    @stretch,
+    before.unprotected.can_lose(),
+    index,
+  )
   @router.add(index)
 }
 
@@ -84,7 +95,13 @@ pub fn Plan.can_omit(edit self, index: Size) -> Bool {
   proved require index < network.graph.edges.size and not network.edges.has(index)
   claim result
     == (not network.graph.edges[index].is_required
-      and has_acceptable_way(network.graph, network.edges, @stretch, network.can_lose, index))
+      and has_acceptable_way(
+        network.graph,
+        network.edges,
+        @stretch,
+        network.unprotected.can_lose(),
+        index,
+      ))
 
   if @has_detour[index] { return true }
   edge = @router.network.graph.edges[index]
@@ -107,7 +124,7 @@ pub fn Plan.can_omit(edit self, index: Size) -> Bool {
 fn Plan.look_from_near_end(edit self, node: Size) {
   proved require @router.has_node(node)
 
-  if not @router.network.is_at_risk { @look_from(node, effort_per_edge) }
+  if not @router.network.has_unprotected_edge { @look_from(node, effort_per_edge) }
 }
 
 // At a hub, one search could settle a great many edges. Looking ahead from it is costly, so each
@@ -126,7 +143,7 @@ fn Plan.look_from_hub(edit self, node: Size) {
 fn Plan.look_from_depot(edit self, depot: Size) {
   proved require @router.has_node(depot)
 
-  if not @router.network.is_at_risk or @router.work < @next_depot_look { return }
+  if not @router.network.has_unprotected_edge or @router.work < @next_depot_look { return }
   work_before = @router.work
   @look_from(depot, effort_each: Int.max_value())
 

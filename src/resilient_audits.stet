@@ -6,7 +6,7 @@
 import ./audits { Audit, Growth, is_no_worse }
 import ./detours { Subgraph, has_an_end_of_each_edge }
 import ./graphs { Graph, NoSuchEdge, are_edges }
-import ./losses { is_lost, is_possible, survivors }
+import ./losses { Unprotected, is_lost, is_possible, survivors }
 import ./promises { bridges, is_resilient, is_spanner }
 import ./risks { Risk, batch_size, has_all_risks, risks_to }
 import ./routers { Router }
@@ -53,8 +53,10 @@ spec fn severity(verdict: Audit) -> Int {
 // Whether the subgraph that was audited meets this stretch, whichever edge is lost.
 pub fn ResilientAudit.is_within(self, stretch: Stretch) -> Bool { @verdict.is_within(stretch) }
 
-pub fn audit(graph: Graph, kept: [Int], can_lose: [Bool]) -> ResilientAudit fails NoSuchEdge {
-  proved require can_lose.size == graph.edges.size
+pub fn audit(graph: Graph, kept: [Int], unprotected: Unprotected) -> ResilientAudit
+    fails NoSuchEdge {
+  spec can_lose = unprotected.can_lose()
+
   claim succeeds == are_edges(graph, kept)
   claim if fails error { error.is_true_of(graph, kept) }
   claim if succeeds { result.is_true_of(graph, kept, can_lose) }
@@ -72,10 +74,10 @@ pub fn audit(graph: Graph, kept: [Int], can_lose: [Bool]) -> ResilientAudit fail
 
   spec first = worst
   proof intact_edges_are_no_worse(graph, kept, intact.verdict, worst)
-  var subgraph = Subgraph.new(graph, kept, can_lose), open = List<Risk>()
+  var subgraph = Subgraph.new(graph, kept, unprotected), open = List<Risk>()
   for done, index in subgraph.omitted {
     invariant subgraph.router.network.graph == graph and subgraph.router.network.edges == kept
-    invariant subgraph.router.network.can_lose == can_lose
+    invariant subgraph.router.network.unprotected == unprotected
     invariant has_worsened(graph, kept, first, worst)
     invariant if worst is some(trip) { is_possible(can_lose, trip.lost) }
     invariant every risk in open {

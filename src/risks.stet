@@ -45,7 +45,7 @@ pub spec fn has_all_risks(
 pub fn risks_to(edit router: Router, index: Size, start: Size) -> List<Risk> {
   spec graph = (old router).network.graph
   spec kept = (old router).network.edges
-  spec can_lose = (old router).network.can_lose
+  spec can_lose = (old router).network.unprotected.can_lose()
 
   proved require is_end(graph, index, start) and bridges(graph, kept, index)
   claim has_all_risks(graph, kept, can_lose, index, result)
@@ -53,17 +53,17 @@ pub fn risks_to(edit router: Router, index: Size, start: Size) -> List<Risk> {
     risk.edge == index and kept.has(risk.lost) and is_possible(can_lose, risk.lost)
   }
 
-  if not router.network.is_at_risk { return [] }
+  if not router.network.has_unprotected_edge { return [] }
   end = router.network.graph.edges[index].other_end(start)
   proof routes.distance_is_mutual(graph, kept, start, end)
-  exposure = router.exposure(start, end) else never
+  found = router.unprotected_part(start, end) else never
   prove every lost: Size? {
-    if reaches(graph, survivors(kept, lost), start, end, exposure.length) {
+    if reaches(graph, survivors(kept, lost), start, end, found.length) {
       is_harmless(graph, kept, index, lost)
     }
   } by {
-    routes.reach_is_mutual(graph, survivors(kept, lost), start, end, exposure.length)
+    routes.reach_is_mutual(graph, survivors(kept, lost), start, end, found.length)
   }
 
-  exposure.edges.map(lost => Risk { edge: index, lost })
+  found.edges.map(lost => Risk { edge: index, lost })
 }

@@ -8,7 +8,7 @@
 
 import ./depots { Depot }
 import ./graphs { Graph, are_edges }
-import ./losses { is_lost, is_possible, survivors }
+import ./losses { Unprotected, is_lost, is_possible, survivors }
 import ./networks { Network }
 import ./routes { connects, has_no_repeat, is_distance, leads, length_of, reaches, stops }
 import ./searches { Meeting, Search, is_best }
@@ -48,14 +48,15 @@ pub proof fn shortest_route_reverses(
 }
 
 // Those edges of a route that can be lost, and the length of the whole route.
-pub data Exposure { edges: List<Size>, length: i128 }
+pub data UnprotectedPart { edges: List<Size>, length: i128 }
 
 // Whether the length is two nodes' distance, and no loss but that of one of these edges changes it.
-pub spec fn Exposure.is_true_of(self, network: Network, from: Int, to: Int) -> Bool {
+pub spec fn UnprotectedPart.is_true_of(self, network: Network, from: Int, to: Int) -> Bool {
   is_distance(network.graph, network.edges, from, to, @length)
-    and (every index in @edges { network.edges.has(index) and network.is_exposed(index) })
+    and (every index in @edges { network.edges.has(index) and network.unprotected.has(index) })
     and every lost: Size? {
-      if is_possible(network.can_lose, lost) and not @edges.any(index => is_lost(index, lost)) {
+      if is_possible(network.unprotected.can_lose(), lost)
+          and not @edges.any(index => is_lost(index, lost)) {
         reaches(network.graph, survivors(network.edges, lost), from, to, @length)
       }
     }
@@ -86,13 +87,17 @@ pub spec fn Router.has_node(self, node: Int) -> Bool { 0 <= node < @network.grap
 
 pub spec fn Router.usable(self, lost: Size?) -> [Int] { survivors(@network.edges, lost) }
 
-pub fn Router.new(graph: Graph, can_lose: [Bool] = []) -> Router {
-  claim result.network.graph == graph and result.network.edges.is_empty()
-  claim result.network.can_lose == can_lose
+pub fn Router.new(graph: Graph, unprotected: Unprotected = losses.no_edges) -> Router {
+  from graph
 
-  has_gates = can_lose.has(true) and can_lose.has(false)
+  claim result.network.graph == graph and result.network.edges.is_empty()
+  claim result.network.unprotected == unprotected
+
+  // Gates let `unprotected_part` skip a route's protected edges, but slow every search a little. If
+  // no edge is protected there's nothing to skip, and if all are, no loss is ever looked for.
+  has_gates = 0 < unprotected.size < graph.edges.size
   Router {
-    network: Network.new(graph, can_lose),
+    network: Network.new(graph, unprotected),
     forward: Search.new(graph.node_count, has_gates),
     backward: Search.new(graph.node_count, has_gates),
     is_current: false,
@@ -103,12 +108,14 @@ pub fn Router.new(graph: Graph, can_lose: [Bool] = []) -> Router {
 }
 
 // A router that starts with these edges.
-pub fn Router.of(graph: Graph, edges: [Int], can_lose: [Bool] = []) -> Router {
+pub fn Router.of(graph: Graph, edges: [Int], unprotected: Unprotected = losses.no_edges) -> Router {
+  from graph
+
   proved require are_edges(graph, edges)
   claim result.network.graph == graph and result.network.edges == edges
-  claim result.network.can_lose == can_lose
+  claim result.network.unprotected == unprotected
 
-  var router = Router.new(graph, can_lose)
+  var router = Router.new(graph, unprotected)
   for index in edges { router.add(index) }
 
   router
@@ -117,7 +124,7 @@ pub fn Router.of(graph: Graph, edges: [Int], can_lose: [Bool] = []) -> Router {
 pub fn Router.add(edit self, edge: Size) {
   proved require edge < @network.graph.edges.size
   claim @network.graph == old @network.graph and @network.edges == old @network.edges + [edge]
-  claim @network.can_lose == old @network.can_lose
+  claim @network.unprotected == old @network.unprotected
 
   @is_current = false
   if edit @depot is some(depot) { depot.extend(edit @network, edge) } else { @network.add(edge) }
@@ -135,9 +142,11 @@ pub fn Router.is_within(edit self, from: Size, to: Size, limit: i128, lost: Size
   proved require @has_node(from) and @has_node(to)
   claim result == reaches(@network.graph, @usable(lost), from, to, limit)
 
-  // If an edge can be lost, a search is about to be needed anyway.
-  is_plain = lost is none and not @network.is_at_risk and limit < out_of_reach
-  if edit @depot is some(depot) and depot.node() == to and is_plain {
+  // The depot's distances are for nothing lost, and if an edge can be, the caller is about to need
+  // a search anyway. They also put an unconnected node at `out_of_reach`, so a limit that large
+  // would seem to reach it.
+  depot_can_tell = lost is none and not @network.has_unprotected_edge and limit < out_of_reach
+  if edit @depot is some(depot) and depot.node() == to and depot_can_tell {
     proof if reaches(@network.graph, @network.edges, from, to, limit) {
       routes.reach_is_mutual(@network.graph, @network.edges, from, to, limit)
     }
@@ -192,14 +201,14 @@ pub fn Router.shortest_route(edit self, from: Size, to: Size, lost: Size? = none
 
 // The edges of a shortest route that can be lost, and that route's length. This can take far less
 // time than listing all of its edges.
-pub fn Router.exposure(edit self, from: Size, to: Size) -> Exposure? {
+pub fn Router.unprotected_part(edit self, from: Size, to: Size) -> UnprotectedPart? {
   proved require @has_node(from) and @has_node(to)
   claim (result is not none) == connects(@network.graph, @network.edges, from, to)
   claim if result is some(found) { found.is_true_of(@network, from, to) }
 
   meeting = try @meet(from, to, none, none)
-  back = @forward.exposed_way_back(@network, meeting.node)
-  onward = @backward.exposed_way_back(@network, meeting.node)
+  back = @forward.unprotected_way_back(@network, meeting.node)
+  onward = @backward.unprotected_way_back(@network, meeting.node)
   spec there = @forward.so_far(meeting.node)
   spec rest = @backward.so_far(meeting.node)
   prove every lost: Size? {
@@ -212,7 +221,7 @@ pub fn Router.exposure(edit self, from: Size, to: Size) -> Exposure? {
     routes.reach_adds_up(@network.graph, @usable(lost), from, meeting.node, to, there, rest)
   }
 
-  Exposure { edges: back.reversed() + onward, length: meeting.length }
+  UnprotectedPart { edges: back.reversed() + onward, length: meeting.length }
 }
 
 // Spreads the search from a node by up to `effort` more work, for `known_length` to read.

@@ -35,19 +35,20 @@ fn check_question(edit router: Router, graph: Graph, from: Size, to: Size, lost:
   model.check_route(graph, usable, route.edges, from, to, distance)
 }
 
-test "only the losses that an exposure names can lengthen a trip" {
+test "only a loss in a route's unprotected part can lengthen its trip" {
   seed = each(0..12)
   graph = model.medium_graph(seed)
   kept = model.some_edges(graph, 4, seed)
   rarity = each(1, 3)
-  can_lose = graph.edge_indexes().map(index => index % rarity == 0)
-  var router = Router.of(graph, kept, can_lose)
+  protected = model.all_edges(graph).filter(index => index % rarity != 0)
+  unprotected = Unprotected.new(graph, protected)
+  var router = Router.of(graph, kept, unprotected)
   for to, distance in model.distances(graph, kept, 0) {
-    found = router.exposure(0, to)
+    found = router.unprotected_part(0, to)
     expect found?.length == distance
-    exposure = found else continue
-    expect exposure.edges.all(index => can_lose[index] and kept.has(index))
-    for lost in kept.filter(index => can_lose[index] and not exposure.edges.has(index)) {
+    named = found?.edges else continue
+    expect named.all(index => not protected.has(index) and kept.has(index))
+    for lost in kept.filter(index => not protected.has(index) and not named.has(index)) {
       expect model.distances(graph, model.without(kept, lost), 0)[to] == distance
     }
   }

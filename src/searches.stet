@@ -54,7 +54,7 @@ pub data Meeting { node: Size, length: i128 }
 fn is_nearer(a: Entry, b: Entry) -> Bool { a.distance < b.distance }
 
 // A search that hasn't been started, and has reached nothing. Gates cost a little, and let
-// `exposed_way_back` skip the edges that can't be lost.
+// `unprotected_way_back` skip the edges that can't be lost.
 pub fn Search.new(node_count: Size, has_gates: Bool = false) -> Search {
   claim result.node_count() == node_count
 
@@ -173,7 +173,7 @@ fn Search.improve(edit self, network: Network, from: Size, link: Link) {
   spec trail = [from] + @trail(from)
   @labels[link.to] = Label { round: @round, via: link.edge, distance, trail: proof_only(trail) }
   if not @gates.is_empty() {
-    @gates[link.to] = if network.is_exposed(link.edge) { link.to } else { @gates[from] }
+    @gates[link.to] = if network.unprotected.has(link.edge) { link.to } else { @gates[from] }
   }
 
   @queue.push(Entry { distance, node: link.to }, is_nearer)
@@ -209,13 +209,14 @@ pub fn Search.way_back(self, network: Network, node: Size) -> List<Size> {
 }
 
 // Those edges of the way back that can be lost. With gates, the others take no time.
-pub fn Search.exposed_way_back(self, network: Network, node: Size) -> List<Size> {
+pub fn Search.unprotected_way_back(self, network: Network, node: Size) -> List<Size> {
   proved require @is_sound(network) and @is_reached(node) and @lost is none
-  claim every index in result { network.edges.has(index) and network.is_exposed(index) }
+  claim every index in result { network.edges.has(index) and network.unprotected.has(index) }
 
   // The way comes through any other loss.
   claim every lost: Size? {
-    if is_possible(network.can_lose, lost) and not result.any(index => is_lost(index, lost)) {
+    if is_possible(network.unprotected.can_lose(), lost)
+        and not result.any(index => is_lost(index, lost)) {
       reaches(network.graph, survivors(network.edges, lost), @origin, node, @so_far(node))
     }
   } by {
@@ -233,9 +234,9 @@ pub fn Search.exposed_way_back(self, network: Network, node: Size) -> List<Size>
   var edges = List<Size>(), at = node
   loop {
     invariant @is_reached(at)
-      and every index in edges { network.edges.has(index) and network.is_exposed(index) }
+      and every index in edges { network.edges.has(index) and network.unprotected.has(index) }
     invariant every index in @way(network, node) {
-      if network.is_exposed(index) { edges.has(index) or @way(network, at).has(index) }
+      if network.unprotected.has(index) { edges.has(index) or @way(network, at).has(index) }
     }
 
     decreases @trail(at).size
@@ -244,7 +245,7 @@ pub fn Search.exposed_way_back(self, network: Network, node: Size) -> List<Size>
     at = @gate(at)
     if at == @origin { return edges }
     via = @labels[at].via
-    if network.is_exposed(via) { edges.push(via) }
+    if network.unprotected.has(via) { edges.push(via) }
     at = network.graph.edges[via].other_end(at)
   }
 }

@@ -16,7 +16,7 @@ part proofs/spares
 pub fn is_spare(edit router: Router, stretch: Stretch, index: Size, start: Size) -> Bool {
   spec graph = (old router).network.graph
   spec accepted = (old router).network.edges
-  spec can_lose = (old router).network.can_lose
+  spec can_lose = (old router).network.unprotected.can_lose()
 
   proved require is_end(graph, index, start) and not accepted.has(index)
   claim result == has_acceptable_way(graph, accepted, stretch, can_lose, index)
@@ -62,7 +62,7 @@ pub fn look_ahead(
 ) {
   spec graph = (old router).network.graph
   spec accepted = (old router).network.edges
-  spec can_lose = (old router).network.can_lose
+  spec can_lose = (old router).network.unprotected.can_lose()
 
   proved require router.has_node(node)
   proved require every index in indexes { is_optional_at(graph, node, index) }
@@ -81,7 +81,7 @@ pub fn look_ahead(
     proof either_end_will_do(graph, accepted, stretch, index, node)
     if length > stretch.limit(edge.length) { continue }
     has_detour[index] = true
-    if not router.network.is_at_risk { continue }
+    if not router.network.has_unprotected_edge { continue }
     open.append(risks_to(edit router, index, node))
     if open.size >= batch_size { break }
   }

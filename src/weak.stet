@@ -2,7 +2,7 @@
 
 import ./forests { Place, is_forest }
 import ./graphs { Graph, are_edges }
-import ./losses { is_possible, survivors }
+import ./losses { Unprotected, is_possible, survivors }
 import ./networks { Network }
 import ./promises { all_edges, bridges, stays_connected }
 import ./routes { Walk, connects, leads, previous_node }
@@ -23,8 +23,10 @@ pub spec fn are_the_weak_edges(graph: Graph, can_lose: [Bool], indexes: [Int]) -
 }
 
 // A resilient spanner has the same weak edges as its graph, so only its `kept` edges are searched.
-pub fn weak_edges(graph: Graph, kept: [Size], can_lose: [Bool]) -> List<Size> {
-  proved require are_edges(graph, kept) and can_lose.size == graph.edges.size
+pub fn weak_edges(graph: Graph, kept: [Size], unprotected: Unprotected) -> List<Size> {
+  spec can_lose = unprotected.can_lose()
+
+  proved require are_edges(graph, kept)
   proved require every lost: Size? {
     if is_possible(can_lose, lost) { stays_connected(graph, kept, lost) }
   }
@@ -33,14 +35,14 @@ pub fn weak_edges(graph: Graph, kept: [Size], can_lose: [Bool]) -> List<Size> {
 
   is_sole = sole_links(graph, kept)
   prove every index in 0..graph.edges.size {
-    if can_lose[index] {
+    if unprotected.has(index) {
       is_sole[index] == not bridges(graph, all_edges(graph, index), index)
     }
   } by {
     sole_link_is_weak(graph, kept, index)
   }
 
-  graph.edge_indexes().filter(index => can_lose[index] and is_sole[index])
+  graph.edge_indexes().filter(index => unprotected.has(index) and is_sole[index])
 }
 
 // Marks each kept edge that's the only way between its ends.

@@ -187,9 +187,9 @@ fn check_backups(graph: Graph, stretch: Stretch, thinned: ResilientSpanner, is_p
   roads = Roads.new(graph, thinned.kept)
   for count, omission in thinned.omissions {
     edge = graph.edges[omission.edge]
-    exposed = omission.detour.edges.filter(index => not is_protected[index])
+    unprotected = omission.detour.edges.filter(index => not is_protected[index])
     ensure(
-      omission.backups.map(backup => backup.lost) == exposed,
+      omission.backups.map(backup => backup.lost) == unprotected,
       "the backups are for the wrong losses",
     )
     for backup in omission.backups {

@@ -25,7 +25,7 @@ fn check_known_answers(name: Str, railway: Graph, track: [Size], protected: [Siz
 }
 
 // Which edges can be lost. A doubled stretch has two unprotected tracks side by side.
-type Exposure = nothing | links | links_and_doubled_stretches
+type Unprotected = nothing | links | links_and_doubled_stretches
 
 // A track of uneven lengths, and links to every stop from one or more depots. Each link is this
 // many percent of the way by track. Links are longer than any edge of the track.
@@ -33,7 +33,7 @@ fn drawn(
   stop_count: Size,
   depot_count: Int,
   percent: Int,
-  exposure: Exposure,
+  unprotected: Unprotected,
   edit rng: random.Rng,
 ) -> (Graph, List<Size>) {
   var edges = inputs.line(stop_count, () => 1 + rng.below(20)), positions: List<Int> = [0]
@@ -46,7 +46,7 @@ fn drawn(
     }
   }
 
-  doubled = if exposure is :links_and_doubled_stretches {
+  doubled = if unprotected is :links_and_doubled_stretches {
     rng.sample(inputs.first(stop_count - 1), 3)
   } else {
     []
@@ -56,7 +56,8 @@ fn drawn(
   graph = inputs.scrambled(stop_count, edges, edit rng)
   protected = graph.edge_indexes().filter(index => {
     edge = graph.edges[index]
-    exposure is :nothing or (edge.length <= 20 and not doubled.has(Size(min(edge.from, edge.to))))
+    unprotected is :nothing
+      or (edge.length <= 20 and not doubled.has(Size(min(edge.from, edge.to))))
   })
 
   (graph, protected)
@@ -80,14 +81,18 @@ fn main() {
 
   // At 90% no link is needed, and at 40% the few that are become part of the others' detours.
   var rng = random.new(1)
-  for exposure in Exposure.all {
+  for unprotected in Unprotected.all {
     for (stop_count, depot_count, percent) in [
       (200_000, 1, 90),
       (200_000, 2, 90),
       (100_000, 1, 40),
     ] {
-      (graph, protected) = drawn(stop_count, depot_count, percent, exposure, edit rng)
-      check_times("{depot_count} depots, at {percent}%, with {exposure} exposed", graph, protected)
+      (graph, protected) = drawn(stop_count, depot_count, percent, unprotected, edit rng)
+      check_times(
+        "{depot_count} depots, at {percent}%, with {unprotected} unprotected",
+        graph,
+        protected,
+      )
     }
   }
 }

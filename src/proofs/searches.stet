@@ -46,7 +46,8 @@ spec fn Search.has_way_in(self, network: Network, node: Int) -> Bool {
     and @is_reached(previous)
     and @so_far(previous) + edge_length(network.graph, via) <= @so_far(node)
     and @trail(node) == [previous] + @trail(previous)
-    and (@gate(node) == node or (@gate(node) == @gate(previous) and not network.is_exposed(via)))
+    and (@gate(node) == node
+      or (@gate(node) == @gate(previous) and not network.unprotected.has(via)))
 }
 
 // The way to a node passes no node twice, and only those whose own ways can't change any more. So
@@ -319,7 +320,7 @@ proof fn gate_skips_no_risk(search: Search, network: Network, node: Size) {
   spec gate = search.gate(node)
   claim search.is_reached(gate) and search.trail(gate).size <= search.trail(node).size
   claim every index in search.way(network, node) {
-    if network.is_exposed(index) { search.way(network, gate).has(index) }
+    if network.unprotected.has(index) { search.way(network, gate).has(index) }
   }
 
   if gate != node {
