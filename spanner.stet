@@ -164,11 +164,8 @@ pub fn select_retiring(graph: Graph, stretch: Stretch, retired: [Int]) -> List<S
 pub fn audit(graph: Graph, kept: [Int]) -> Audit fails NoSuchEdge {
   claim never panics
   claim terminates
-  claim succeeds == every index in kept { 0 <= index < graph.edges.size }
-  claim if fails error {
-    kept.has(error.index) and not 0 <= error.index < graph.edges.size
-  }
-
+  claim succeeds == are_edges(graph, kept)
+  claim if fails error { error.is_true_of(graph, kept) }
   claim if succeeds { result.is_true_of(graph, kept) }
 
   // A subgraph passes for just those stretches that every trip stays within.

@@ -5,7 +5,8 @@
 // detours turn out to be long, a survey rules out most of them too.
 
 import ./detours { Subgraph, is_detour }
-import ./graphs { Graph, NoSuchEdge }
+import ./graphs { Graph, NoSuchEdge, are_edges }
+import ./growths { Growth, allowance }
 import ./losses { is_lost, survivors }
 import ./promises { bridges, covers, is_spanner, stays_connected }
 import ./routers { Route, Router }
@@ -15,11 +16,13 @@ import ./surveys { Survey }
 
 part proofs/audits
 
+// Roughly what a survey costs, in a router's units of work: this much for each node and edge of the
+// graph, and then this much for each edge that it estimates. These only affect speed.
+const survey_setup_cost = 2
+const estimate_cost = 64
+
 // The trip between the ends of an omitted edge. It used to take `length`, and now takes the detour.
 pub data Trip { edge: Size, length: Int, detour: Route } where length >= 0
-
-// A trip whose detour has been measured, but not listed, and the loss that it was measured after.
-pub data Growth { edge: Size, length: Int, detour_length: i128, lost: Size? = none }
 
 pub type Audit =
   // No distance has grown.
@@ -80,17 +83,14 @@ pub fn Audit.is_within(self, stretch: Stretch) -> Bool {
 }
 
 pub fn audit(graph: Graph, kept: [Int]) -> Audit fails NoSuchEdge {
-  claim succeeds == every index in kept { 0 <= index < graph.edges.size }
-  claim if fails error {
-    kept.has(error.index) and not 0 <= error.index < graph.edges.size
-  }
-
+  claim succeeds == are_edges(graph, kept)
+  claim if fails error { error.is_true_of(graph, kept) }
   claim if succeeds { result.is_true_of(graph, kept) }
 
   graphs.check_indexes(graph, kept)
   var subgraph = Subgraph.new(graph, kept), worst: Growth? = none, survey: Survey? = none
   for done, index in subgraph.omitted {
-    invariant if worst is some(known) { known.has_grown(graph, kept) and known.lost is none }
+    invariant if worst is some(known) { known.is_measured(graph, kept) and known.lost is none }
     invariant every i in 0..done { is_no_worse(graph, kept, subgraph.omitted[i], none, worst) }
     invariant if survey is some(made) { made.is_true_of(graph, kept) }
 
@@ -118,11 +118,10 @@ pub fn audit(graph: Graph, kept: [Int]) -> Audit fails NoSuchEdge {
   verdict_on(edit subgraph.router, growth)
 }
 
-// Whether the searches for this many edges have cost so much that a survey is worth making. That
-// only affects speed.
+// Whether the searches for this many edges have cost more than a survey of them would have.
 fn is_struggling(router: Router, edge_count: Size) -> Bool {
-  graph = router.network.graph
-  router.work > 2 * (graph.node_count + graph.edges.size) + 64 * edge_count
+  graph_size = router.network.graph.node_count + router.network.graph.edges.size
+  router.work > survey_setup_cost * graph_size + estimate_cost * edge_count
 }
 
 // Measures an edge's detour after a loss, by searching from `start`, and keeps `worst` up to date.
@@ -138,12 +137,12 @@ pub fn measure(
   spec kept = (old router).network.edges
 
   proved require is_end(graph, index, start) and not is_lost(index, lost)
-  proved require if worst is some(known) { known.has_grown(graph, kept) }
+  proved require if worst is some(known) { known.is_measured(graph, kept) }
   claim worst == old worst
-    or (worst is some(trip)
-      and trip.has_grown(graph, kept)
-      and trip.exceeds(old worst)
-      and trip.lost == lost)
+    or (worst is some(growth)
+      and growth.is_measured(graph, kept)
+      and growth.exceeds(old worst)
+      and growth.lost == lost)
   claim if result {
     is_no_worse(graph, kept, index, lost, worst)
   } else {
@@ -173,31 +172,12 @@ pub fn measure(
   detour_length = router.distance(start, end, lost) else return false
   growth = Growth { edge: index, length: edge.length, detour_length, lost }
   proof detour_is_measured(graph, kept, growth, worst)
-  if is_new_worst(growth, worst) {
-    proof worse_trip_takes_over(graph, kept, worst, growth)
+  if growth.is_new_worst(worst) {
+    proof worse_growth_takes_over(graph, kept, worst, growth)
     worst = growth
   }
 
   true
-}
-
-// How long a detour an edge of this length can have, and be no worse than `worst`.
-pub fn allowance(length: Int, worst: Growth?) -> i128 {
-  proved require length >= 0 and if worst is some(known) { 0 <= known.length < known.detour_length }
-  claim if worst is some(known) {
-    result * known.length <= known.detour_length * length
-  } else {
-    result == length
-  }
-
-  known = worst else return length
-  if known.length == 0 { return i128.max_value() }
-
-  // The whole part and what's left over are scaled apart, as in `grows_more`. A total that's too
-  // large for an i128 is more than any detour.
-  whole = known.detour_length / known.length
-  rest = (known.detour_length - whole * known.length) * length / known.length
-  whole.checked_mul(length)?.checked_add(rest) else i128.max_value()
 }
 
 // Only the worst trip's detour is listed, since listing them all can take far longer than the
@@ -206,35 +186,11 @@ pub fn verdict_on(edit router: Router, growth: Growth) -> Audit {
   spec graph = (old router).network.graph
   spec kept = (old router).network.edges
 
-  proved require growth.has_grown(graph, kept)
-  claim result.is_real(graph, kept, growth.lost) and growth.matches(result)
+  proved require growth.is_measured(graph, kept)
+  claim result.is_real(graph, kept, growth.lost) and reports(result, growth)
 
   edge = router.network.graph.edges[growth.edge]
   detour = router.shortest_route(edge.from, edge.to, growth.lost) else never
   trip = Trip { edge: growth.edge, length: growth.length, detour }
   if trip.length == 0 { :unbounded(trip) } else { :stretched(trip) }
-}
-
-// Whether a trip has grown, and by strictly more than the worst so far.
-pub fn is_new_worst(growth: Growth, worst: Growth?) -> Bool {
-  proved require growth.length >= 0
-  proved require if worst is some(known) { 0 <= known.length < known.detour_length }
-  claim result == growth.exceeds(worst)
-
-  if growth.detour_length <= growth.length { return false }
-  known = worst else return true
-  grows_more(growth, known)
-}
-
-// Compares two trips that have both grown. Multiplying out their fractions could overflow even an
-// i128, so this compares the whole parts, and then what's left over.
-fn grows_more(a: Growth, b: Growth) -> Bool {
-  proved require 0 <= a.length < a.detour_length and 0 <= b.length < b.detour_length
-  claim result == (a.detour_length * b.length > b.detour_length * a.length)
-
-  if a.length == 0 or b.length == 0 { return b.length != 0 }
-  whole_a = a.detour_length / a.length
-  whole_b = b.detour_length / b.length
-  if whole_a != whole_b { return whole_a > whole_b }
-  (a.detour_length % a.length) * b.length > (b.detour_length % b.length) * a.length
 }

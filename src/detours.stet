@@ -1,6 +1,6 @@
 // Finds the way round each edge that a subgraph leaves out.
 
-import ./graphs { Graph }
+import ./graphs { Graph, are_edges }
 import ./losses { Unprotected, survivors }
 import ./promises { bridges }
 import ./routers { Route, Router }
@@ -40,7 +40,7 @@ pub fn Subgraph.new(
 ) -> Subgraph {
   from graph
 
-  proved require every index in kept { 0 <= index < graph.edges.size }
+  proved require are_edges(graph, kept)
   claim result.router.network.graph == graph and result.router.network.edges == kept
   claim result.router.network.unprotected == unprotected
   claim every index in result.omitted { index < graph.edges.size and not kept.has(index) }
@@ -69,7 +69,7 @@ pub spec fn has_an_end_of_each_edge(graph: Graph, nodes: [Size]) -> Bool {
 
 // For each of the graph's edges, the end that has more of the omitted ones.
 fn busier_ends(graph: Graph, omitted: [Size]) -> List<Size> {
-  proved require every index in omitted { index < graph.edges.size }
+  proved require are_edges(graph, omitted)
   claim has_an_end_of_each_edge(graph, result)
 
   var counts = List.filled(graph.node_count, 0)
@@ -83,7 +83,7 @@ fn busier_ends(graph: Graph, omitted: [Size]) -> List<Size> {
 
 // The edges that a spanner leaves out, in the order that they were given.
 pub fn omissions(graph: Graph, kept: [Size]) -> List<Omission> {
-  proved require every index in kept { index < graph.edges.size }
+  proved require are_edges(graph, kept)
   proved require every index in 0..graph.edges.size { bridges(graph, kept, index) }
   claim explains(graph, kept, result)
 

@@ -3,9 +3,10 @@
 // It starts from the ordinary audit, which only gives way to a loss that's strictly worse. After a
 // loss it's still enough to look at the omitted edges, and only at those whose detours it breaks.
 
-import ./audits { Audit, Growth, is_no_worse }
+import ./audits { Audit, is_no_worse }
 import ./detours { Subgraph, has_an_end_of_each_edge }
 import ./graphs { Graph, NoSuchEdge, are_edges }
+import ./growths { Growth }
 import ./losses { Unprotected, is_lost, is_possible, survivors }
 import ./promises { bridges, is_resilient, is_spanner }
 import ./risks { Risk, batch_size, has_all_risks, risks_to }
@@ -79,7 +80,7 @@ pub fn audit(graph: Graph, kept: [Int], unprotected: Unprotected) -> ResilientAu
     invariant subgraph.router.network.graph == graph and subgraph.router.network.edges == kept
     invariant subgraph.router.network.unprotected == unprotected
     invariant has_worsened(graph, kept, first, worst)
-    invariant if worst is some(trip) { is_possible(can_lose, trip.lost) }
+    invariant if worst is some(growth) { is_possible(can_lose, growth.lost) }
     invariant every risk in open {
       is_real_risk(graph, kept, risk) and is_possible(can_lose, risk.lost)
     }
@@ -121,10 +122,10 @@ fn try_risks(edit router: Router, starts: [Size], open: [Risk], edit worst: Grow
 
   proved require has_an_end_of_each_edge(graph, starts)
   proved require every risk in open { is_real_risk(graph, kept, risk) }
-  proved require if worst is some(known) { known.has_grown(graph, kept) }
+  proved require if worst is some(known) { known.is_measured(graph, kept) }
   claim has_worsened(graph, kept, old worst, worst)
   claim worst == old worst
-    or (worst is some(trip) and any risk in open { is_lost(risk.lost, trip.lost) })
+    or (worst is some(growth) and any risk in open { is_lost(risk.lost, growth.lost) })
   claim if result is some(cut) {
     open.has(cut) and not bridges(graph, survivors(kept, cut.lost), cut.edge)
   } else {

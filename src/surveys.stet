@@ -1,9 +1,9 @@
 // Puts a ceiling on the detours of many edges at once, so that an audit needn't search for those
 // that can't be the worst.
 
-import ./audits { Growth, allowance, is_new_worst }
 import ./detours { has_an_end_of_each_edge }
 import ./graphs { Graph, are_edges }
+import ./growths { Growth, allowance }
 import ./networks { Network }
 import ./routes { reaches }
 import ./shortcuts { Shortcuts }
@@ -46,9 +46,7 @@ pub fn survey(network: Network, omitted: [Size], starts: [Size]) -> Survey {
   var ceilings = List<Distance>.filled(graph.edges.size, out_of_reach)
   for index in omitted {
     invariant shortcuts.network == network and are_real_ceilings(graph, network.edges, ceilings)
-    invariant if worst is some(known) {
-      known.edge < graph.edges.size and 0 <= known.length < known.detour_length
-    }
+    invariant if worst is some(known) { known.edge < graph.edges.size }
 
     // One full search would serve all of the edges at a start, so each is only worth its share.
     effort = (graph.node_count + 2 * network.edges.size) / counts[starts[index]]
@@ -56,8 +54,9 @@ pub fn survey(network: Network, omitted: [Size], starts: [Size]) -> Survey {
     match shortcuts.estimate(edge.from, edge.to, allowance(edge.length, worst), effort) {
       :at_most(ceiling) => {
         ceilings[index] = ceiling
+        if ceiling <= edge.length { continue }
         growth = Growth { edge: index, length: edge.length, detour_length: ceiling }
-        if is_new_worst(growth, worst) { worst = growth }
+        if growth.is_new_worst(worst) { worst = growth }
       }
       // The audit will end at this edge.
       :no_route => break

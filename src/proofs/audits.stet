@@ -2,30 +2,11 @@
 
 part of audits
 
-// Whether this is an edge's real length, and that of its shortest detour.
-pub spec fn Growth.is_measured(self, graph: Graph, kept: [Int]) -> Bool {
-  graph.edges.get(@edge) is some(edge)
-    and @length == edge.length
-    and not is_lost(@edge, @lost)
-    and is_distance(graph, survivors(kept, @lost), edge.from, edge.to, @detour_length)
-}
-
-pub spec fn Growth.has_grown(self, graph: Graph, kept: [Int]) -> Bool {
-  @is_measured(graph, kept) and @detour_length > @length
-}
-
-pub spec fn Growth.exceeds(self, worst: Growth?) -> Bool {
-  @detour_length > @length
-    and if worst is some(known) {
-      @detour_length * known.length > known.detour_length * @length
-    }
-}
-
-// Whether this verdict is of a trip that has grown by just as much.
-pub spec fn Growth.matches(self, verdict: Audit) -> Bool {
+// Whether this verdict is of a trip that has grown by just this much.
+pub spec fn reports(verdict: Audit, growth: Growth) -> Bool {
   match verdict {
     :stretched(trip) | :unbounded(trip) =>
-      trip.length == @length and trip.detour.length == @detour_length
+      trip.length == growth.length and trip.detour.length == growth.detour_length
     :unchanged | :disconnected(_) => false
   }
 }
@@ -40,16 +21,16 @@ pub spec fn is_no_worse(
   worst: Growth?,
 ) -> Bool {
   usable = survivors(kept, lost)
-  trip = worst else return covers(graph, usable, index, 1, 1)
-  if trip.length <= 0 { return bridges(graph, usable, index) }
-  covers(graph, usable, index, trip.detour_length, trip.length)
+  growth = worst else return covers(graph, usable, index, 1, 1)
+  if growth.length <= 0 { return bridges(graph, usable, index) }
+  covers(graph, usable, index, growth.detour_length, growth.length)
 }
 
 // The same, of every trip that the full graph still offers.
 pub spec fn is_no_trip_worse(graph: Graph, kept: [Int], lost: Size?, worst: Growth?) -> Bool {
-  trip = worst else return is_spanner(graph, kept, 1, 1, lost)
-  if trip.length <= 0 { return stays_connected(graph, kept, lost) }
-  is_spanner(graph, kept, trip.detour_length, trip.length, lost)
+  growth = worst else return is_spanner(graph, kept, 1, 1, lost)
+  if growth.length <= 0 { return stays_connected(graph, kept, lost) }
+  is_spanner(graph, kept, growth.detour_length, growth.length, lost)
 }
 
 // An edge is covered by just those factors that allow its shortest detour.
@@ -67,11 +48,11 @@ proof fn detour_decides(
     == (detour.length * denominator <= graph.edges[index].length * numerator)
 }
 
-proof fn detour_is_measured(graph: Graph, kept: [Int], trip: Growth, worst: Growth?) {
-  require trip.is_measured(graph, kept)
-  require if worst is some(known) { known.has_grown(graph, kept) }
+proof fn detour_is_measured(graph: Graph, kept: [Int], growth: Growth, worst: Growth?) {
+  require growth.is_measured(graph, kept)
+  require if worst is some(known) { known.is_measured(graph, kept) }
 
-  claim trip.exceeds(worst) or is_no_worse(graph, kept, trip.edge, trip.lost, worst)
+  claim growth.exceeds(worst) or is_no_worse(graph, kept, growth.edge, growth.lost, worst)
 }
 
 proof fn allowed_detour_is_no_worse(
@@ -81,7 +62,7 @@ proof fn allowed_detour_is_no_worse(
   lost: Size?,
   worst: Growth?,
 ) {
-  require index < graph.edges.size, if worst is some(known) { known.has_grown(graph, kept) }
+  require index < graph.edges.size, if worst is some(known) { known.is_measured(graph, kept) }
 
   spec edge = graph.edges[index]
 
@@ -96,22 +77,22 @@ proof fn allowed_detour_is_no_worse(
   claim is_no_worse(graph, kept, index, lost, worst)
 }
 
-proof fn worse_trip_takes_over(graph: Graph, kept: [Int], worst: Growth?, trip: Growth) {
-  require trip.has_grown(graph, kept), trip.exceeds(worst)
-  require if worst is some(known) { known.has_grown(graph, kept) }
+proof fn worse_growth_takes_over(graph: Graph, kept: [Int], worst: Growth?, growth: Growth) {
+  require growth.is_measured(graph, kept), growth.exceeds(worst)
+  require if worst is some(known) { known.is_measured(graph, kept) }
 
-  claim is_no_worse(graph, kept, trip.edge, trip.lost, trip)
+  claim is_no_worse(graph, kept, growth.edge, growth.lost, growth)
   claim every lost: Size? {
     every index in 0..graph.edges.size {
       if is_no_worse(graph, kept, index, lost, worst) {
-        is_no_worse(graph, kept, index, lost, trip)
+        is_no_worse(graph, kept, index, lost, growth)
       }
     }
   }
 }
 
 pub proof fn worst_edge_is_worst_trip(graph: Graph, kept: [Int], worst: Growth?, lost: Size?) {
-  require if worst is some(trip) { trip.has_grown(graph, kept) }
+  require if worst is some(growth) { growth.is_measured(graph, kept) }
   require every index in 0..graph.edges.size {
     kept.has(index) or is_no_worse(graph, kept, index, lost, worst)
   }
@@ -124,11 +105,11 @@ pub proof fn worst_edge_is_worst_trip(graph: Graph, kept: [Int], worst: Growth?,
     promises.kept_edge_is_covered(graph, survivors(kept, lost), index, 1, 1)
   }
 
-  if worst is some(trip) {
-    if trip.length == 0 {
+  if worst is some(growth) {
+    if growth.length == 0 {
       promises.bridged_edges_stay_connected(graph, kept, lost)
     } else {
-      promises.covered_edges_make_a_spanner(graph, kept, trip.detour_length, trip.length, lost)
+      promises.covered_edges_make_a_spanner(graph, kept, growth.detour_length, growth.length, lost)
     }
   } else {
     // No edge has grown, so no trip has.

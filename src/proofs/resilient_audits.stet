@@ -6,12 +6,12 @@ spec fn is_real_risk(graph: Graph, kept: [Int], risk: Risk) -> Bool {
   risk.edge < graph.edges.size and not kept.has(risk.edge) and kept.has(risk.lost)
 }
 
-// Whether the worst trip is as it was, or has given way to a worse one after a loss.
+// Whether the worst growth is as it was, or has given way to a worse one after a loss.
 spec fn has_worsened(graph: Graph, kept: [Int], was: Growth?, now: Growth?) -> Bool {
-  trip = now else return was is none
-  trip.has_grown(graph, kept)
-    and (if was is some(known) { known.has_grown(graph, kept) })
-    and (now == was or (trip.exceeds(was) and trip.lost is not none))
+  growth = now else return was is none
+  growth.is_measured(graph, kept)
+    and (if was is some(known) { known.is_measured(graph, kept) })
+    and (now == was or (growth.exceeds(was) and growth.lost is not none))
 }
 
 // Whether each possible loss either leaves this edge no worse off than `worst`, or is still open.
@@ -33,7 +33,12 @@ spec fn is_accounted_for(
 
 proof fn intact_edges_are_no_worse(graph: Graph, kept: [Int], verdict: Audit, worst: Growth?) {
   require verdict.is_true_of(graph, kept)
-  require if worst is some(trip) { trip.matches(verdict) } else { verdict is :unchanged }
+  require if worst is some(growth) {
+    audits.reports(verdict, growth)
+  } else {
+    verdict is :unchanged
+  }
+
   claim every index in 0..graph.edges.size { is_no_worse(graph, kept, index, none, worst) }
 
   if verdict is :unbounded(_) { promises.connected_edges_are_bridged(graph, kept, none) }
@@ -85,7 +90,7 @@ proof fn tried_risks_can_go(
 }
 
 proof fn no_loss_is_worse(graph: Graph, kept: [Int], can_lose: [Bool], worst: Growth?) {
-  require if worst is some(trip) { trip.has_grown(graph, kept) }
+  require if worst is some(growth) { growth.is_measured(graph, kept) }
   require every index in 0..graph.edges.size {
     kept.has(index) or is_accounted_for(graph, kept, can_lose, index, worst, [])
   }
