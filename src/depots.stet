@@ -3,9 +3,10 @@
 // A Search has to start again after each new edge. This only revisits the nodes that the edge has
 // brought nearer, and not until a question needs them.
 
+import ./distances { out_of_reach }
 import ./networks { Link, Network }
 import ./routes { edge_length, joins, leads, length_of, previous_node, reaches }
-import ./waves { Wave, out_of_reach }
+import ./waves { Wave }
 
 part proofs/depots
 

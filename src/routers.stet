@@ -7,12 +7,12 @@
 // new edge ends that, so one node can be made the depot, whose distances outlast new edges.
 
 import ./depots { Depot }
+import ./distances { out_of_reach }
 import ./graphs { Graph, are_edges }
 import ./losses { Unprotected, is_lost, is_possible, survivors }
 import ./networks { Network }
 import ./routes { connects, has_no_repeat, is_distance, leads, length_of, reaches, stops }
 import ./searches { Meeting, Search, is_best }
-import ./waves { out_of_reach }
 
 // The edges of a trip in the order that they're traveled, and their total length.
 pub data Route { edges: List<Size>, length: i128 }

@@ -1,5 +1,6 @@
 // Dijkstra's algorithm, one node at a time, so that two searches can take turns.
 
+import ./distances { Distance, Entry, is_nearer }
 import ./losses { is_lost, is_possible, survivors }
 import ./networks { Link, Network }
 import ./routes {
@@ -7,12 +8,6 @@ import ./routes {
 }
 
 part proofs/searches
-
-// More than the length of any way that visits no node twice, since there are at most 2^56 nodes and
-// every length is below 2^63. Two of these still add up within an i128.
-const longest_way: i128 = 1 << 120
-
-pub type Distance = i128 where 0 <= it <= longest_way
 
 // The best way to a node so far: its length, and its last edge. The origin's `via` means nothing.
 type Label {
@@ -22,9 +17,6 @@ type Label {
   // The other nodes on that way, going back to the origin.
   trail: ProofOnly<List<Int>> = proof_only([]),
 }
-
-// A node is queued again whenever its distance falls, and its older entries are skipped.
-type Entry { distance: Distance, node: Size }
 
 pub type Search {
   pub readonly origin: Size,
@@ -50,8 +42,6 @@ pub type Search {
 
 // A node that two searches have both reached, and the length of the way through it.
 pub data Meeting { node: Size, length: i128 }
-
-fn is_nearer(a: Entry, b: Entry) -> Bool { a.distance < b.distance }
 
 // A search that hasn't been started, and has reached nothing. Gates cost a little, and let
 // `unprotected_way_back` skip the edges that can't be lost.

@@ -7,10 +7,11 @@
 //
 // That last point only affects speed. The proofs just need each length to be a real route's.
 
+import ./distances { Distance, out_of_reach }
 import ./graphs
 import ./networks { Network }
 import ./routes { reaches }
-import ./waves { Distance, Wave, out_of_reach }
+import ./waves { Wave }
 
 part proofs/shortcuts
 

@@ -2,12 +2,12 @@
 // that can't be the worst.
 
 import ./detours { has_an_end_of_each_edge }
+import ./distances { Distance, out_of_reach }
 import ./graphs { Graph, are_edges }
 import ./growths { Growth, allowance }
 import ./networks { Network }
 import ./routes { reaches }
 import ./shortcuts { Shortcuts }
-import ./waves { Distance, out_of_reach }
 
 pub type Survey {
   // For each of the graph's edges, the length of some detour, or `out_of_reach` if none is known.

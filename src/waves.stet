@@ -2,19 +2,13 @@
 //
 // Unlike a Search, a wave keeps no routes, so any distance may be lowered at any time.
 
+import ./distances { Distance, Entry, is_nearer, out_of_reach }
 import ./networks { Network }
 import ./routes { reaches }
 
-// The distance of a node that hasn't been reached. It's more than any length times any stretch.
-pub const out_of_reach: i128 = (1 << 126) - 1
-
-pub type Distance = i128 where 0 <= it <= out_of_reach
-
-// A node is queued again whenever its distance falls, so its older entries are out of date.
-pub data Entry { distance: Distance, node: Size }
-
 pub type Wave {
   pub readonly origin: Size,
+  // A node that hasn't been reached is at `out_of_reach`.
   pub readonly distances: List<Distance>,
   pub readonly queue: Heap<Entry>,
   // The nodes to forget when it starts again.
@@ -24,8 +18,6 @@ pub type Wave {
   claim is_heap(@queue.items(), is_nearer)
   claim every node in @reached { node < @distances.size }
   claim every node, distance in @distances { distance == out_of_reach or @reached.has(node) }
-
-fn is_nearer(a: Entry, b: Entry) -> Bool { a.distance < b.distance }
 
 pub spec fn Wave.so_far(self, node: Int) -> Int { @distances.get(node) else out_of_reach }
 

@@ -280,11 +280,12 @@ pub proof fn meeting_is_real(a: Search, b: Search, network: Network, meeting: Me
   )
 }
 
-// A way passes no node twice, so it has fewer edges than there are nodes.
+// A way passes no node twice, so it has fewer edges than there are nodes. There are at most 2^56 of
+// those, and every length is below 2^63, so with one more edge it's still well within a Distance.
 proof fn way_is_short(search: Search, network: Network, node: Int) {
   require search.has_real_ways(network), search.is_reached(node)
   claim search.trail(node).size <= search.node_count()
-  claim search.so_far(node) + Int.max_value() <= longest_way
+  claim search.so_far(node) + Int.max_value() <= 1 << 120
 
   pigeonhole_in_range(search.trail(node), stop => stop, 0, search.node_count())
 }
