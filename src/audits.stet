@@ -8,7 +8,7 @@ import ./detours { Subgraph, is_detour }
 import ./graphs { Graph, NoSuchEdge, are_edges }
 import ./growths { Growth, allowance }
 import ./losses { is_lost, survivors }
-import ./promises { bridges, covers, is_spanner, stays_connected }
+import ./promises { connects_ends, covers, is_spanner, stays_connected }
 import ./routers { Route, Router }
 import ./routes { is_distance, is_end }
 import ./stretches { Stretch }
@@ -56,7 +56,7 @@ pub spec fn Audit.is_real(self, graph: Graph, kept: [Int], lost: Size?) -> Bool 
     :disconnected(index) => {
       index < graph.edges.size
         and not is_lost(index, lost)
-        and not bridges(graph, survivors(kept, lost), index)
+        and not connects_ends(graph, survivors(kept, lost), index)
     }
   }
 }
@@ -146,7 +146,7 @@ pub fn measure(
   claim if result {
     is_no_worse(graph, kept, index, lost, worst)
   } else {
-    not bridges(graph, survivors(kept, lost), index)
+    not connects_ends(graph, survivors(kept, lost), index)
   }
 
   claim every loss: Size? {

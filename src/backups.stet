@@ -18,7 +18,7 @@ pub data Backup { lost: Size, route: Route }
 pub data ResilientOmission { edge: Size, detour: Route, backups: List<Backup> }
 
 // Where a backup is in a list of omissions.
-type Place { omission: Size, backup: Size }
+type Slot { omission: Size, backup: Size }
 
 // Whether the omissions and their detours are as an ordinary spanner's would be, and each has the
 // right backups.
@@ -70,7 +70,7 @@ pub fn omissions(graph: Graph, kept: [Size], unprotected: Unprotected) -> List<R
 
   claim explains(graph, kept, can_lose, result)
 
-  proof promises.connected_edges_are_bridged(graph, kept, none)
+  proof promises.ends_stay_connected(graph, kept, none)
   plain = detours.omissions(graph, kept)
   prove every omission in plain {
     every index in omission.detour.edges { kept.has(index) }
@@ -88,11 +88,11 @@ pub fn omissions(graph: Graph, kept: [Size], unprotected: Unprotected) -> List<R
   }
 
   var subgraph = Subgraph.new(graph, kept)
-  places = search_order(found, subgraph.starts)
-  for done, place in places {
+  slots = search_order(found, subgraph.starts)
+  for done, slot in slots {
     invariant found.size == blank.size
       and every i, omission in found { is_alike(omission, blank[i]) }
-    invariant every filled in places[..done] {
+    invariant every filled in slots[..done] {
       is_backup(
         graph,
         kept,
@@ -101,12 +101,12 @@ pub fn omissions(graph: Graph, kept: [Size], unprotected: Unprotected) -> List<R
       )
     }
 
-    edit omission = found[place.omission]
-    lost = omission.backups[place.backup].lost
-    proof promises.connected_edges_are_bridged(graph, kept, lost)
+    edit omission = found[slot.omission]
+    lost = omission.backups[slot.backup].lost
+    proof promises.ends_stay_connected(graph, kept, lost)
     route =
       detours.detour(edit subgraph.router, omission.edge, subgraph.starts[omission.edge], lost)
-    omission.backups[place.backup].route = route
+    omission.backups[slot.backup].route = route
   }
 
   prove found.map(omission => without_backups(omission)) == plain
@@ -122,21 +122,21 @@ fn with_blank_backups(omission: Omission, unprotected: Unprotected) -> Resilient
   ResilientOmission { edge: omission.edge, detour: omission.detour, backups }
 }
 
-// Every backup's place. Those with the same start and loss are together, so they can share a
+// Every backup's slot. Those with the same start and loss are together, so they can share a
 // search.
-fn search_order(found: [ResilientOmission], starts: [Size]) -> List<Place> {
+fn search_order(found: [ResilientOmission], starts: [Size]) -> List<Slot> {
   proved require every omission in found { omission.edge < starts.size }
-  claim every place in result { is_in(found, place) }
+  claim every slot in result { is_in(found, slot) }
   claim every omission in 0..found.size {
-    every backup in 0..found[omission].backups.size { result.has(Place { omission, backup }) }
+    every backup in 0..found[omission].backups.size { result.has(Slot { omission, backup }) }
   }
 
-  var places = List<Place>()
+  var slots = List<Slot>()
   for omission in 0..found.size {
-    for backup in 0..found[omission].backups.size { places.push(Place { omission, backup }) }
+    for backup in 0..found[omission].backups.size { slots.push(Slot { omission, backup }) }
   }
 
-  places.sort_by_int(place => found[place.omission].backups[place.backup].lost)
-  places.sort_by_int(place => starts[found[place.omission].edge])
-  places
+  slots.sort_by_int(slot => found[slot.omission].backups[slot.backup].lost)
+  slots.sort_by_int(slot => starts[found[slot.omission].edge])
+  slots
 }

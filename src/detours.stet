@@ -2,7 +2,7 @@
 
 import ./graphs { Graph, are_edges }
 import ./losses { Unprotected, survivors }
-import ./promises { bridges }
+import ./promises { connects_ends }
 import ./routers { Route, Router }
 import ./routes { is_end }
 
@@ -84,7 +84,7 @@ fn busier_ends(graph: Graph, omitted: [Size]) -> List<Size> {
 // The edges that a spanner leaves out, in the order that they were given.
 pub fn omissions(graph: Graph, kept: [Size]) -> List<Omission> {
   proved require are_edges(graph, kept)
-  proved require every index in 0..graph.edges.size { bridges(graph, kept, index) }
+  proved require every index in 0..graph.edges.size { connects_ends(graph, kept, index) }
   claim explains(graph, kept, result)
 
   var subgraph = Subgraph.new(graph, kept), found = List<Omission>()
@@ -108,7 +108,7 @@ pub fn detour(edit router: Router, index: Size, start: Size, lost: Size?) -> Rou
   spec graph = (old router).network.graph
   spec usable = survivors((old router).network.edges, lost)
 
-  proved require is_end(graph, index, start) and bridges(graph, usable, index)
+  proved require is_end(graph, index, start) and connects_ends(graph, usable, index)
   claim is_detour(graph, usable, index, result)
 
   edge = router.network.graph.edges[index]

@@ -80,7 +80,7 @@ pub spec fn covers(
 }
 
 // Whether the kept edges offer any way between this edge's ends.
-pub spec fn bridges(graph: Graph, kept: [Int], index: Int) -> Bool {
+pub spec fn connects_ends(graph: Graph, kept: [Int], index: Int) -> Bool {
   graph.edges.get(index) is some(edge) and connects(graph, kept, edge.from, edge.to)
 }
 
@@ -202,8 +202,18 @@ pub proof fn spanner_covers_its_edges(
   }
 }
 
-proof fn trip_is_bridged(graph: Graph, kept: [Int], trip: [Int], from: Int, to: Int, lost: Size?) {
-  require every index in 0..graph.edges.size { is_lost(index, lost) or bridges(graph, kept, index) }
+proof fn trip_stays_connected(
+  graph: Graph,
+  kept: [Int],
+  trip: [Int],
+  from: Int,
+  to: Int,
+  lost: Size?,
+) {
+  require every index in 0..graph.edges.size {
+    is_lost(index, lost) or connects_ends(graph, kept, index)
+  }
+
   require leads(graph, all_edges(graph, lost), trip, from, to)
   decreases trip.size
   claim connects(graph, kept, from, to)
@@ -214,14 +224,14 @@ proof fn trip_is_bridged(graph: Graph, kept: [Int], trip: [Int], from: Int, to: 
   }
 
   previous = previous_node(graph, last, to)
-  trip_is_bridged(graph, kept, trip[..trip.size - 1], from, previous, lost)
+  trip_stays_connected(graph, kept, trip[..trip.size - 1], from, previous, lost)
   if graph.edges[last].to != to { routes.connection_is_mutual(graph, kept, to, previous) }
   routes.connections_join(graph, kept, from, previous, to)
 }
 
-pub proof fn bridged_edges_stay_connected(graph: Graph, kept: [Int], lost: Size?) {
+pub proof fn connected_ends_connect_all(graph: Graph, kept: [Int], lost: Size?) {
   require every index in 0..graph.edges.size {
-    is_lost(index, lost) or bridges(graph, survivors(kept, lost), index)
+    is_lost(index, lost) or connects_ends(graph, survivors(kept, lost), index)
   }
 
   claim stays_connected(graph, kept, lost)
@@ -235,14 +245,14 @@ pub proof fn bridged_edges_stay_connected(graph: Graph, kept: [Int], lost: Size?
       }
     }
   } by {
-    trip_is_bridged(graph, survivors(kept, lost), trip.edges, from, to, lost)
+    trip_stays_connected(graph, survivors(kept, lost), trip.edges, from, to, lost)
   }
 }
 
-pub proof fn connected_edges_are_bridged(graph: Graph, kept: [Int], lost: Size?) {
+pub proof fn ends_stay_connected(graph: Graph, kept: [Int], lost: Size?) {
   require stays_connected(graph, kept, lost)
   claim every index in 0..graph.edges.size {
-    if not is_lost(index, lost) { bridges(graph, survivors(kept, lost), index) }
+    if not is_lost(index, lost) { connects_ends(graph, survivors(kept, lost), index) }
   } by {
     edge = graph.edges[index]
     routes.one_edge_leads(graph, all_edges(graph, lost), index, edge.from, edge.to)

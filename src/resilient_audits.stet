@@ -8,7 +8,7 @@ import ./detours { Subgraph, has_an_end_of_each_edge }
 import ./graphs { Graph, NoSuchEdge, are_edges }
 import ./growths { Growth }
 import ./losses { Unprotected, is_lost, is_possible, survivors }
-import ./promises { bridges, is_resilient, is_spanner }
+import ./promises { connects_ends, is_resilient, is_spanner }
 import ./risks { Risk, batch_size, has_all_risks, risks_to }
 import ./routers { Router }
 import ./stretches { Stretch }
@@ -127,7 +127,7 @@ fn try_risks(edit router: Router, starts: [Size], open: [Risk], edit worst: Grow
   claim worst == old worst
     or (worst is some(growth) and any risk in open { is_lost(risk.lost, growth.lost) })
   claim if result is some(cut) {
-    open.has(cut) and not bridges(graph, survivors(kept, cut.lost), cut.edge)
+    open.has(cut) and not connects_ends(graph, survivors(kept, cut.lost), cut.edge)
   } else {
     every risk in open { is_no_worse(graph, kept, risk.edge, risk.lost, worst) }
   }

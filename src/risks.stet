@@ -6,7 +6,7 @@
 
 import ./graphs { Graph }
 import ./losses { is_lost, is_possible, survivors }
-import ./promises { bridges }
+import ./promises { connects_ends }
 import ./routers { Router }
 import ./routes { is_distance, is_end, reaches }
 
@@ -47,7 +47,7 @@ pub fn risks_to(edit router: Router, index: Size, start: Size) -> List<Risk> {
   spec kept = (old router).network.edges
   spec can_lose = (old router).network.unprotected.can_lose()
 
-  proved require is_end(graph, index, start) and bridges(graph, kept, index)
+  proved require is_end(graph, index, start) and connects_ends(graph, kept, index)
   claim has_all_risks(graph, kept, can_lose, index, result)
   claim every risk in result {
     risk.edge == index and kept.has(risk.lost) and is_possible(can_lose, risk.lost)

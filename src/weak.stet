@@ -4,25 +4,29 @@ import ./forests { Place, is_forest }
 import ./graphs { Graph, are_edges }
 import ./losses { Unprotected, is_possible, survivors }
 import ./networks { Network }
-import ./promises { all_edges, bridges, stays_connected }
+import ./promises { all_edges, connects_ends, stays_connected }
 import ./routes { Walk, connects, leads, previous_node }
 
 part proofs/weak
 
-// Whether these are just the edges whose loss is possible, and separates their ends in the full
-// graph. They must be in the graph's order, with none twice.
+// A bridge is an edge that's the only way between its ends.
+spec fn is_bridge(graph: Graph, edges: [Int], index: Size) -> Bool {
+  edges.has(index) and not connects_ends(graph, survivors(edges, index), index)
+}
+
+// Whether these are just the full graph's unprotected bridges, in its order and with none twice.
 pub spec fn are_the_weak_edges(graph: Graph, can_lose: [Bool], indexes: [Int]) -> Bool {
   are_edges(graph, indexes)
     and (every index in 0..graph.edges.size {
       indexes.has(index)
-        == (is_possible(can_lose, index) and not bridges(graph, all_edges(graph, index), index))
+        == (is_possible(can_lose, index) and is_bridge(graph, all_edges(graph, none), index))
     })
     and every j in 0..indexes.size {
       every i in 0..j { indexes[i] < indexes[j] }
     }
 }
 
-// A resilient spanner has the same weak edges as its graph, so only its `kept` edges are searched.
+// A resilient spanner has the same bridges as its graph, so only its `kept` edges are searched.
 pub fn weak_edges(graph: Graph, kept: [Size], unprotected: Unprotected) -> List<Size> {
   spec can_lose = unprotected.can_lose()
 
@@ -33,26 +37,26 @@ pub fn weak_edges(graph: Graph, kept: [Size], unprotected: Unprotected) -> List<
 
   claim are_the_weak_edges(graph, can_lose, result)
 
-  is_sole = sole_links(graph, kept)
+  is_marked = mark_bridges(graph, kept)
   prove every index in 0..graph.edges.size {
     if unprotected.has(index) {
-      is_sole[index] == not bridges(graph, all_edges(graph, index), index)
+      is_marked[index] == is_bridge(graph, all_edges(graph, none), index)
     }
   } by {
-    sole_link_is_weak(graph, kept, index)
+    plan_has_the_same_bridges(graph, kept, index)
   }
 
-  graph.edge_indexes().filter(index => unprotected.has(index) and is_sole[index])
+  graph.edge_indexes().filter(index => unprotected.has(index) and is_marked[index])
 }
 
-// Marks each kept edge that's the only way between its ends.
+// Marks the bridges among the kept edges.
 //
 // Those are the edges of a spanning forest that are on no cycle. Each edge outside the forest
 // closes one cycle, and it's enough to cover those.
-fn sole_links(graph: Graph, kept: [Size]) -> List<Bool> {
+fn mark_bridges(graph: Graph, kept: [Size]) -> List<Bool> {
   proved require are_edges(graph, kept)
   claim result.size == graph.edges.size
-  claim every index in 0..graph.edges.size { result[index] == is_sole_link(graph, kept, index) }
+  claim every index in 0..graph.edges.size { result[index] == is_bridge(graph, kept, index) }
 
   places = forests.places(Network.of(graph, kept))
   var jumps = List<Size>.filled_by(places.size, node => node)
@@ -64,17 +68,17 @@ fn sole_links(graph: Graph, kept: [Size]) -> List<Bool> {
     }
   }
 
-  var is_sole = List.filled(graph.edges.size, false)
+  var is_marked = List.filled(graph.edges.size, false)
   for done, index in kept {
-    invariant is_sole.size == graph.edges.size and every other in 0..graph.edges.size {
-      is_sole[other] == (kept[..done].has(other) and is_sole_link(graph, kept, other))
+    invariant is_marked.size == graph.edges.size and every other in 0..graph.edges.size {
+      is_marked[other] == (kept[..done].has(other) and is_bridge(graph, kept, other))
     }
 
     proof covers_decide(graph, kept, places, jumps, index)
-    is_sole[index] = child_of(graph, places, index) is some(child) and jumps[child] == child
+    is_marked[index] = child_of(graph, places, index) is some(child) and jumps[child] == child
   }
 
-  is_sole
+  is_marked
 }
 
 // The node that hangs from this edge, or none if the edge is outside the forest.

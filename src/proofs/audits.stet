@@ -22,7 +22,7 @@ pub spec fn is_no_worse(
 ) -> Bool {
   usable = survivors(kept, lost)
   growth = worst else return covers(graph, usable, index, 1, 1)
-  if growth.length <= 0 { return bridges(graph, usable, index) }
+  if growth.length <= 0 { return connects_ends(graph, usable, index) }
   covers(graph, usable, index, growth.detour_length, growth.length)
 }
 
@@ -43,7 +43,7 @@ proof fn detour_decides(
   denominator: Int,
 ) {
   require denominator >= 1, is_detour(graph, kept, index, detour)
-  claim bridges(graph, kept, index)
+  claim connects_ends(graph, kept, index)
   claim covers(graph, kept, index, numerator, denominator)
     == (detour.length * denominator <= graph.edges[index].length * numerator)
 }
@@ -107,7 +107,7 @@ pub proof fn worst_edge_is_worst_trip(graph: Graph, kept: [Int], worst: Growth?,
 
   if worst is some(growth) {
     if growth.length == 0 {
-      promises.bridged_edges_stay_connected(graph, kept, lost)
+      promises.connected_ends_connect_all(graph, kept, lost)
     } else {
       promises.covered_edges_make_a_spanner(graph, kept, growth.detour_length, growth.length, lost)
     }

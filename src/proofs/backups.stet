@@ -2,8 +2,8 @@
 
 part of backups
 
-spec fn is_in(found: [ResilientOmission], place: Place) -> Bool {
-  place.omission < found.size and place.backup < found[place.omission].backups.size
+spec fn is_in(found: [ResilientOmission], slot: Slot) -> Bool {
+  slot.omission < found.size and slot.backup < found[slot.omission].backups.size
 }
 
 // Whether two omissions differ only in their backups' routes.

@@ -41,7 +41,7 @@ proof fn intact_edges_are_no_worse(graph: Graph, kept: [Int], verdict: Audit, wo
 
   claim every index in 0..graph.edges.size { is_no_worse(graph, kept, index, none, worst) }
 
-  if verdict is :unbounded(_) { promises.connected_edges_are_bridged(graph, kept, none) }
+  if verdict is :unbounded(_) { promises.ends_stay_connected(graph, kept, none) }
   if verdict is :unchanged { promises.spanner_covers_its_edges(graph, kept, 1, 1, none) }
   if verdict is :stretched(trip) {
     promises.spanner_covers_its_edges(graph, kept, trip.detour.length, trip.length, none)

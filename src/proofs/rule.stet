@@ -56,7 +56,7 @@ pub proof fn acceptable_ways_make_a_spanner(
     promises.covered_edges_make_a_spanner(graph, kept, stretch.numerator, stretch.denominator, lost)
 
     // Those ways round also keep every edge's ends connected.
-    promises.bridged_edges_stay_connected(graph, kept, lost)
+    promises.connected_ends_connect_all(graph, kept, lost)
   }
 }
 

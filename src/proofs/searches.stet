@@ -190,9 +190,9 @@ proof fn edge_is_relaxed(
   }
 }
 
-// The least length of a route from `a`'s origin to a node. Within `a`'s radius, it's the distance
+// No route from `a`'s origin to a node is shorter than this. Within `a`'s radius, it's the distance
 // that `a` found. Beyond that, it rises as the node gets nearer to `b`'s origin.
-spec fn least_length(a: Search, b: Search, ahead: Int, behind: Int, node: Int) -> Int {
+spec fn lower_bound(a: Search, b: Search, ahead: Int, behind: Int, node: Int) -> Int {
   if a.capped(node, ahead) < ahead {
     a.so_far(node)
   } else {
@@ -219,14 +219,14 @@ proof fn route_is_long(
 
   require a.lost == b.lost, leads(network.graph, a.usable(network), route, a.origin, to)
   decreases route.size
-  claim least_length(a, b, ahead, behind, to) <= length_of(network.graph, route)
+  claim lower_bound(a, b, ahead, behind, to) <= length_of(network.graph, route)
 
   if route.last() is some(last) {
     previous = previous_node(network.graph, last, to)
     rest = route[..route.size - 1]
     route_is_long(a, b, network, ahead, behind, rest, previous)
 
-    // Neither search lets `least_length` rise along the last edge by more than that edge's length.
+    // Neither search lets `lower_bound` rise along the last edge by more than that edge's length.
     edge_is_relaxed(a, network, ahead, last, previous, to)
     edge_is_relaxed(b, network, behind - network.least_length, last, to, previous)
   }

@@ -1,11 +1,6 @@
-// Why a forest's edge is the only way between its ends unless another edge leaves the part below
-// it.
+// Why a forest's edge is a bridge unless another edge leaves the part below it.
 
 part of weak
-
-spec fn is_sole_link(graph: Graph, edges: [Int], index: Size) -> Bool {
-  edges.has(index) and not bridges(graph, survivors(edges, index), index)
-}
 
 // Whether a node is `top`, or hangs somewhere under it.
 spec fn is_below(places: [Place], node: Int, top: Int) -> Bool {
@@ -145,7 +140,7 @@ proof fn crossing_is_a_way_round(
 proof fn covers_decide(graph: Graph, kept: [Int], places: [Place], jumps: [Size], index: Size) {
   require is_forest(graph, kept, places), are_jumps(graph, kept, places, jumps), kept.has(index)
   require every other in kept { is_covered(graph, places, jumps, other) }
-  claim is_sole_link(graph, kept, index)
+  claim is_bridge(graph, kept, index)
     == (child_of(graph, places, index) is some(child) and jumps[child] == child)
 
   edge = graph.edges[index]
@@ -194,11 +189,11 @@ proof fn connections_survive(graph: Graph, usable: [Int], more: [Int]) {
   }
 }
 
-proof fn sole_link_is_weak(graph: Graph, kept: [Int], index: Size) {
+proof fn plan_has_the_same_bridges(graph: Graph, kept: [Int], index: Size) {
   require are_edges(graph, kept), index < graph.edges.size
   require stays_connected(graph, kept, none), stays_connected(graph, kept, index)
-  claim is_sole_link(graph, kept, index) == not bridges(graph, all_edges(graph, index), index)
+  claim is_bridge(graph, kept, index) == is_bridge(graph, all_edges(graph, none), index)
 
-  promises.connected_edges_are_bridged(graph, kept, none)
+  promises.ends_stay_connected(graph, kept, none)
   connections_survive(graph, survivors(kept, index), all_edges(graph, index))
 }
