@@ -1,3 +1,5 @@
+import spanner { BadStretch, Stretch }
+
 expect Stretch.new(3, 2).limit(10) == 15
 expect Stretch.new(3, 2).limit(7) == 10
 expect Stretch.new(5).limit(0) == 0

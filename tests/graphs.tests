@@ -1,3 +1,5 @@
+import spanner { BadEnd, Edge, Graph, GraphError }
+
 test "loops, parallel edges and lengths of 0 are allowed" {
   edges = [
     Edge { from: 0, to: 0, length: 3 },

@@ -1,5 +1,6 @@
 import random
-import ./model { SmallEdge, graph_of, triangle }
+import spanner { Graph, Route, Stretch, Trip, audit }
+import ../src/model { SmallEdge, graph_of, triangle }
 
 test "the worst trip is reported with its detour" {
   expect audit(graph_of(3, triangle), [0, 1])

@@ -1,4 +1,5 @@
-import ./src/model { SmallEdge, SmallExcess, graph_of, triangle }
+import spanner { Edge, Graph, Omission, Route, Spanner, Stretch, Trip, audit, select, thin }
+import ../src/model { SmallEdge, SmallExcess, graph_of, triangle }
 
 test "a detour that's exactly at the limit is acceptable" {
   expect select(graph_of(3, triangle), Stretch.new(7, 5)) == [2, 1]
