@@ -1,6 +1,7 @@
 import random
-import spanner { Graph, Route, Stretch, Trip, audit }
+import spanner { Route, Stretch, Trip, audit }
 import ../src/model { SmallEdge, graph_of, triangle }
+import ./helpers { check_audit }
 
 test "the worst trip is reported with its detour" {
   expect audit(graph_of(3, triangle), [0, 1])
@@ -47,39 +48,9 @@ test "an edge that the graph doesn't have is refused" {
     and "{error}" == "the graph has no edge {index}"
 }
 
-// Compares an audit with the distances between every pair of nodes.
-fn check_audit(graph: Graph, kept: [Size]) {
-  before = List.filled_by(graph.node_count, n => model.distances(graph, model.all_edges(graph), n))
-  after = List.filled_by(graph.node_count, n => model.distances(graph, kept, n))
-  found = audit(graph, kept)
-  var worst: (i128, i128) = (1, 1)
-  match found {
-    :unchanged => {}
-    :disconnected(index) => {
-      expect after[graph.edges[index].from][graph.edges[index].to] is none
-      return
-    }
-    :stretched(trip) | :unbounded(trip) => {
-      edge = graph.edges[trip.edge]
-      expect before[edge.from][edge.to] == i128(trip.length)
-      expect after[edge.from][edge.to] == trip.detour.length
-      expect trip.detour.length > trip.length and (found is :unbounded(_)) == (trip.length == 0)
-      model.check_route(graph, kept, trip.detour.edges, edge.from, edge.to, trip.detour.length)
-      worst = (trip.detour.length, trip.length)
-    }
-  }
-
-  for from in 0..graph.node_count {
-    for to, distance in before[from] {
-      was = distance else continue
-      expect after[from][to] is some(now) and model.is_at_most(now, was, worst.0, worst.1)
-    }
-  }
-}
-
 test "a small graph's audit agrees with every pair's distance" (edges: List<(SmallEdge, Bool)>) {
   graph = model.small_graph(edges.map(((edge, _)) => edge))
-  check_audit(graph, model.all_edges(graph).filter(index => edges[index].1))
+  check_audit(:ordinary, graph, model.all_edges(graph).filter(index => edges[index].1))
 }
 
 test "a medium graph's audit agrees with every pair's distance" {
@@ -87,7 +58,7 @@ test "a medium graph's audit agrees with every pair's distance" {
   graph = model.medium_graph(seed)
   var kept = model.all_edges(graph), rng = random.new(seed)
   rng.shuffle(edit kept)
-  check_audit(graph, kept.first_items(kept.size * each(5, 8) / 10))
+  check_audit(:ordinary, graph, kept.first_items(kept.size * each(5, 8) / 10))
 }
 
 // A line of 120 nodes, and edges between random ones. Their detours are long enough for a survey.

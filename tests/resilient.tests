@@ -1,8 +1,9 @@
 import spanner {
-  Backup, Graph, ResilientAudit, ResilientOmission, ResilientSpanner, Route, Stretch, Trip,
+  Backup, ResilientAudit, ResilientOmission, ResilientSpanner, Route, Stretch, Trip,
   audit_resilient, select, select_resilient, thin_resilient,
 }
 import ../src/model { SmallEdge, SmallExcess, free_triangle, graph_of, kite, triplets }
+import ./helpers { check_thinning }
 
 test "a triangle needs all of its sides to survive a loss" {
   graph = graph_of(3, [(0, 1, 3), (1, 2, 4), (0, 2, 5)])
@@ -142,51 +143,19 @@ test "a graph with no nodes has nothing to report" {
     == ResilientSpanner { kept: [], omissions: [], weak_edges: [] }
 }
 
-fn check_thinning(graph: Graph, stretch: Stretch, protected: [Int]) {
-  thinned = thin_resilient(graph, stretch, protected)
-  kept = select_resilient(graph, stretch, protected)
-  expect kept == thinned.kept
-  expect thinned.weak_edges == model.weak_edges(graph, protected)
-  expect kept == model.select_resilient(graph, stretch, protected)
-  expect audit_resilient(graph, kept, protected).is_within(stretch)
-  model.check_backups(graph, kept, protected, thinned.omissions)
-
-  // Whatever the rule for choosing edges, no loss may cut a trip or make it grow too much.
-  for lost in model.losses(graph, protected) {
-    for from in 0..graph.node_count {
-      after = model.distances(graph, model.without(kept, lost), from)
-      for to, distance in model.distances(
-        graph,
-        model.without(model.all_edges(graph), lost),
-        from,
-      ) {
-        before = distance else continue
-        expect after[to] is some(length)
-          and length * stretch.denominator <= before * stretch.numerator
-      }
-    }
-  }
-}
-
 test "a small graph is thinned as the model says" (
   edges: List<(SmallEdge, Bool)>,
   excess: SmallExcess,
 ) {
   graph = model.small_graph(edges.map(((edge, _)) => edge))
-  check_thinning(graph, model.small_stretch(excess), [])
-  check_thinning(
-    graph,
-    model.small_stretch(excess),
-    model.all_edges(graph).filter(index => edges[index].1),
-  )
+  protected = model.all_edges(graph).filter(index => edges[index].1)
+  check_thinning(:resilient([]), graph, model.small_stretch(excess))
+  check_thinning(:resilient(protected), graph, model.small_stretch(excess))
 }
 
 test "a medium graph is thinned as the model says" {
   seed = each(0..20)
   graph = model.medium_graph(seed)
-  check_thinning(
-    graph,
-    model.small_stretch(each(0, 2, 12)),
-    model.some_edges(graph, each(0, 3), seed),
-  )
+  protected = model.some_edges(graph, each(0, 3), seed)
+  check_thinning(:resilient(protected), graph, model.small_stretch(each(0, 2, 12)))
 }

@@ -1,5 +1,6 @@
-import spanner { Graph, ResilientAudit, Route, Stretch, Trip, audit, audit_resilient }
+import spanner { ResilientAudit, Route, Stretch, Trip, audit, audit_resilient }
 import ../src/model { SmallEdge, SmallExcess, graph_of, kite }
+import ./helpers { check_audit }
 
 const unharmed = ResilientAudit { verdict: :unchanged, lost: none }
 const free_twins = [(0, 1, 0), (0, 1, 0), (0, 1, 5)]
@@ -62,56 +63,25 @@ test "an edge that the graph doesn't have is refused" {
   expect audit_resilient(graph, [0], protected: [index]) fails refusal and refusal.index == index
 }
 
-// Compares an audit with the distances between every pair of nodes, after every loss.
-fn check_audit(graph: Graph, kept: [Size], protected: [Int]) {
-  ResilientAudit { verdict, lost } = audit_resilient(graph, kept, protected)
-  left = model.without(kept, lost)
-  var reported: model.Harm = :grown((1, 1))
-  match verdict {
-    :unchanged => {}
-    :disconnected(index) => {
-      edge = graph.edges[index]
-      expect index != lost and model.distances(graph, left, edge.from)[edge.to] is none
-      reported = :cut
-    }
-    :stretched(trip) | :unbounded(trip) => {
-      edge = graph.edges[trip.edge]
-      whole = model.without(model.all_edges(graph), lost)
-      expect trip.edge != lost
-      expect model.distances(graph, whole, edge.from)[edge.to] == i128(trip.length)
-      expect model.distances(graph, left, edge.from)[edge.to] == trip.detour.length
-      expect trip.detour.length > trip.length and (verdict is :unbounded(_)) == (trip.length == 0)
-      model.check_route(graph, left, trip.detour.edges, edge.from, edge.to, trip.detour.length)
-      reported = :grown((trip.detour.length, trip.length))
-    }
-  }
-
-  possible = model.losses(graph, protected)
-  expect possible.has(lost)
-  for other in possible {
-    expect model.is_no_worse(model.harm(graph, kept, other), reported)
-  }
-
-  expect (lost is none) == model.is_no_worse(reported, model.harm(graph, kept, none))
-}
-
 data Choice { edge: SmallEdge, is_kept: Bool, is_protected: Bool }
 
 test "a small graph's audit agrees with the model" (choices: List<Choice>, excess: SmallExcess) {
   graph = model.small_graph(choices.map(choice => choice.edge))
   protected = model.all_edges(graph).filter(index => choices[index].is_protected)
-  check_audit(graph, model.all_edges(graph).filter(index => choices[index].is_kept), protected)
+  kept = model.all_edges(graph).filter(index => choices[index].is_kept)
+  check_audit(:resilient(protected), graph, kept)
 
   // Most drawn subgraphs are cut apart by some loss, but this one never is.
-  check_audit(graph, spanner.select_resilient(graph, model.small_stretch(excess)), protected)
+  check_audit(
+    :resilient(protected),
+    graph,
+    spanner.select_resilient(graph, model.small_stretch(excess)),
+  )
 }
 
 test "a medium graph's audit agrees with the model" {
   seed = each(0..30)
   graph = model.medium_graph(seed)
-  check_audit(
-    graph,
-    model.some_edges(graph, each(6, 9), seed),
-    model.some_edges(graph, each(0, 3), seed + 1),
-  )
+  protected = model.some_edges(graph, each(0, 3), seed + 1)
+  check_audit(:resilient(protected), graph, model.some_edges(graph, each(6, 9), seed))
 }

@@ -4,6 +4,7 @@ import spanner {
   thin_resilient_retiring, thin_retiring,
 }
 import ../src/model { SmallEdge, SmallExcess, free_triangle, graph_of, triplets }
+import ./helpers { Calls, as_resilient, check_plan, is_harmless }
 
 const sides = [(0, 1, 3), (1, 2, 4), (0, 2, 5)]
 
@@ -210,63 +211,41 @@ fn refusal_of(
   none
 }
 
-// Whether every trip in the whole graph stays within the stretch, whatever the rule for choosing.
-fn is_harmless(graph: Graph, stretch: Stretch, kept: [Size], losses: [Size?]) -> Bool {
-  limit: model.Harm = :grown((stretch.numerator, stretch.denominator))
-  graph.edges.count(edge => edge.is_required) == kept.count(index => graph.edges[index].is_required)
-    and losses.all(lost => model.is_no_worse(model.harm(graph, kept, lost), limit))
+fn select_by(calls: Calls, graph: Graph, stretch: Stretch, retired: [Int]) -> List<Size> {
+  match calls {
+    :ordinary => select_retiring(graph, stretch, retired)
+    :resilient(protected) => select_resilient_retiring(graph, stretch, retired, protected)
+  }
+}
+
+fn thin_by(calls: Calls, graph: Graph, stretch: Stretch, retired: [Int]) -> ResilientSpanner {
+  match calls {
+    :ordinary => as_resilient(thin_retiring(graph, stretch, retired))
+    :resilient(protected) => thin_resilient_retiring(graph, stretch, retired, protected)
+  }
 }
 
 // Returns whether the edges could be retired.
-fn check_retiring(graph: Graph, stretch: Stretch, retired: [Int]) -> Bool {
-  kept = model.select(graph, stretch, retired)
+fn check_retiring(calls: Calls, graph: Graph, stretch: Stretch, retired: [Int]) -> Bool {
+  kept = calls.due(graph, stretch, retired)
   shuffled = retired.reversed() + retired
-  refusal = refusal_of(graph, stretch, retired, kept, [none])
-  expect (refusal is none) == is_harmless(graph, stretch, kept, [none])
+  refusal = refusal_of(graph, stretch, retired, kept, calls.losses(graph))
+  expect (refusal is none) == is_harmless(calls, graph, stretch, kept)
   if refusal is some(due) {
-    expect select_retiring(graph, stretch, retired) fails CannotRetire(error) and error == due
-    expect thin_retiring(graph, stretch, shuffled) fails CannotRetire(again) and again == due
+    expect select_by(calls, graph, stretch, retired) fails CannotRetire(error) and error == due
+    expect thin_by(calls, graph, stretch, shuffled) fails CannotRetire(again) and again == due
     return false
   }
 
-  expect select_retiring(graph, stretch, retired) == kept
-  thinned = thin_retiring(graph, stretch, shuffled)
-  expect thinned.kept == kept
-  expect thinned.omissions.map(omission => omission.edge)
-    == model.all_edges(graph).filter(index => not kept.has(index))
-  for omission in thinned.omissions {
-    model.check_shortest(graph, kept, omission.edge, omission.detour)
-  }
-
-  true
-}
-
-fn check_resilient(graph: Graph, stretch: Stretch, retired: [Int], protected: [Int]) -> Bool {
-  kept = model.select_resilient(graph, stretch, protected, retired)
-  shuffled = retired.reversed() + retired
-  losses = model.losses(graph, protected)
-  refusal = refusal_of(graph, stretch, retired, kept, losses)
-  expect (refusal is none) == is_harmless(graph, stretch, kept, losses)
-  if refusal is some(due) {
-    expect select_resilient_retiring(graph, stretch, retired, protected) fails CannotRetire(error)
-      and error == due
-    expect thin_resilient_retiring(graph, stretch, shuffled, protected) fails CannotRetire(again)
-      and again == due
-    return false
-  }
-
-  expect select_resilient_retiring(graph, stretch, retired, protected) == kept
-  thinned = thin_resilient_retiring(graph, stretch, shuffled, protected)
-  expect thinned.kept == kept
-  model.check_backups(graph, kept, protected, thinned.omissions)
-  expect thinned.weak_edges == model.weak_edges(graph, protected)
+  expect select_by(calls, graph, stretch, retired) == kept
+  check_plan(calls, graph, thin_by(calls, graph, stretch, shuffled), kept)
   true
 }
 
 // Most lists are refused, so this also tries ever fewer of the edges, until they can be retired.
-fn check_until_accepted<E>(retired: [Int], check: fn([Int]) -> Bool fails E) fails E {
+fn check_until_accepted(calls: Calls, graph: Graph, stretch: Stretch, retired: [Int]) {
   var left = copy retired
-  while not check(left) { expect left.pop() is not none }
+  while not check_retiring(calls, graph, stretch, left) { expect left.pop() is not none }
 }
 
 test "a small graph's edges are retired as the model says" (
@@ -275,17 +254,14 @@ test "a small graph's edges are retired as the model says" (
 ) {
   graph = model.small_graph(edges.map(((edge, _)) => edge))
   retired = model.all_edges(graph).filter(index => edges[index].1)
-  check_until_accepted(retired, list => check_retiring(graph, model.small_stretch(excess), list))
+  check_until_accepted(:ordinary, graph, model.small_stretch(excess), retired)
 }
 
 test "a medium graph's edges are retired as the model says" {
   seed = each(0..20)
   graph = model.medium_graph(seed)
   stretch = model.small_stretch(each(0, 4, 12))
-  check_until_accepted(
-    model.some_edges(graph, 1, seed),
-    list => check_retiring(graph, stretch, list),
-  )
+  check_until_accepted(:ordinary, graph, stretch, model.some_edges(graph, 1, seed))
 }
 
 test "a small graph's edges are retired resiliently as the model says" (
@@ -295,10 +271,7 @@ test "a small graph's edges are retired resiliently as the model says" (
   graph = model.small_graph(edges.map(((edge, _, _)) => edge))
   retired = model.all_edges(graph).filter(index => edges[index].1)
   protected = model.all_edges(graph).filter(index => edges[index].2)
-  check_until_accepted(
-    retired,
-    list => check_resilient(graph, model.small_stretch(excess), list, protected),
-  )
+  check_until_accepted(:resilient(protected), graph, model.small_stretch(excess), retired)
 }
 
 test "a medium graph's edges are retired resiliently as the model says" {
@@ -306,8 +279,5 @@ test "a medium graph's edges are retired resiliently as the model says" {
   graph = model.medium_graph(seed)
   stretch = model.small_stretch(each(2, 12))
   protected = model.some_edges(graph, 3, seed + 1)
-  check_until_accepted(
-    model.some_edges(graph, 1, seed),
-    list => check_resilient(graph, stretch, list, protected),
-  )
+  check_until_accepted(:resilient(protected), graph, stretch, model.some_edges(graph, 1, seed))
 }

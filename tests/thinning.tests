@@ -1,5 +1,6 @@
 import spanner { Edge, Graph, Omission, Route, Spanner, Stretch, Trip, audit, select, thin }
 import ../src/model { SmallEdge, SmallExcess, graph_of, triangle }
+import ./helpers { check_thinning }
 
 test "a detour that's exactly at the limit is acceptable" {
   expect select(graph_of(3, triangle), Stretch.new(7, 5)) == [2, 1]
@@ -82,7 +83,7 @@ test "a detour doesn't wander over edges of length 0" {
   edges = [(from, to, 2), (0, 1, 1), (2, 3, 1)] + free
   graph = graph_of(6, edges, required: [1, 2, 3, 4, 5, 6, 7, 8, 9])
   expect thin(graph, Stretch.new(1)).omissions is [omission] and omission.detour.edges.size == 3
-  check_thinning(graph, Stretch.new(1))
+  check_thinning(:ordinary, graph, Stretch.new(1))
 }
 
 test "a detour over edges that are accepted later is no reason to leave an edge out" {
@@ -102,37 +103,12 @@ test "a depot keeps just enough of its links for a tight stretch, and they serve
     == :stretched(Trip { edge: 17, length: 65, detour: Route { edges: [14, 4, 5, 6], length: 68 } })
 }
 
-fn check_thinning(graph: Graph, stretch: Stretch) {
-  Spanner { kept, omissions } = thin(graph, stretch)
-  expect kept == model.select(graph, stretch)
-  expect omissions.map(omission => omission.edge)
-    == model.all_edges(graph).filter(index => not kept.has(index))
-
-  for omission in omissions {
-    edge = graph.edges[omission.edge]
-    detour = omission.detour
-    expect model.distances(graph, kept, edge.from)[edge.to] == detour.length
-    model.check_route(graph, kept, detour.edges, edge.from, edge.to, detour.length)
-  }
-
-  expect audit(graph, kept).is_within(stretch)
-
-  // Whatever the rule for choosing edges, no trip may be lost or grow too much.
-  for from in 0..graph.node_count {
-    after = model.distances(graph, kept, from)
-    for to, distance in model.distances(graph, model.all_edges(graph), from) {
-      before = distance else continue
-      expect after[to] is some(length) and model.is_acceptable(stretch, before, length)
-    }
-  }
-}
-
 test "a small graph is thinned as the model says" (edges: List<SmallEdge>, excess: SmallExcess) {
-  check_thinning(model.small_graph(edges), model.small_stretch(excess))
+  check_thinning(:ordinary, model.small_graph(edges), model.small_stretch(excess))
 }
 
 test "a medium graph is thinned as the model says" {
-  check_thinning(model.medium_graph(each(0..40)), model.small_stretch(each(0, 1, 4, 12)))
+  check_thinning(:ordinary, model.medium_graph(each(0..40)), model.small_stretch(each(0, 1, 4, 12)))
 }
 
 test "a medium graph with many edges of length 0 is thinned as the model says" {
@@ -144,5 +120,5 @@ test "a medium graph with many edges of length 0 is thinned as the model says" {
     edge
   })
 
-  check_thinning(Graph.new(graph.node_count, edges), model.small_stretch(each(0, 4)))
+  check_thinning(:ordinary, Graph.new(graph.node_count, edges), model.small_stretch(each(0, 4)))
 }
