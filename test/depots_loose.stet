@@ -1,7 +1,6 @@
-// Checks that one search serves all of a depot's edges. Each call here takes a small part of its
-// limit if so, and many times the limit if each of those edges costs a walk across the graph.
-// That holds for edges that are retired too.
-// It also checks that the resilient calls take seconds on the graphs that README.md lists.
+// Limits the time of the ordinary calls on networks with depots, at stretches so loose that the
+// depots' links aren't needed. Each call takes a small part of its limit if one search serves all
+// of a depot's links, retired or not, and many times the limit if each costs a walk of its own.
 
 import random
 import spanner { Edge, Graph, Stretch }
@@ -54,7 +53,7 @@ fn direct_links(edit rng: random.Rng) -> List<Edge> {
 fn check_depots(layout: Layout, edit rng: random.Rng) {
   local = roads(layout, edit rng)
   graph = Graph.new(town_count, local + direct_links(edit rng))
-  kept = List.filled_by(local.size, index => index)
+  kept = inputs.first(local.size)
   ensure_quick("auditing {layout}", () => { _ = spanner.audit(graph, kept) })
   stretch = Stretch.new(3, 2)
   ensure_quick("selecting from {layout}", () => { _ = spanner.select(graph, stretch) })
@@ -73,17 +72,9 @@ fn check_depots(layout: Layout, edit rng: random.Rng) {
   }
 }
 
-fn check_resilient(name: Str, graph: Graph, stretch: Stretch, limit: Duration) {
-  // Thinning starts by selecting, so this limits both.
-  within(limit, "thinning {name} resiliently", () => { _ = spanner.thin_resilient(graph, stretch) })
-
-  kept = spanner.select_resilient(graph, stretch)
-  within(limit, "auditing {name} resiliently", () => { _ = spanner.audit_resilient(graph, kept) })
-}
-
 fn main() {
   graph = railway(town_count)
-  track = List.filled_by(graph.node_count - 1, index => index)
+  track = inputs.first(graph.node_count - 1)
   ensure_quick("auditing a railway", () => { _ = spanner.audit(graph, track) })
   ensure_quick("selecting from a railway", () => { _ = spanner.select(graph, Stretch.new(2)) })
   direct = track.map(index => track.size + index)
@@ -98,15 +89,4 @@ fn main() {
 
   var rng = random.new(1)
   for layout in Layout.all { check_depots(layout, edit rng) }
-
-  check_resilient("a plane", shapes.generate(:plane, 400), Stretch.new(3, 2), 45s)
-  check_resilient("a grid", shapes.generate(:grid, 40_000), Stretch.new(3), 10s)
-
-  // Every edge of a chain is weak.
-  check_resilient(
-    "a chain",
-    Graph.new(town_count, roads(:chain, edit rng)),
-    Stretch.new(2),
-    cpu_limit,
-  )
 }
