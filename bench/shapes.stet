@@ -24,28 +24,38 @@ fn every_pair(node_count: Size, length_between: fn(Int, Int) -> Int) -> List<Edg
   edges
 }
 
-fn grid(node_count: Size, edit rng: random.Rng) -> List<Edge> {
+// A square of nodes, with any that are left over in further rows. For each node in turn, row by
+// row, it has the edge to its right and then the edge downward.
+pub fn grid(node_count: Size, next_length: fn() -> Int) -> List<Edge> {
   width = node_count.isqrt()
   var edges = List<Edge>()
   for from in 0..node_count {
-    if from % width > 0 {
-      edges.push(Edge { from, to: from - 1, length: 1 + rng.below(1000) })
+    if from % width + 1 < width and from + 1 < node_count {
+      edges.push(Edge { from, to: from + 1, length: next_length() })
     }
 
-    if from >= width {
-      edges.push(Edge { from, to: from - width, length: 1 + rng.below(1000) })
+    if from + width < node_count {
+      edges.push(Edge { from, to: from + width, length: next_length() })
     }
   }
 
   edges
 }
 
-// Five random edges for each node, which puts any two nodes a few edges apart.
-fn sparse(node_count: Size, edit rng: random.Rng) -> List<Edge> {
-  List.filled_by(5 * node_count, _ => {
-    Edge { from: rng.below(node_count), to: rng.below(node_count), length: 1 + rng.below(1000) }
+// Edges between random nodes, which puts any two of them a few edges apart. `next_length` is lent
+// the same generator, in case it has none of its own.
+pub fn tangle(
+  node_count: Size,
+  edge_count: Size,
+  edit rng: random.Rng,
+  next_length: fn(edit random.Rng) -> Int,
+) -> List<Edge> {
+  List.filled_by(edge_count, _ => {
+    Edge { from: rng.below(node_count), to: rng.below(node_count), length: next_length(edit rng) }
   })
 }
+
+fn uneven_length(edit rng: random.Rng) -> Int { 1 + rng.below(1000) }
 
 // Node 0 is a hub that every detour goes through.
 fn wheel(node_count: Size) -> List<Edge> {
@@ -63,8 +73,8 @@ pub fn generate(shape: Shape, node_count: Size) -> Graph {
   edges = match shape {
     :plane => plane(node_count, edit rng)
     :dense => every_pair(node_count, (_, _) => 1 + rng.below(1_000_000))
-    :grid => grid(node_count, edit rng)
-    :sparse => sparse(node_count, edit rng)
+    :grid => grid(node_count, () => uneven_length(edit rng))
+    :sparse => tangle(node_count, 5 * node_count, edit rng, uneven_length)
     :wheel => wheel(node_count)
   }
 

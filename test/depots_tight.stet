@@ -2,6 +2,7 @@
 
 import random
 import spanner { Edge, Graph, Stretch }
+import ../bench/shapes
 import ./checks { ensure }
 import ./inputs
 import ./timing { patience, within }
@@ -13,7 +14,7 @@ fn town(width: Size) -> Graph {
     Edge { from: 0, to, length: (10_000 * ((to / width).pow(2) + (to % width).pow(2))).isqrt() }
   })
 
-  Graph.new(width * width, inputs.grid(width, () => 100) + links)
+  Graph.new(width * width, shapes.grid(width * width, () => 100) + links)
 }
 
 // Expects the roads to be kept in order, and returns the links that are kept after them.
@@ -61,7 +62,7 @@ fn drawn(layout: Layout, pricing: Pricing, edit rng: random.Rng) -> Graph {
   spread = rng.below(100)
   var edges = match layout {
     :line => inputs.line(layout.width, () => 100 + rng.between(-spread, spread))
-    :square => inputs.grid(layout.width, () => 100 + rng.between(-spread, spread))
+    :square => shapes.grid(layout.node_count, () => 100 + rng.between(-spread, spread))
   }
 
   depot = rng.below(layout.node_count)

@@ -8,6 +8,7 @@ import random
 import spanner { Audit, Edge, Graph, ResilientSpanner, Route, Spanner, Stretch }
 import ../bench/shapes { Shape }
 import ./checks { ensure }
+import ./inputs
 import ./plain { Roads }
 
 // About how many kept edges of each graph get a plain search, and how many omitted ones.
@@ -60,7 +61,7 @@ fn check_detour(graph: Graph, is_kept: [Bool], omitted: Edge, detour: Route) {
 }
 
 fn check_omissions(graph: Graph, stretch: Stretch, thinned: Spanner, is_kept: [Bool]) {
-  omitted = indexes_of(graph).filter(index => not is_kept[index])
+  omitted = inputs.first(graph.edges.size).filter(index => not is_kept[index])
   ensure(thinned.omissions.map(omission => omission.edge) == omitted, "the omissions are wrong")
 
   roads = Roads.new(graph, thinned.kept)
@@ -77,8 +78,8 @@ fn check_omissions(graph: Graph, stretch: Stretch, thinned: Spanner, is_kept: [B
 
 // Goes through the edges in their turns, and makes some of the decisions again.
 fn check_decisions(graph: Graph, kept: [Size], is_kept: [Bool], is_spare: fn(Roads, Edge) -> Bool) {
-  required = indexes_of(graph).filter(index => graph.edges[index].is_required)
-  optional = indexes_of(graph).filter(index => not graph.edges[index].is_required)
+  required = inputs.first(graph.edges.size).filter(index => graph.edges[index].is_required)
+  optional = inputs.first(graph.edges.size).filter(index => not graph.edges[index].is_required)
   turns = optional.sorted_by(index => (graph.edges[index].length, index))
   accepted = turns.filter(index => is_kept[index])
   ensure(kept == required + accepted, "the kept edges are out of order")
@@ -142,13 +143,14 @@ fn check_spoiled_subgraphs(graph: Graph, stretch: Stretch, kept: [Size]) {
   ensure(not found.is_within(stretch), "the audit misses a needed edge")
 
   node = graph.node_count / 2
-  others = indexes_of(graph).filter(i => graph.edges[i].from != node and graph.edges[i].to != node)
+  others = inputs.first(graph.edges.size)
+    .filter(i => graph.edges[i].from != node and graph.edges[i].to != node)
   ensure(checked_audit(graph, others) is :disconnected(_), "the audit misses a node that's cut off")
 
   // Likewise, no other kept edges of length 0 can stand in for the last optional one.
   free = kept.filter(index => graph.edges[index].length == 0)
   if free.is_empty() { return }
-  costly = indexes_of(graph).filter(index => graph.edges[index].length > 0)
+  costly = inputs.first(graph.edges.size).filter(index => graph.edges[index].length > 0)
   ensure(
     checked_audit(graph, costly + free[..free.size - 1]) is :unbounded(_),
     "the audit misses a trip of length 0 that has grown",
@@ -160,8 +162,6 @@ fn marks(graph: Graph, indexes: [Size]) -> List<Bool> {
   for index in indexes { is_marked[index] = true }
   is_marked
 }
-
-fn indexes_of(graph: Graph) -> List<Size> { List.filled_by(graph.edges.size, index => index) }
 
 // The sample is evenly spaced, and includes the last item.
 fn is_sampled(position: Int, count: Int) -> Bool {
@@ -230,7 +230,7 @@ fn check_worst_loss(graph: Graph, stretch: Stretch, thinned: ResilientSpanner, p
 fn check_resilient(shape: Shape, node_count: Size, twist: Twist, stretch: Stretch) {
   Log.line("checking {shape}, {twist}, resiliently")
   graph = twisted(shapes.generate(shape, node_count), twist)
-  protected = indexes_of(graph).filter(index => index % 7 == 0)
+  protected = inputs.first(graph.edges.size).filter(index => index % 7 == 0)
   is_protected = marks(graph, protected)
   thinned = spanner.thin_resilient(graph, stretch, protected)
   is_kept = marks(graph, thinned.kept)
@@ -254,7 +254,8 @@ fn check_resilient(shape: Shape, node_count: Size, twist: Twist, stretch: Stretc
 // Every fifth optional edge is worn out, and two new ones are built beside it. So whatever is lost,
 // it can be retired.
 fn renewed(graph: Graph) -> (Graph, List<Size>) {
-  worn = indexes_of(graph).filter(index => index % 5 == 0 and not graph.edges[index].is_required)
+  worn = inputs.first(graph.edges.size)
+    .filter(index => index % 5 == 0 and not graph.edges[index].is_required)
   twins = worn.map(index => graph.edges[index])
   (Graph.new(graph.node_count, graph.edges + twins + twins), worn)
 }
@@ -262,7 +263,7 @@ fn renewed(graph: Graph) -> (Graph, List<Size>) {
 // A second graph without these edges, and the index that each of its edges had in the first.
 fn without(graph: Graph, retired: [Size]) -> (Graph, List<Size>) {
   is_retired = marks(graph, retired)
-  others = indexes_of(graph).filter(index => not is_retired[index])
+  others = inputs.first(graph.edges.size).filter(index => not is_retired[index])
   (Graph.new(graph.node_count, others.map(index => graph.edges[index])), others)
 }
 
@@ -303,7 +304,7 @@ fn check_double_track() {
     })
   }
 
-  tracks = List<Size>.filled_by(edges.size, index => index)
+  tracks = inputs.first(edges.size)
   for stop in 1..=last { edges.push(Edge { from: 0, to: stop, length: stop }) }
   graph = Graph.new(last + 1, edges)
   needed = graph.edges.size - 1

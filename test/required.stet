@@ -2,6 +2,7 @@
 
 import random
 import spanner { Edge, Graph, Stretch }
+import ../bench/shapes
 import ./checks { ensure }
 import ./inputs
 import ./timing { patience, within }
@@ -25,10 +26,10 @@ fn core(layout: Layout, edit rng: random.Rng) -> List<Edge> {
   across = List.filled_by(core_size / 2, from => Edge { from, to: core_size - 1 - from, length: 1 })
   match layout {
     :railway => inputs.railway(core_size).edges
-    :grid => inputs.grid(core_size.isqrt(), () => 1)
+    :grid => shapes.grid(core_size, () => 1)
     :ring => line + across[..1]
     :nested_loops => line + across
-    :tangle => line + across[..1] + inputs.tangle(core_size, 2 * core_size, edit rng, () => 1)
+    :tangle => line + across[..1] + shapes.tangle(core_size, 2 * core_size, edit rng, _ => 1)
   }
 }
 

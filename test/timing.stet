@@ -2,7 +2,7 @@
 
 import tasks
 
-// What the owner allows each of the large calls on one core.
+// What NOTES.md allows each of the large calls on one core.
 pub const patience = 10s
 
 pub data TooSlow { what: Text, limit: Duration }

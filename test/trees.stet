@@ -3,6 +3,7 @@
 import graph { UnionFind }
 import random
 import spanner { Audit, Graph }
+import ../bench/shapes
 import ./checks { ensure }
 import ./inputs { Draws }
 import ./timing { patience, within }
@@ -24,7 +25,7 @@ fn timed_audit(name: Str, whole: Graph, kept: [Size]) -> Audit {
 
 fn check_known_audit(width: Size, edge: Size, length: Int, detour_length: i128) {
   var draws = Draws {}
-  whole = Graph.new(width * width, inputs.grid(width, () => 1 + draws.below(1000)))
+  whole = Graph.new(width * width, shapes.grid(width * width, () => 1 + draws.below(1000)))
   ensure(
     timed_audit("the tree of {width} by {width}", whole, cheapest_plan(whole).0) is :stretched(trip)
       and (trip.edge, trip.length, trip.detour.length) == (edge, length, detour_length),
@@ -67,9 +68,9 @@ fn main() {
     for lengths in Lengths.all {
       count = layout.node_count
       edges = match layout {
-        :grid => inputs.grid(count.isqrt(), () => next_length(lengths, edit length_rng))
+        :grid => shapes.grid(count, () => next_length(lengths, edit length_rng))
         :tangle =>
-          inputs.tangle(count, 3 * count, edit rng, () => next_length(lengths, edit length_rng))
+          shapes.tangle(count, 3 * count, edit rng, _ => next_length(lengths, edit length_rng))
       }
 
       check_plans("a {layout}, {lengths}", inputs.scrambled(count, edges, edit rng))
@@ -77,5 +78,5 @@ fn main() {
   }
 
   // Taking equal edges in order makes a comb, whose worst trips tie.
-  check_plans("a comb", Graph.new(250_000, inputs.grid(500, () => 100)))
+  check_plans("a comb", Graph.new(250_000, shapes.grid(250_000, () => 100)))
 }

@@ -2,6 +2,7 @@
 
 import random
 import spanner { Edge, Graph, Stretch }
+import ../bench/shapes
 import ./checks { ensure }
 import ./inputs { Draws }
 import ./timing { patience, within }
@@ -28,8 +29,8 @@ fn drawn(
   edit rng: random.Rng,
 ) -> Graph {
   var edges = match layout {
-    :grid => inputs.grid(node_count.isqrt(), () => 0)
-    :tangle => inputs.tangle(node_count, 3 * node_count, edit rng, () => 0)
+    :grid => shapes.grid(node_count, () => 0)
+    :tangle => shapes.tangle(node_count, 3 * node_count, edit rng, _ => 0)
   }
 
   for edit edge in edges {
