@@ -168,11 +168,14 @@ test "a resilient plan can't retire an edge that would have no acceptable backup
   )
 }
 
-test "a resilient plan can't swap an edge for its twin, unless the twin is protected" {
+test "a resilient plan can only swap an edge for a protected twin, or for two" {
   graph = graph_of(2, [(0, 1, 10), (0, 1, 10)])
   expect select_retiring(graph, Stretch.new(1), [0]) == [1]
   expect select_resilient_retiring(graph, Stretch.new(1000), [0]) fails CannotRetire(:needed(0))
   expect select_resilient_retiring(graph, Stretch.new(1), [0], protected: [1]) == [1]
+
+  with_spare = graph_of(2, [(0, 1, 10), (0, 1, 10), (0, 1, 10)])
+  expect select_resilient_retiring(with_spare, Stretch.new(1), [0]) == [1, 2]
 }
 
 test "the resilient calls refuse a bad index in either list" {
