@@ -140,6 +140,7 @@ proof fn crossing_is_a_way_round(
 proof fn covers_decide(graph: Graph, kept: [Int], places: [Place], jumps: [Size], index: Size) {
   require is_forest(graph, kept, places), are_jumps(graph, kept, places, jumps), kept.has(index)
   require every other in kept { is_covered(graph, places, jumps, other) }
+  require places.size <= Size.max_items()  // `child_of` is ordinary code, whose lists are limited.
   claim is_bridge(graph, kept, index)
     == (child_of(graph, places, index) is some(child) and jumps[child] == child)
 
