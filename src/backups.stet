@@ -90,6 +90,7 @@ pub fn omissions(graph: Graph, kept: [Size], unprotected: Unprotected) -> List<R
   var subgraph = Subgraph.new(graph, kept)
   slots = search_order(found, subgraph.starts)
   for done, slot in slots {
+    // Only the backups' routes change.
     invariant found.size == blank.size
       and every i, omission in found { is_alike(omission, blank[i]) }
     invariant every filled in slots[..done] {

@@ -63,7 +63,6 @@ fn grow(network: Network, root: Size, edit found: [Place], edit is_seen: [Bool])
   while done < queue.size {
     invariant 0 <= done <= queue.size and is_growing(network, found, is_seen)
     invariant is_tree_so_far(found, is_seen, root, queue)
-    invariant are_closed_but(network, found, is_seen, queue[done..])
     decreases is_seen.count(seen => not seen) + queue.size - done
 
     parent = queue[done]
@@ -73,9 +72,6 @@ fn grow(network: Network, root: Size, edit found: [Place], edit is_seen: [Bool])
       invariant is_tree_so_far(found, is_seen, root, queue)
       invariant are_closed_but(network, found, is_seen, queue[done..])
       invariant is_seen.count(seen => not seen) + queue.size == left
-      invariant every node in 0..found.size {
-        if (old is_seen)[node] { is_seen[node] }
-      }
 
       invariant every i in 0..followed {
         is_seen[network.links[parent][i].to] and found[network.links[parent][i].to].root == root

@@ -73,9 +73,6 @@ pub fn select(
   searched = opening.graph_to_search(graph)
   var plan = Plan.new(searched, stretch, unprotected, opening.kept)
   for turn in opening.turn_count..order.size {
-    invariant plan.router.network.graph == searched
-      and plan.router.network.unprotected == unprotected
-    invariant every index in opening.kept { plan.router.network.edges.has(index) }
     invariant is_plan_so_far(
       graph, plan.router.network.edges, stretch, can_lose, is_retired, order, turn,
     )
@@ -89,7 +86,6 @@ pub fn select(
     if is_retired[index] {
       if graph.edges[index].is_required { fail CannotRetire.required(index) }
       proof turns.plan_is_finished(graph, kept, stretch, can_lose, retired, is_retired, order, turn)
-      proof finished_plan_needs(graph, kept, stretch, can_lose, retired, index)
       fail CannotRetire.needed(index)
     }
 
@@ -97,17 +93,4 @@ pub fn select(
   }
 
   plan.router.network.edges
-}
-
-proof fn finished_plan_needs(
-  graph: Graph,
-  kept: [Int],
-  stretch: Stretch,
-  can_lose: [Bool],
-  retired: [Int],
-  index: Size,
-) {
-  require retired.has(index), follows_the_rule(graph, kept, stretch, can_lose, retired)
-  require not has_acceptable_way(graph, kept, stretch, can_lose, index)
-  claim CannotRetire.needed(index).is_true_of(graph, stretch, can_lose, retired)
 }

@@ -46,7 +46,6 @@ pub fn survey(network: Network, omitted: [Size], starts: [Size]) -> Survey {
   var ceilings = List<Distance>.filled(graph.edges.size, out_of_reach)
   for index in omitted {
     invariant shortcuts.network == network and are_real_ceilings(graph, network.edges, ceilings)
-    invariant if worst is some(known) { known.edge < graph.edges.size }
 
     // One full search would serve all of the edges at a start, so each is only worth its share.
     effort = (graph.node_count + 2 * network.edges.size) / counts[starts[index]]

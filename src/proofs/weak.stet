@@ -131,6 +131,8 @@ proof fn crossing_is_a_way_round(
   routes.one_edge_leads(graph, rest, other, inside, outside)
   routes.connection_is_mutual(graph, rest, place.parent, place.root)
   routes.connections_join(graph, rest, child, inside, outside)
+
+  // From the far end of that edge, it climbs to the root.
   routes.connections_join(graph, rest, child, outside, place.root)
 
   // From the root, it comes back down to the child's parent.
