@@ -43,9 +43,11 @@ pub fn Opening.new(
 
   var clusters = Clusters.new(graph), kept = List<Size>()
   for turn in 0..turn_count {
-    // These turns follow the same rule as the later ones, with clusters in place of searches.
+    // The clusters stand in for searches of the kept edges.
     invariant clusters.is_true_of(graph, kept)
-      and is_plan_so_far(graph, kept, stretch, can_lose, is_retired, order, turn)
+
+    // So these turns follow the same rule as the later ones.
+    invariant is_plan_so_far(graph, kept, stretch, can_lose, is_retired, order, turn)
 
     index = order[turn]
     edge = graph.edges[index]
